@@ -1,27 +1,28 @@
-// A piano's strings, and the ways that its keys can be matched with them.
-//
-// A pitch is a whole number of steps (semitones) above the lowest string. A key is its position on
-// the keyboard, counted from 0.
+// A piano's strings, and the ways that its keys can be matched with them. A key is known by its
+// position on the keyboard, counted from 0.
+
+// A whole number of steps (semitones) above the lowest string. A full-size piano has 88 strings.
+pub type Pitch = Int where 0 <= it < 88
 
 // The pitch that's given to each key, in the keyboard's order.
-pub type Arrangement = List<Int>
+pub type Arrangement = List<Pitch>
 
 // The pitches of the strings. They're spaced alike from either end, so a set of intervals that
 // fits one arrangement always fits its mirror image too.
-pub data Scale { strings: List<Int> }
+pub data Scale { strings: List<Pitch> }
   where strings.size >= 2 and strings[0] == 0 and is_rising(strings) and is_symmetric(strings)
 
-fn is_rising(strings: [Int]) -> Bool {
+fn is_rising(strings: [Pitch]) -> Bool {
   every later in 0..strings.size {
     every earlier in 0..later { strings[earlier] < strings[later] }
   }
 }
 
-fn is_symmetric(strings: [Int]) -> Bool {
-  strings.all(pitch => strings.has(strings[strings.size - 1] - pitch))
+fn is_symmetric(strings: [Pitch]) -> Bool {
+  strings.all(pitch => strings.any(twin => pitch + twin == strings[strings.size - 1]))
 }
 
-fn are_different(pitches: [Int]) -> Bool {
+fn are_different(pitches: [Pitch]) -> Bool {
   every later in 0..pitches.size {
     every earlier in 0..later { pitches[earlier] != pitches[later] }
   }
@@ -29,24 +30,24 @@ fn are_different(pitches: [Int]) -> Bool {
 
 pub fn Scale.size(self) -> Size { @strings.size }
 
-pub fn Scale.top(self) -> Int { @strings[@strings.size - 1] }
+pub fn Scale.top(self) -> Pitch { @strings[@strings.size - 1] }
 
 // Whether each of these keys has a string, and no two have the same one.
-pub fn Scale.has_room_for(self, pitches: [Int]) -> Bool {
+pub fn Scale.has_room_for(self, pitches: [Pitch]) -> Bool {
   pitches.all(pitch => @strings.has(pitch)) and are_different(pitches)
 }
 
-pub fn Scale.is_arrangement(self, pitches: [Int]) -> Bool {
+pub fn Scale.is_arrangement(self, pitches: [Pitch]) -> Bool {
   pitches.size == @size() and @has_room_for(pitches)
 }
 
 // The same arrangement with high and low exchanged.
-pub fn Scale.mirror(self, pitches: [Int]) -> Arrangement {
-  claim result.size == pitches.size
+pub fn Scale.mirror(self, pitches: [Pitch]) -> Arrangement {
+  require @is_arrangement(pitches)
+  claim @is_arrangement(result)
   claim every key in 0..pitches.size { result[key] == @top() - pitches[key] }
-  claim if @is_arrangement(pitches) { @is_arrangement(result) }
 
-  pitches.map(pitch => @top() - pitch)
+  pitches.map(pitch => Pitch(@top() - pitch))
 }
 
 pub fn Scale.arrangements(self) -> List<Arrangement> {
@@ -88,7 +89,7 @@ fn Scale.ways_to_place(self, count: Size) -> List<Arrangement> {
 }
 
 // Every way to give the next key a string that's still free.
-fn Scale.ways_to_extend(self, placed: [Int]) -> List<Arrangement> {
+fn Scale.ways_to_extend(self, placed: [Pitch]) -> List<Arrangement> {
   proved require @has_room_for(placed)
   claim every pitches in result { pitches.size == placed.size + 1 and @has_room_for(pitches) }
   claim every pitch in @strings { placed.has(pitch) or result.has(placed + [pitch]) }
