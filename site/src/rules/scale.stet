@@ -41,6 +41,21 @@ pub fn Scale.is_arrangement(self, pitches: [Pitch]) -> Bool {
   pitches.size == @size() and @has_room_for(pitches)
 }
 
+// The key that an arrangement gives to a string. There always is one.
+pub fn Scale.key_on(self, pitches: [Pitch], string: Pitch) -> Size {
+  require @is_arrangement(pitches) and @strings.has(string)
+  claim result < pitches.size and pitches[result] == string
+
+  pitches.find(string) else panic("there are as many keys as strings, and no two share one")
+}
+
+pub proof fn every_string_has_a_key(scale: Scale, pitches: [Pitch]) {
+  require scale.is_arrangement(pitches)
+  claim every string in scale.strings { pitches.has(string) }
+
+  pigeonhole(pitches, pitch => pitch, scale.strings)
+}
+
 // The same arrangement with high and low exchanged.
 pub fn Scale.mirror(self, pitches: [Pitch]) -> Arrangement {
   require @is_arrangement(pitches)

@@ -1,0 +1,80 @@
+// Which pair is worth hearing next.
+import ./evidence { Pair }
+import ./notebook { Notebook }
+import ./scale { Arrangement, Scale }
+
+// Whether the notebook already knows this pair's interval, because it was heard, or follows from
+// others, or is all that's left.
+pub fn is_determined(notebook: Notebook, pair: Pair) -> Bool {
+  require pair.second < notebook.scale.size()
+  claim result == not could_sound_two_ways(notebook, pair)
+
+  one = notebook.alive.first() else return true
+  notebook.alive.all(other => pair.gap_in(other) == pair.gap_in(one))
+}
+
+spec fn could_sound_two_ways(notebook: Notebook, pair: Pair) -> Bool {
+  any one in notebook.alive {
+    any other in notebook.alive { pair.gap_in(one) != pair.gap_in(other) }
+  }
+}
+
+// The pair whose interval should rule out the most, or none if every interval is known.
+pub fn suggest(notebook: Notebook) -> Pair? {
+  claim if result is some(pair) {
+    pair.second < notebook.scale.size() and could_sound_two_ways(notebook, pair)
+  }
+
+  claim if result is none {
+    every pair: Pair {
+      if pair.second < notebook.scale.size() { not could_sound_two_ways(notebook, pair) }
+    }
+  }
+
+  // A hint is never wasted on a pair that the player has already pressed.
+  claim every heard in notebook.evidence.intervals { result != heard.pair }
+
+  open = evidence.all_pairs(notebook.scale.size()).filter(pair => not is_determined(notebook, pair))
+  open.min_by(pair => doubt_after(notebook, pair))
+}
+
+// A pair's answer sorts the living arrangements into groups, one for each interval. A group is
+// as likely as it's large, so the sum of the squares measures how many are expected to be left.
+fn doubt_after(notebook: Notebook, pair: Pair) -> Int {
+  var groups = List.filled(notebook.scale.top() + 1, 0)
+  for pitches in notebook.alive { groups[pair.gap_in(pitches)] += 1 }
+  groups.sum(size => size * size)
+}
+
+// When the hints run out, nothing is left to find but the direction.
+pub proof fn no_hint_leaves_only_twins(notebook: Notebook, one: Arrangement, other: Arrangement) {
+  require suggest(notebook) is none
+  require notebook.alive.has(one) and notebook.alive.has(other)
+  claim other == one or other == notebook.scale.mirror(one)
+
+  prove every a in 0..one.size {
+    every b in 0..a { (one[a] - one[b]).abs() == (other[a] - other[b]).abs() }
+  } by {
+    prove not could_sound_two_ways(notebook, Pair { first: b, second: a })
+  }
+
+  same_gaps_make_twins(notebook.scale, one, other)
+}
+
+proof fn same_gaps_make_twins(strings: Scale, one: Arrangement, other: Arrangement) {
+  require strings.is_arrangement(one) and strings.is_arrangement(other)
+  require every a in 0..one.size {
+    every b in 0..a { (one[a] - one[b]).abs() == (other[a] - other[b]).abs() }
+  }
+
+  claim other == one or other == strings.mirror(one)
+
+  // The keys at the ends are as far apart as keys can be, so they're at the ends in both. Every
+  // other key is then fixed by its distance from the lowest.
+  scale.every_string_has_a_key(strings, one)
+  lowest = strings.key_on(one, 0)
+  highest = strings.key_on(one, strings.top())
+  prove (other[lowest] - other[highest]).abs() == strings.top()
+  prove other[lowest] == 0 or other[lowest] == strings.top()
+  prove every key in 0..one.size { (other[key] - other[lowest]).abs() == one[key] }
+}
