@@ -1,4 +1,6 @@
 import ./evidence { Interval, Pair, SingleNote }
+import ./hints
+import ./pianos { Piano }
 
 const four = Scale { strings: [0, 2, 4, 6] }
 
@@ -24,4 +26,29 @@ test "hearing every pair still leaves two, and the final note leaves one" {
 
   settled = Notebook(four, Evidence { intervals, final_note: SingleNote { key: 0, pitch: 4 } })
   expect settled.alive == [[4, 0, 6, 2]] and settled.one_of_each_twin() == [[4, 0, 6, 2]]
+}
+
+// Follows the hints through every answer that the piano could give. Each notebook is narrowed from
+// the one before, since making thousands of them afresh would take too long.
+fn most_hints_needed(notebook: Notebook) -> Int {
+  pair = hints.suggest(notebook) else return 0
+  var most = 0
+  for steps in Set.of(notebook.alive.map(pitches => pair.gap_in(pitches))) {
+    interval = Interval { pair, steps }
+    narrowed = Notebook {
+      scale: notebook.scale,
+      evidence: Evidence { intervals: notebook.evidence.intervals + [interval] },
+      alive: notebook.alive.filter(pitches => interval.fits(pitches)),
+    }
+
+    most = max(most, most_hints_needed(narrowed))
+  }
+
+  most + 1
+}
+
+test "par is the most that following the hints can take" {
+  set_time_limit(120s)
+  piano = each(Piano.all)
+  expect most_hints_needed(Notebook(piano.scale, Evidence {})) == piano.par
 }
