@@ -1,0 +1,142 @@
+// One round: the piano's secret wiring, what the player has asked of it, and their line.
+import json { Json }
+import random
+import ./evidence { Evidence, Interval, Pair, SingleNote }
+import ./notebook
+import ./pianos { Piano }
+import ./scale { Arrangement }
+
+// A pair that has been pressed, and the player's own guess at its interval.
+pub data Entry { pair: Pair, guess: Int? = none }
+pub Entry is Json
+
+// After the final note, the line can only be turned round. The key is the one that sounded.
+pub type Stage = listening | turning(key: Size) | finished(key: Size)
+pub Stage is Json
+
+pub type Game {
+  pub readonly piano: Piano,
+  // No other file can read this, so the page learns of it only through the methods below.
+  wiring: Arrangement,
+  pub readonly line: Arrangement,
+  pub readonly entries: List<Entry> = [],
+  pub readonly stage: Stage = :listening,
+}
+  // Each key owns a different string, both in the piano and on the player's line.
+  claim @piano.scale.is_arrangement(@wiring) and @piano.scale.is_arrangement(@line)
+  claim every entry in @entries { entry.pair.second < @wiring.size }
+  // The middle string is the same from either end, so it's never the final note.
+  claim if @stage is :turning(key) | :finished(key) {
+    key < @wiring.size and @wiring[key] * 2 != @piano.scale.top()
+  }
+
+pub Game is Json
+
+// The line starts in the keyboard's order, so the wiring is never that or its mirror image.
+pub fn Game.new(piano: Piano, seed: Int) -> Game {
+  claim result.piano == piano and result.entries.is_empty() and result.stage == :listening
+
+  line = piano.scale.strings
+  flipped = piano.scale.mirror(line)
+  wirings = piano.scale.arrangements().filter(pitches => pitches != line and pitches != flipped)
+  var rng = random.new(seed)
+  wiring = wirings[rng.below(wirings.size)]
+  Game { piano, wiring, line }
+}
+
+pub fn Game.final_key(self) -> Size? {
+  match @stage {
+    :listening => none
+    :turning(key) | :finished(key) => key
+  }
+}
+
+pub fn Game.revealed_wiring(self) -> Arrangement? {
+  claim result == if @stage is :finished(_) { some(@wiring) } else { none }
+
+  if @stage is :finished(_) { @wiring } else { none }
+}
+
+// All that the piano has given away so far.
+pub fn Game.evidence(self) -> Evidence {
+  claim result.intervals.size == @entries.size
+  claim every at, interval in result.intervals {
+    pair = @entries[at].pair
+    interval.pair == pair and interval.steps == (@wiring[pair.first] - @wiring[pair.second]).abs()
+  }
+
+  claim result.final_note == @final_key().map(key => SingleNote { key, pitch: @wiring[key] })
+  claim result.fits(@wiring)
+
+  Evidence {
+    intervals: @entries.map(entry => Interval {
+      pair: entry.pair,
+      steps: entry.pair.gap_in(@wiring),
+    }),
+    final_note: @final_key().map(key => SingleNote { key, pitch: @wiring[key] }),
+  }
+}
+
+pub fn Game.has_heard(self, pair: Pair) -> Bool { @entries.any(entry => entry.pair == pair) }
+
+// A pair is written down once, however often it's pressed, and only before the final note.
+pub fn Game.press(edit self, pair: Pair) {
+  spec is_new =
+    old @stage == :listening and pair.second < old @line.size and not old @has_heard(pair)
+  claim @entries == if is_new { old @entries + [Entry { pair }] } else { old @entries }
+  claim identical(self, Game { ..old self, entries: @entries })
+
+  if @stage == :listening and pair.second < @line.size and not @has_heard(pair) {
+    @entries.push(Entry { pair })
+  }
+}
+
+pub fn Game.pencil_in(edit self, pair: Pair, guess: Int) {
+  claim identical(self, Game { ..old self, entries: @entries })
+
+  at = @entries.find_where(entry => entry.pair == pair) else return
+  @entries[at].guess = guess
+}
+
+// Two keys change places on the line.
+pub fn Game.swap(edit self, pair: Pair) {
+  claim identical(self, Game { ..old self, line: @line })
+  claim if old @stage != :listening { @line == old @line }
+
+  if @stage == :listening and pair.second < @line.size { @line.swap(pair.first, pair.second) }
+}
+
+pub fn Game.flip(edit self) {
+  claim identical(self, Game { ..old self, line: @line })
+  claim @line == if @stage is :finished(_) { old @line } else { @piano.scale.mirror(old @line) }
+
+  if @stage is not :finished(_) { @line = @piano.scale.mirror(@line) }
+}
+
+// The piano gives up one note: that of the key at the line's low end, or else the one at its high
+// end, if the first would settle nothing.
+pub fn Game.take_final_note(edit self) {
+  claim identical(self, Game { ..old self, stage: @stage })
+  claim if old @stage == :listening { @stage is :turning(_) } else { @stage == old @stage }
+
+  if @stage != :listening { return }
+  top = @piano.scale.top()
+  low_key = @piano.scale.key_on(@line, 0)
+  is_middle = @wiring[low_key] * 2 == top
+  @stage = :turning(if is_middle { @piano.scale.key_on(@line, top) } else { low_key })
+}
+
+pub fn Game.finish(edit self) {
+  claim identical(self, Game { ..old self, stage: @stage })
+  claim @final_key() == old @final_key()
+
+  if @stage is :turning(key) { @stage = :finished(key) }
+}
+
+// Whatever the player has done, the notebook still has the truth. Until the final note it has the
+// truth's mirror image too, and afterward it hasn't.
+pub proof fn final_note_settles_the_direction(game: Game) {
+  spec alive = notebook.Notebook(game.piano.scale, game.evidence()).alive
+  claim alive.has(game.wiring)
+  claim alive.has(game.piano.scale.mirror(game.wiring)) == (game.stage == :listening)
+}
