@@ -8,7 +8,7 @@ pub port Speaker {
   play(strikes: [Strike])
 }
 
-pub type WebAudio {}
+pub data WebAudio {}
 
 pub WebAudio is Speaker {
   fn play(self, strikes: [Strike]) { sound(strikes) }

@@ -1,0 +1,35 @@
+import json
+import test_tabs { BrowserTab, open_blank_tab }
+import ./rules/game { wired }
+import ./rules/phrases { Strike }
+import ./rules/pianos { Piano }
+import ./rules/progress { Progress, Round }
+import ./rules/scale { Arrangement }
+import ./sound/speaker { Speaker }
+
+// Keeps the notes of each phrase that the page plays.
+pub shared type Listener { pub heard: List<List<Int>> = [] }
+
+pub Listener is Speaker {
+  fn play(edit self, strikes: [Strike]) {
+    if not strikes.is_empty() { @heard.push(strikes.map(strike => strike.note)) }
+  }
+}
+
+pub fn open_piano(piano: Piano, wiring: Arrangement, shows_steps: Bool = true) -> BrowserTab {
+  tab = open_blank_tab()
+  saved = Progress { round: Round { game: wired(piano, wiring) }, shows_steps }
+  tab.store(:local, "scrambled-piano", json.encode(saved))
+  tab.visit("/")
+  tab
+}
+
+// Most tests use this wiring. From low to high, its keys are Moon, Drop, Sun and Leaf.
+pub fn open_toy(shows_steps: Bool = true) -> BrowserTab {
+  open_piano(:toy, [4, 0, 6, 2], shows_steps: shows_steps)
+}
+
+pub fn press_pair(tab: BrowserTab, one: Str, other: Str) {
+  tab.click(one)
+  tab.click(other)
+}

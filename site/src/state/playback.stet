@@ -1,0 +1,21 @@
+// What's sounding now. Only one thing sounds at a time, and the page lights up the keys that it's
+// played on.
+import ../rules/evidence { Interval }
+import ../rules/phrases { Strike }
+import ../sound/speaker { Speaker }
+
+pub var keys_down: List<Size> = []
+
+// Both keys stay down for the whole phrase, since taking turns would show which is the lower.
+pub fn play_interval(interval: Interval) {
+  play(phrases.interval(interval.steps), [interval.pair.first, interval.pair.second])
+}
+
+action play(strikes: List<Strike>, keys: List<Size>) {
+  restart if running
+
+  Speaker.play(strikes)
+  @keys_down = keys
+  await sleep(strikes.map(strike => strike.at + strike.held).max() else 0s)
+  @keys_down = []
+}

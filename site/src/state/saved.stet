@@ -1,0 +1,21 @@
+// The player's progress, which the browser keeps, and all that follows from it.
+import storage
+import ../rules/game { Game }
+import ../rules/progress { Progress, Round }
+
+var first_visit = Progress { round: Round { game: Game(:toy, new_seed()) } }
+live slot = storage.slot("scrambled-piano", @first_visit)
+
+pub live progress = @slot.value
+pub live game = @progress.round.game
+pub live piano = @game.piano
+pub live evidence = @game.evidence()
+
+pub fn new_seed() -> Int { Random.below(1_000_000_000) }
+
+pub fn change(make_change: pure fn(edit Progress)) {
+  @slot.change(it => {
+    make_change(edit it)
+    it.take_stock()
+  })
+}

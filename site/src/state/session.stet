@@ -1,0 +1,32 @@
+// What the player is in the middle of, and the things that they can do.
+import ../rules/evidence { Interval, Pair }
+import ./playback
+import ./saved
+
+// A key that has been pressed, and is waiting for a second.
+pub var held_key: Size? = none
+var last_pair: Pair? = none
+
+// The interval that's on the music desk.
+pub live current: Interval? = interval_of(@last_pair) else saved.evidence.intervals.last()
+
+fn interval_of(pair: Pair?) -> Interval? {
+  saved.evidence.intervals.first_where(interval => interval.pair == pair)
+}
+
+pub fn press_key(key: Size) {
+  match @held_key {
+    none => @held_key = key
+    some(held) if held == key => @held_key = none
+    some(held) => hear(Pair.of_keys(held, key))
+  }
+}
+
+pub fn hear(pair: Pair) {
+  @held_key = none
+  @last_pair = pair
+  saved.change(it => it.round.game.press(pair))
+  if interval_of(pair) is some(interval) { playback.play_interval(interval) }
+}
+
+pub fn show_steps(is_on: Bool) { saved.change(it => it.shows_steps = is_on) }

@@ -1,0 +1,30 @@
+/* The height is fixed for every message, so that the keys never move under a finger. */
+.desk {
+  --disc: 2rem;
+  display: flex;
+  flex-direction: column;
+  align-items: center;
+  justify-content: center;
+  gap: 0.5rem;
+  width: min(100%, 40rem);
+  min-height: 9.25rem;
+  margin-inline: auto;
+  padding: 0.6rem 1.25rem;
+  border-radius: 4px 4px 0 0;
+  box-shadow: 0 0 24px #0009;
+  text-align: center;
+}
+
+h2 {
+  display: flex;
+  flex-wrap: wrap;
+  align-items: center;
+  justify-content: center;
+  gap: 0.25rem 0.6rem;
+  font-size: 1.55rem;
+  line-height: 1.15;
+}
+
+h2 button { font-family: var(--font-sans) }
+p { max-width: 34rem; color: var(--pencil); line-height: 1.35; text-wrap: balance }
+strong { color: var(--ink); font: 600 1.55rem var(--font-heading) }

@@ -1,0 +1,49 @@
+// The sheet on the music desk, which says what has just happened and what to do next.
+import icons { Icon }
+import ../rules/evidence { Interval }
+import ../state/saved
+import ../state/session
+import ./badge { Badge, PairBadges }
+import ./words
+
+pub view Desk() {
+  <div class="desk paper light" aria-live="polite">
+    if session.held_key is some(key) {
+      <Waiting held={key}/>
+    } else if session.current is some(interval) {
+      <Heard interval={interval}/>
+    } else {
+      <Welcome/>
+    }
+  </div>
+}
+
+view Welcome() {
+  <h2>"Press any two keys"</h2>
+  <p>
+    "They're wired to the wrong strings, and won't play alone. A pair sounds only the gap between "
+    "its notes, always from the same bass note."
+  </p>
+}
+
+view Waiting(held: Size) {
+  <h2><Badge of={held}/>"{words.key_name(held)} won't play alone"</h2>
+  <p>"Press a second key to hear how far apart they are."</p>
+}
+
+view Heard(interval: Interval) {
+  <h2>
+    <PairBadges pair={interval.pair}/>
+    {words.pair_name(interval.pair)}
+    <button class="small" on.click={session.hear(interval.pair)}>
+      <Icon name={icons.volume_2}/>
+      "Hear it again"
+    </button>
+  </h2>
+  if saved.progress.shows_steps {
+    <p>
+      <strong>"{words.steps(interval.steps)} apart"</strong>
+      ", {words.interval_name(interval.steps)}"
+    </p>
+  }
+}

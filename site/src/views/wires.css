@@ -1,0 +1,23 @@
+.inside {
+  position: relative;
+  height: 6.25rem;
+  background: radial-gradient(60% 120% at 50% 50%, #2b1c12, #0e0907);
+  box-shadow: inset 0 6px 14px #000;
+}
+
+.wires { display: block; width: 100%; height: 100% }
+path { fill: none; stroke-width: 2; vector-effect: non-scaling-stroke; transition: stroke-width 0.15s }
+.pin { stroke: var(--brass); stroke-width: 12 }
+.upper { stroke: #a07d3c }
+.lower { stroke: var(--key) }
+.live .lower { stroke-width: 5 }
+
+.knot { position: absolute; inset: 0; height: 100%; margin: auto }
+ellipse { fill: none; stroke: color-mix(in srgb, var(--key) 70%, #6b4d22); stroke-width: 1.6 }
+.shadow { fill: #1d130c; stroke: none }
+.shaking { animation: shake 0.14s infinite alternate }
+
+@keyframes shake {
+  from { transform: rotate(-1.5deg) }
+  to { transform: rotate(1.5deg) scale(1.03) }
+}

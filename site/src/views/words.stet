@@ -1,0 +1,29 @@
+// The names that the page gives to keys and intervals.
+import ../rules/evidence { Pair }
+
+// Letters would look like notes and numbers like steps, so the keys are named after pictures.
+const key_names: List<Text> = ["Sun", "Moon", "Leaf", "Drop", "Heart", "Bell", "Fish", "Crown"]
+
+pub fn key_name(key: Int) -> Str { key_names[key] }
+
+pub fn pair_name(pair: Pair) -> Text { "{key_name(pair.first)} and {key_name(pair.second)}" }
+
+pub fn steps(count: Int) -> Text { count.with_noun("step", "steps") }
+
+pub table interval_name(count: Int) -> Str {
+  1    => "a minor second"
+  2    => "a major second"
+  3    => "a minor third"
+  4    => "a major third"
+  5    => "a perfect fourth"
+  6    => "a tritone"
+  7    => "a perfect fifth"
+  8    => "a minor sixth"
+  9    => "a major sixth"
+  10   => "a minor seventh"
+  11   => "a major seventh"
+  12   => "an octave"
+  13   => "a minor ninth"
+  14   => "a major ninth"
+  else => "wider than a ninth"
+}
