@@ -5,6 +5,7 @@ import ./state/saved
 import ./state/session
 import ./views/desk { Desk }
 import ./views/keyboard { Keyboard }
+import ./views/line { Line }
 import ./views/wires { Wires }
 
 with Speaker = WebAudio {}
@@ -29,6 +30,7 @@ view Page() {
         <Wires/>
         <Keyboard/>
       </section>
+      <Line/>
     </main>
   </div>
 }

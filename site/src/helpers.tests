@@ -1,5 +1,5 @@
 import json
-import test_tabs { BrowserTab, open_blank_tab }
+import test_tabs { BrowserTab, css, open_blank_tab }
 import ./rules/game { wired }
 import ./rules/phrases { Strike }
 import ./rules/pianos { Piano }
@@ -32,4 +32,18 @@ pub fn open_toy(shows_steps: Bool = true) -> BrowserTab {
 pub fn press_pair(tab: BrowserTab, one: Str, other: Str) {
   tab.click(one)
   tab.click(other)
+}
+
+pub fn tile(name: Str) -> Text { css(".tile[aria-label^={name}]") }
+
+pub fn swap(tab: BrowserTab, one: Str, other: Str) {
+  tab.click(tile(one))
+  tab.click(tile(other))
+}
+
+// The keys on the line from low to high, by the step that each says it's at.
+pub fn line(tab: BrowserTab) -> Text {
+  var names = List<Text>()
+  for step in 0..=14 { names.append(tab.texts(css(".tile[aria-label$=' {step}']"))) }
+  names.join(" ")
 }

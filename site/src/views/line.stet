@@ -1,0 +1,45 @@
+// The line on which the player arranges the keys.
+import icons { Icon }
+import ../rules/ruler
+import ../state/arranging
+import ../state/saved
+import ./tiles { Tiles }
+import ./words
+
+pub view Line() {
+  <section class="bench" aria-label="Your line">
+    <div class="heading">
+      <h2>"Your line"</h2>
+      <p>{instruction()}</p>
+      <button on.click={arranging.flip()}><Icon name={icons.arrow_left_right}/>"Flip"</button>
+    </div>
+    <Tiles/>
+    <Ruler/>
+  </section>
+}
+
+fn instruction() -> Text {
+  if arranging.picked is some(key) {
+    return "Now pick the key that {words.key_name(key)} swaps with."
+  }
+
+  "Drag a key onto another, or pick two, to swap them."
+}
+
+view Ruler() {
+  live scale = saved.piano.scale
+
+  <div class="ruler" aria-hidden="true">
+    for pitch in 0..=@scale.top() {
+      has_string = @scale.strings.any(string => string == pitch)
+      <span class="tick" class.string={has_string} style.left="{ruler.position(@scale, pitch)}%">
+        if has_string { "{pitch}" }
+      </span>
+    }
+  </div>
+  <div class="ends">
+    <span>"← low"</span>
+    <span>"steps above the lowest string"</span>
+    <span>"high →"</span>
+  </div>
+}
