@@ -32,6 +32,16 @@ pub fn Scale.size(self) -> Size { @strings.size }
 
 pub fn Scale.top(self) -> Pitch { @strings[@strings.size - 1] }
 
+// Every distance that there is between two strings, from the narrowest.
+pub fn Scale.gaps(self) -> List<Int> {
+  var gaps = List<Int>()
+  for steps in 1..=@top() {
+    if @strings.any(low => @strings.any(high => high - low == steps)) { gaps.push(steps) }
+  }
+
+  gaps
+}
+
 // Whether each of these keys has a string, and no two have the same one.
 pub fn Scale.has_room_for(self, pitches: [Pitch]) -> Bool {
   pitches.all(pitch => @strings.has(pitch)) and are_different(pitches)

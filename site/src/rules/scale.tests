@@ -2,6 +2,7 @@ const three = Scale { strings: [0, 2, 4] }
 
 expect three.arrangements() == [[0, 2, 4], [0, 4, 2], [2, 0, 4], [2, 4, 0], [4, 0, 2], [4, 2, 0]]
 expect Scale { strings: [0, 3, 5, 7, 10] }.mirror([3, 10, 5, 0, 7]) == [7, 0, 5, 10, 3]
+expect Scale { strings: [0, 3, 5, 7, 10] }.gaps() == [2, 3, 4, 5, 7, 10]
 
 test "an arrangement gives every key a string of its own" {
   expect three.is_arrangement([4, 0, 2])

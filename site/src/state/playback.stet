@@ -11,6 +11,9 @@ pub fn play_interval(interval: Interval) {
   play(phrases.interval(interval.steps), [interval.pair.first, interval.pair.second])
 }
 
+// An interval for comparison, which comes from no keys.
+pub fn play_example(steps: Int) { play(phrases.interval(steps), []) }
+
 action play(strikes: List<Strike>, keys: List<Size>) {
   restart if running
 

@@ -2,6 +2,7 @@
 import storage
 import ../rules/game { Game }
 import ../rules/progress { Progress, Round }
+import ../rules/readings { of_game }
 
 var first_visit = Progress { round: Round { game: Game(:toy, new_seed()) } }
 live slot = storage.slot("scrambled-piano", @first_visit)
@@ -10,6 +11,7 @@ pub live progress = @slot.value
 pub live game = @progress.round.game
 pub live piano = @game.piano
 pub live evidence = @game.evidence()
+pub live readings = of_game(@game, @progress.shows_steps)
 
 pub fn new_seed() -> Int { Random.below(1_000_000_000) }
 

@@ -29,4 +29,9 @@ pub fn hear(pair: Pair) {
   if interval_of(pair) is some(interval) { playback.play_interval(interval) }
 }
 
+pub fn guess(pair: Pair, steps: Int) {
+  saved.change(it => it.round.game.pencil_in(pair, steps))
+  playback.play_example(steps)
+}
+
 pub fn show_steps(is_on: Bool) { saved.change(it => it.shows_steps = is_on) }

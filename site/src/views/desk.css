@@ -28,3 +28,7 @@ h2 {
 h2 button { font-family: var(--font-sans) }
 p { max-width: 34rem; color: var(--pencil); line-height: 1.35; text-wrap: balance }
 strong { color: var(--ink); font: 600 1.55rem var(--font-heading) }
+
+.guesses { display: flex; flex-wrap: wrap; justify-content: center; gap: 4px }
+.guesses button { width: 2.6rem; padding: 0; font: 600 1.15rem var(--font-heading) }
+.guesses [aria-pressed="true"] { color: var(--ivory); background: var(--ink) }

@@ -1,6 +1,6 @@
 // The sheet on the music desk, which says what has just happened and what to do next.
 import icons { Icon }
-import ../rules/evidence { Interval }
+import ../rules/evidence { Interval, Pair }
 import ../state/saved
 import ../state/session
 import ./badge { Badge, PairBadges }
@@ -45,5 +45,24 @@ view Heard(interval: Interval) {
       <strong>"{words.steps(interval.steps)} apart"</strong>
       ", {words.interval_name(interval.steps)}"
     </p>
+  } else {
+    <Guesses pair={interval.pair}/>
   }
+}
+
+view Guesses(pair: Pair) {
+  live guess = saved.game.entries.first_where(entry => entry.pair == pair)?.guess
+
+  <div class="guesses" role="group" aria-label="Your guess">
+    for steps in saved.piano.scale.gaps() {
+      <button
+        aria-label={words.steps(steps)}
+        aria-pressed={@guess == steps}
+        on.click={session.guess(pair, steps)}
+      >
+        "{steps}"
+      </button>
+    }
+  </div>
+  <p>"How many steps was that? Try a number to hear it and pencil it in."</p>
 }

@@ -1,4 +1,5 @@
 .bench {
+  --above-line: 6.75rem;
   grid-area: line;
   align-self: start;
   padding: 0.75rem 1.1rem 0.5rem;

@@ -3,6 +3,7 @@ import icons { Icon }
 import ../rules/ruler
 import ../state/arranging
 import ../state/saved
+import ./arcs { Arcs }
 import ./tiles { Tiles }
 import ./words
 
@@ -13,6 +14,7 @@ pub view Line() {
       <p>{instruction()}</p>
       <button on.click={arranging.flip()}><Icon name={icons.arrow_left_right}/>"Flip"</button>
     </div>
+    <Arcs/>
     <Tiles/>
     <Ruler/>
   </section>

@@ -1,0 +1,34 @@
+// An arc over the line for each pair that has been heard, which shows whether the line agrees.
+import ../rules/readings { Reading }
+import ../rules/ruler
+import ../state/saved
+import ../state/session
+
+pub view Arcs() {
+  <div class="arcs" aria-hidden="true">
+    if saved.readings.is_empty() { <p>"Each pair that you hear will be joined by an arc."</p> }
+    for reading in saved.readings key reading.pair { <Arc reading={reading}/> }
+  </div>
+}
+
+view Arc(reading: Reading) {
+  scale = saved.piano.scale
+  low = min(saved.game.line[reading.pair.first], saved.game.line[reading.pair.second])
+  fit = reading.match_with_line()
+
+  <div
+    class="arc {fit.name}"
+    class.current={session.current?.pair == reading.pair}
+    style.left="{ruler.position(scale, low)}%"
+    style.width="{F64(reading.on_line) * ruler.step_width(scale)}%"
+    style.height="{16 + 72 * reading.on_line / scale.top()}%"
+  >
+    <span>
+      match reading.steps {
+        none => "?"
+        some(steps) if fit == :agrees => "{steps} ✓"
+        some(steps) => "needs {steps}"
+      }
+    </span>
+  </div>
+}
