@@ -24,6 +24,7 @@ body {
 }
 
 h1, h2, h3 { margin: 0; font-family: var(--font-heading); font-weight: 600; letter-spacing: 0 }
+p { margin: 0 }
 
 /* Each key keeps one color wherever it's drawn. */
 .key-0 { --key: #f5b731 }

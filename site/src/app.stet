@@ -6,6 +6,7 @@ import ./state/session
 import ./views/desk { Desk }
 import ./views/keyboard { Keyboard }
 import ./views/line { Line }
+import ./views/notebook { NotebookPage }
 import ./views/wires { Wires }
 
 with Speaker = WebAudio {}
@@ -31,6 +32,7 @@ view Page() {
         <Keyboard/>
       </section>
       <Line/>
+      <NotebookPage/>
     </main>
   </div>
 }

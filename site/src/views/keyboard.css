@@ -54,3 +54,9 @@
   box-shadow: inset 0 -2px #b5a88b, inset 4px 0 6px -3px #0006, inset -4px 0 6px -3px #0006;
   transform: scaleY(1.03);
 }
+
+.hinted :global(.disc) { outline: 3px solid var(--ink); outline-offset: 2px; animation: beckon 0.7s infinite alternate }
+
+@keyframes beckon {
+  to { translate: 0 -4px }
+}

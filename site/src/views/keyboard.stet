@@ -1,3 +1,4 @@
+import ../state/advice
 import ../state/playback
 import ../state/saved
 import ../state/session
@@ -10,6 +11,7 @@ pub view Keyboard() {
       <button
         class="plain piano-key key-{key}"
         class.down={session.held_key == key or playback.keys_down.has(key)}
+        class.hinted={advice.hint?.has(key) else false}
         aria-pressed={session.held_key == key}
         on.click={session.press_key(key)}
       >

@@ -1,0 +1,26 @@
+// The notebook, and the two kinds of help that it gives.
+import ../rules/evidence { Evidence, Pair }
+import ../rules/hints
+import ../rules/notebook { Notebook }
+import ./saved
+
+pub live notebook = Notebook(saved.piano.scale, saved.evidence)
+pub live has_only_twins = @notebook.alive.size <= 2
+
+// The hint itself isn't kept, so it can't go stale. It's worked out from the notebook as it is now,
+// for as long as nothing new has been heard.
+var asked_after: Evidence? = none
+pub live hint: Pair? = if @asked_after == saved.evidence { hints.suggest(@notebook) } else { none }
+
+pub var is_peeking = false
+
+pub fn ask_for_hint() {
+  if saved.game.stage != :listening or @has_only_twins { return }
+  @asked_after = saved.evidence
+  saved.change(it => it.round.use(:hint))
+}
+
+pub fn toggle_peek() {
+  @is_peeking = not @is_peeking
+  saved.change(it => it.round.use(:peek))
+}

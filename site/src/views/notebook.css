@@ -1,0 +1,51 @@
+.notebook {
+  grid-area: notebook;
+  display: flex;
+  flex-direction: column;
+  padding: 1rem 1.1rem 1rem 1rem;
+  border-left: 0.6rem solid #7c2a25;
+  border-radius: 4px 10px 10px 4px;
+  box-shadow: inset 10px 0 10px -10px #0007, 0 14px 30px #0009;
+}
+
+h2 { font-size: 1.25rem; font-style: italic }
+h3 { font-size: 1.05rem }
+
+.heading {
+  display: flex;
+  align-items: baseline;
+  justify-content: space-between;
+  margin-top: 1rem;
+  padding-bottom: 0.25rem;
+  border-bottom: 1px solid var(--pencil);
+}
+
+.tally, .none-yet, .guess, .unknown, .hint p { color: var(--pencil) }
+.none-yet { padding-top: 0.5rem; font: italic 1rem var(--font-heading) }
+ol { flex: 1; margin: 0; padding: 0; list-style: none }
+li { margin: 0; border-bottom: 1px solid #2e241b1f }
+
+.entry {
+  --disc: 1.4rem;
+  display: flex;
+  align-items: center;
+  gap: 0.45rem;
+  width: 100%;
+  min-height: 2.1rem;
+  padding: 0 0.25rem;
+  border-radius: 0;
+  font: 0.95rem var(--font-heading);
+  white-space: nowrap;
+  cursor: pointer;
+}
+
+.entry:hover, .current { background: #e2b45c38 }
+.pair { flex: 1; text-align: left }
+.count { font-weight: 600 }
+.guess { font-style: italic; font-weight: 400 }
+.verdict { display: flex }
+.agrees { color: var(--right) }
+.clashes { color: var(--wrong) }
+
+.hint { display: flex; align-items: center; gap: 0.7rem; padding-top: 0.9rem; line-height: 1.25 }
+.hint strong { color: var(--ink) }

@@ -1,0 +1,69 @@
+// The notebook's page: what's still possible, what has been heard, and a hint.
+import icons { Icon }
+import ../rules/readings { Reading }
+import ../state/advice
+import ../state/saved
+import ../state/session
+import ./badge { PairBadges }
+import ./twins { Twins }
+import ./words
+
+pub view NotebookPage() {
+  <aside class="notebook paper light" aria-label="Notebook">
+    <h2>"Notebook"</h2>
+    <Twins/>
+    <div class="heading">
+      <h3>"Pairs heard"</h3>
+      <span class="tally">"{saved.readings.size} · par is {saved.piano.par}"</span>
+    </div>
+    if saved.readings.is_empty() {
+      <p class="none-yet">"None yet. Hearing one again is free."</p>
+    }
+    <ol>
+      for reading in saved.readings key reading.pair { <li><Entry reading={reading}/></li> }
+    </ol>
+    if saved.game.stage == :listening { <Hint/> }
+  </aside>
+}
+
+view Entry(reading: Reading) {
+  <button
+    class="plain entry"
+    class.current={session.current?.pair == reading.pair}
+    on.click={session.hear(reading.pair)}
+  >
+    <PairBadges pair={reading.pair}/>
+    <span class="pair">{words.pair_name(reading.pair)}</span>
+    <span class="count" class.guess={reading.is_guess}>
+      match reading.steps {
+        none => "no guess"
+        some(steps) => "{words.steps(steps)}{if reading.is_guess { "?" } else { "" }}"
+      }
+    </span>
+    <span class="verdict {reading.match_with_line().name}">
+      match reading.match_with_line() {
+        :unknown => <Icon name={icons.volume_2}/>
+        :agrees => <Icon name={icons.check} role="img" aria-label="Your line agrees"/>
+        :clashes => <Icon name={icons.x} role="img" aria-label="Your line has {reading.on_line}"/>
+      }
+    </span>
+  </button>
+}
+
+view Hint() {
+  <div class="hint">
+    <button disabled={advice.has_only_twins} on.click={advice.ask_for_hint()}>
+      <Icon name={icons.lightbulb}/>
+      "Hint"
+    </button>
+    <p role="status">
+      if advice.hint is some(pair) {
+        "Try "
+        <strong>{words.pair_name(pair)}</strong>
+        "."
+      } else if advice.has_only_twins {
+        "No other pair can tell you more."
+      }
+    </p>
+  </div>
+}

@@ -1,0 +1,86 @@
+import test_tabs { BrowserTab, css }
+import ../helpers { Listener, open_piano, open_toy, press_pair, swap }
+import ../sound/speaker { Speaker }
+
+with test_tabs, Speaker = Listener {}
+
+fn alive(tab: BrowserTab) -> Text { tab.texts(css(".alive")).join("") }
+
+fn hint(tab: BrowserTab) -> Text { tab.texts(css(".hint p")).join("") }
+
+test "the notebook counts down to two mirror images, and no pair takes it further" {
+  tab = open_toy()
+  expect alive(tab) == "24 arrangements are possible They come in 12 mirror pairs."
+  expect tab.is_visible("and 9 more")
+  press_pair(tab, "Moon", "Leaf")
+  expect alive(tab) == "4 arrangements are possible They come in 2 mirror pairs."
+  press_pair(tab, "Sun", "Moon")
+  press_pair(tab, "Sun", "Drop")
+  expect alive(tab) == "2 arrangements are possible Each is the other's mirror image."
+}
+
+test "each pair is listed once, and can be heard again for free" {
+  tab = open_toy()
+  press_pair(tab, "Leaf", "Moon")
+  press_pair(tab, "Sun", "Drop")
+  tab.click(css(".entry", showing: "Moon and Leaf"))
+  expect tab.texts(css(".entry")) == ["Moon and Leaf 6 steps", "Sun and Drop 2 steps"]
+  expect tab.texts(css(".tally")) == ["2 · par is 4"] and Speaker.heard[2] == [55, 61, 55, 61]
+  expect tab.has_text(css(".desk h2"), "Moon and Leaf")
+
+  swap(tab, "Sun", "Moon")
+  expect tab.attribute(css("li:first-child .verdict svg"), "aria-label") == "Your line has 4"
+  swap(tab, "Leaf", "Drop")
+  expect tab.count(css(".verdict.agrees")) == 2
+}
+
+test "by ear, the list has only the player's guesses" {
+  tab = open_toy(shows_steps: false)
+  press_pair(tab, "Leaf", "Moon")
+  press_pair(tab, "Sun", "Drop")
+  tab.click("4 steps")
+  expect tab.texts(css(".entry")) == ["Moon and Leaf no guess", "Sun and Drop 4 steps?"]
+}
+
+test "peeking shows each arrangement beside its mirror image" {
+  tab = open_toy()
+  press_pair(tab, "Moon", "Leaf")
+  press_pair(tab, "Sun", "Moon")
+  expect tab.count(css(".strip .disc")) == 0
+  tab.click("Peek")
+  expect tab.count(css(".strip .disc")) == 8
+  expect tab.name_of(css(".strip:first-child")) == "Leaf, Sun, Drop, Moon"
+  expect tab.name_of(css(".strip:last-child")) == "Moon, Drop, Sun, Leaf"
+  tab.click("Hide")
+  expect tab.count(css(".strip .disc")) == 0
+}
+
+test "a hint marks two keys, and goes once something new is heard" {
+  tab = open_toy()
+  tab.click("Hint")
+  expect hint(tab) == "Try Sun and Moon." and tab.texts(css(".hinted")) == ["Sun", "Moon"]
+  press_pair(tab, "Moon", "Leaf")
+  expect hint(tab) == "" and tab.count(css(".hinted")) == 0
+}
+
+test "a hint skips a pair that's known without having been heard" {
+  // With Leaf and Drop at the ends, Sun and Moon can only be neighbors.
+  tab = open_piano(:toy, [2, 4, 6, 0])
+  press_pair(tab, "Leaf", "Drop")
+  tab.click("Hint")
+  expect hint(tab) == "Try Sun and Leaf."
+  press_pair(tab, "Sun", "Leaf")
+  expect tab.is_disabled("Hint") and hint(tab) == "No other pair can tell you more."
+}
+
+test "following the hints narrows the largest notebook to two, within par" {
+  tab = open_piano(:chapel, [9, 2, 12, 5, 0, 10, 3, 7])
+  expect alive(tab) == "40,320 arrangements are possible They come in 20,160 mirror pairs."
+  for _ in 0..7 {
+    if tab.is_disabled("Hint") { break }
+    tab.click("Hint")
+    for name in tab.texts(css(".hinted")) { tab.click(name) }
+  }
+
+  expect tab.texts(css(".alive strong")) == ["2"]
+}
