@@ -1,5 +1,6 @@
 // The Scrambled Piano. rules/ has the game, sound/ the synthesizer, state/ what the page remembers,
 // and views/ what it draws.
+import widgets/dialog
 import ./sound/speaker { Speaker, WebAudio }
 import ./state/saved
 import ./state/session
@@ -34,5 +35,6 @@ view Page() {
       <Line/>
       <NotebookPage/>
     </main>
+    <dialog.ConfirmDialog/>
   </div>
 }

@@ -47,3 +47,12 @@ pub fn line(tab: BrowserTab) -> Text {
   for step in 0..=14 { names.append(tab.texts(css(".tile[aria-label$=' {step}']"))) }
   names.join(" ")
 }
+
+// Hears enough of `open_toy`'s piano, and arranges its keys in the mirror image of the truth.
+pub fn solve_upside_down(tab: BrowserTab) {
+  press_pair(tab, "Moon", "Leaf")
+  press_pair(tab, "Sun", "Moon")
+  swap(tab, "Sun", "Leaf")
+  swap(tab, "Sun", "Moon")
+  swap(tab, "Drop", "Moon")
+}

@@ -2,6 +2,8 @@
 // played on.
 import ../rules/evidence { Interval }
 import ../rules/phrases { Strike }
+import ../rules/pianos { Piano }
+import ../rules/scale { Pitch }
 import ../sound/speaker { Speaker }
 
 pub var keys_down: List<Size> = []
@@ -13,6 +15,10 @@ pub fn play_interval(interval: Interval) {
 
 // An interval for comparison, which comes from no keys.
 pub fn play_example(steps: Int) { play(phrases.interval(steps), []) }
+
+pub fn play_note(piano: Piano, pitch: Pitch, keys: List<Size>) {
+  play(phrases.single_note(piano, pitch), keys)
+}
 
 action play(strikes: List<Strike>, keys: List<Size>) {
   restart if running

@@ -22,6 +22,8 @@ pub fn press_key(key: Size) {
   }
 }
 
+pub fn let_go() { @held_key = none }
+
 pub fn hear(pair: Pair) {
   @held_key = none
   @last_pair = pair

@@ -15,7 +15,8 @@
   text-align: center;
 }
 
-h2 {
+/* These also style the messages that other files put on the desk. */
+.desk :global(h2) {
   display: flex;
   flex-wrap: wrap;
   align-items: center;
@@ -25,10 +26,10 @@ h2 {
   line-height: 1.15;
 }
 
-h2 button { font-family: var(--font-sans) }
-p { max-width: 34rem; color: var(--pencil); line-height: 1.35; text-wrap: balance }
-strong { color: var(--ink); font: 600 1.55rem var(--font-heading) }
+.desk :global(h2 button) { font-family: var(--font-sans) }
+.desk :global(p) { max-width: 34rem; color: var(--pencil); line-height: 1.35; text-wrap: balance }
+.desk :global(strong) { color: var(--ink); font: 600 1.55rem var(--font-heading) }
 
-.guesses { display: flex; flex-wrap: wrap; justify-content: center; gap: 4px }
+.guesses, .desk :global(.choices) { display: flex; flex-wrap: wrap; justify-content: center; gap: 5px }
 .guesses button { width: 2.6rem; padding: 0; font: 600 1.15rem var(--font-heading) }
 .guesses [aria-pressed="true"] { color: var(--ivory); background: var(--ink) }

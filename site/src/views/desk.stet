@@ -4,11 +4,14 @@ import ../rules/evidence { Interval, Pair }
 import ../state/saved
 import ../state/session
 import ./badge { Badge, PairBadges }
+import ./final_note { FinalNote }
 import ./words
 
 pub view Desk() {
   <div class="desk paper light" aria-live="polite">
-    if session.held_key is some(key) {
+    if saved.evidence.final_note is some(note) {
+      <FinalNote note={note}/>
+    } else if session.held_key is some(key) {
       <Waiting held={key}/>
     } else if session.current is some(interval) {
       <Heard interval={interval}/>

@@ -42,6 +42,8 @@
   pointer-events: none;
 }
 
+.piano-key:disabled { opacity: 0.7; cursor: default }
+.piano-key.down:disabled { opacity: 1 }
 .piano-key:focus-visible { outline: 3px solid var(--ink); outline-offset: -7px }
 .name { font: 600 clamp(0.7rem, 3cqi, 1rem) var(--font-heading) }
 

@@ -13,6 +13,7 @@ pub view Keyboard() {
         class.down={session.held_key == key or playback.keys_down.has(key)}
         class.hinted={advice.hint?.has(key) else false}
         aria-pressed={session.held_key == key}
+        disabled={saved.game.stage is :turning(_)}
         on.click={session.press_key(key)}
       >
         <Badge of={key}/>

@@ -2,6 +2,7 @@
 import icons { Icon }
 import ../rules/ruler
 import ../state/arranging
+import ../state/ending
 import ../state/saved
 import ./arcs { Arcs }
 import ./tiles { Tiles }
@@ -13,6 +14,12 @@ pub view Line() {
       <h2>"Your line"</h2>
       <p>{instruction()}</p>
       <button on.click={arranging.flip()}><Icon name={icons.arrow_left_right}/>"Flip"</button>
+      if saved.game.stage == :listening {
+        <button class.primary={ending.is_ready} on.click={ending.take_final_note()}>
+          <Icon name={icons.music_2}/>
+          "Final note"
+        </button>
+      }
     </div>
     <Arcs/>
     <Tiles/>
@@ -21,10 +28,12 @@ pub view Line() {
 }
 
 fn instruction() -> Text {
+  if saved.game.stage is :turning(_) { return "Flip it if it's the wrong way round, and then play the tune." }
   if arranging.picked is some(key) {
     return "Now pick the key that {words.key_name(key)} swaps with."
   }
 
+  if ending.is_ready { return "Everything fits, but so does its mirror image. Take the final note." }
   "Drag a key onto another, or pick two, to swap them."
 }
 

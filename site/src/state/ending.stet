@@ -1,0 +1,47 @@
+// The end of a round: the final note, and then the tune.
+import widgets/dialog
+import ./advice
+import ./arranging
+import ./playback
+import ./saved
+import ./session
+
+// There's nothing more to hear, and the line agrees with all that the player has written down.
+pub live is_ready = advice.has_only_twins and @unmatched == 0
+live unmatched = saved.readings.count(reading => reading.match_with_line() != :agrees)
+
+pub action take_final_note() {
+  skip if running
+
+  asked_about = saved.game
+  if not @is_ready {
+    is_sure = await dialog.confirm(
+      "Take the final note now?",
+      detail: "{doubt()} After the final note, you can only flip your line.",
+      accept: "Take it anyway",
+      decline: "Keep listening",
+    )
+
+    // Another tab may have moved on while the question was open.
+    if not is_sure or saved.game != asked_about { return }
+  }
+
+  session.let_go()
+  arranging.put_down()
+  saved.change(it => it.round.game.take_final_note())
+  hear_final_note()
+}
+
+fn doubt() -> Text {
+  if advice.has_only_twins {
+    return "Your line isn't matched to {@unmatched.with_noun("pair", "pairs")} in the notebook."
+  }
+
+  count = advice.notebook.alive.size.with_commas()
+  "{count} arrangements are still possible, and one note only settles the direction."
+}
+
+pub fn hear_final_note() {
+  note = saved.evidence.final_note else return
+  playback.play_note(saved.piano, note.pitch, [note.key])
+}

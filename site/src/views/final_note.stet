@@ -1,0 +1,34 @@
+// What the music desk says between the final note and the tune.
+import icons { Icon }
+import ../rules/evidence { SingleNote }
+import ../state/ending
+import ../state/playback
+import ../state/saved
+import ./badge { Badge }
+import ./words
+
+pub view FinalNote(note: SingleNote) {
+  live on_line = saved.game.line[note.key]
+  live top = saved.piano.scale.top()
+  live line_says = if @on_line == 0 { "the low end" } else { "the high end" }
+
+  <h2>
+    <Badge of={note.key}/>
+    "{words.key_name(note.key)}, all alone"
+    <button class="small" on.click={ending.hear_final_note()}>
+      <Icon name={icons.volume_2}/>
+      "Hear it again"
+    </button>
+  </h2>
+  if saved.progress.shows_steps {
+    <p>
+      "That's " <strong>"step {note.pitch}"</strong> ", and your line has it at step {@on_line}."
+    </p>
+  } else {
+    <p>"Your line has it at {@line_says}. Does it belong there? Compare it with:"</p>
+    <div class="choices">
+      <button on.click={playback.play_note(saved.piano, 0, [])}>"The lowest string"</button>
+      <button on.click={playback.play_note(saved.piano, @top, [])}>"The highest string"</button>
+    </div>
+  }
+}
