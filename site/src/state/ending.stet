@@ -1,5 +1,6 @@
 // The end of a round: the final note, and then the tune.
 import widgets/dialog
+import ../rules/recital
 import ./advice
 import ./arranging
 import ./playback
@@ -9,6 +10,10 @@ import ./session
 // There's nothing more to hear, and the line agrees with all that the player has written down.
 pub live is_ready = advice.has_only_twins and @unmatched == 0
 live unmatched = saved.readings.count(reading => reading.match_with_line() != :agrees)
+
+// These two are none until the wiring has been revealed.
+pub live verdict = saved.wiring.map(wiring => recital.judge(saved.piano, saved.game.line, wiring))
+pub live notes = saved.wiring.map(wiring => recital.perform(saved.piano, saved.game.line, wiring))
 
 pub action take_final_note() {
   skip if running
@@ -44,4 +49,18 @@ fn doubt() -> Text {
 pub fn hear_final_note() {
   note = saved.evidence.final_note else return
   playback.play_note(saved.piano, note.pitch, [note.key])
+}
+
+pub fn finish() {
+  saved.change(it => it.round.game.finish())
+  hear_tune()
+}
+
+pub fn hear_tune() {
+  if @notes is some(notes) { playback.play_tune(saved.piano, notes) }
+}
+
+pub fn hear_tune_as_written() {
+  wiring = saved.wiring else return
+  playback.play_tune(saved.piano, recital.perform(saved.piano, wiring, wiring))
 }

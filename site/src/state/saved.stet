@@ -11,7 +11,8 @@ pub live progress = @slot.value
 pub live game = @progress.round.game
 pub live piano = @game.piano
 pub live evidence = @game.evidence()
-pub live readings = of_game(@game, @progress.shows_steps)
+pub live wiring = @game.revealed_wiring()
+pub live readings = of_game(@game, @progress.shows_steps or @wiring is not none)
 
 pub fn new_seed() -> Int { Random.below(1_000_000_000) }
 

@@ -15,6 +15,9 @@ fn interval_of(pair: Pair?) -> Interval? {
 }
 
 pub fn press_key(key: Size) {
+  // Once the round is over there's nothing to hide, and the keys can be played for fun.
+  if saved.wiring is some(wiring) { return playback.play_note(saved.piano, wiring[key], [key]) }
+  if saved.game.stage != :listening { return }
   match @held_key {
     none => @held_key = key
     some(held) if held == key => @held_key = none

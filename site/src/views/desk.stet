@@ -1,15 +1,19 @@
 // The sheet on the music desk, which says what has just happened and what to do next.
 import icons { Icon }
 import ../rules/evidence { Interval, Pair }
+import ../state/ending
 import ../state/saved
 import ../state/session
 import ./badge { Badge, PairBadges }
 import ./final_note { FinalNote }
+import ./verdict { Outcome }
 import ./words
 
 pub view Desk() {
   <div class="desk paper light" aria-live="polite">
-    if saved.evidence.final_note is some(note) {
+    if ending.verdict is some(verdict) {
+      <Outcome verdict={verdict}/>
+    } else if saved.evidence.final_note is some(note) {
       <FinalNote note={note}/>
     } else if session.held_key is some(key) {
       <Waiting held={key}/>

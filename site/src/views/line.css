@@ -8,7 +8,7 @@
   box-shadow: inset 0 0 0 1px #ffffff12;
 }
 
-.heading { display: flex; flex-wrap: wrap; align-items: center; gap: 0.25rem 0.6rem }
+.heading { display: flex; flex-wrap: wrap; align-items: center; gap: 0.25rem 0.6rem; min-height: 2rem }
 h2 { font-size: 1.25rem }
 p { flex: 1; color: var(--faded); line-height: 1.25 }
 

@@ -5,6 +5,7 @@ import ../state/arranging
 import ../state/ending
 import ../state/saved
 import ./arcs { Arcs }
+import ./roll { Roll }
 import ./tiles { Tiles }
 import ./words
 
@@ -13,28 +14,35 @@ pub view Line() {
     <div class="heading">
       <h2>"Your line"</h2>
       <p>{instruction()}</p>
-      <button on.click={arranging.flip()}><Icon name={icons.arrow_left_right}/>"Flip"</button>
-      if saved.game.stage == :listening {
-        <button class.primary={ending.is_ready} on.click={ending.take_final_note()}>
-          <Icon name={icons.music_2}/>
-          "Final note"
-        </button>
-      }
+      if saved.wiring is none { <Buttons/> }
     </div>
-    <Arcs/>
+    if ending.notes is some(notes) { <Roll notes={notes}/> } else { <Arcs/> }
     <Tiles/>
     <Ruler/>
   </section>
 }
 
-fn instruction() -> Text {
-  if saved.game.stage is :turning(_) { return "Flip it if it's the wrong way round, and then play the tune." }
-  if arranging.picked is some(key) {
-    return "Now pick the key that {words.key_name(key)} swaps with."
+view Buttons() {
+  <button on.click={arranging.flip()}><Icon name={icons.arrow_left_right}/>"Flip"</button>
+  if saved.game.stage == :listening {
+    <button class.primary={ending.is_ready} on.click={ending.take_final_note()}>
+      <Icon name={icons.music_2}/>
+      "Final note"
+    </button>
+  } else {
+    <button class="primary" on.click={ending.finish()}><Icon name={icons.play}/>"Play the tune"</button>
   }
+}
 
-  if ending.is_ready { return "Everything fits, but so does its mirror image. Take the final note." }
-  "Drag a key onto another, or pick two, to swap them."
+fn instruction() -> Text {
+  if arranging.picked is some(key) { return "Now pick the key that {words.key_name(key)} swaps with." }
+  match saved.game.stage {
+    :listening if ending.is_ready => "Everything fits, but so does its mirror. Take the final note."
+    :listening => "Drag a key onto another, or pick two, to swap them."
+    :turning(_) => "Flip it if it's the wrong way round, and then play the tune."
+    :finished(_) if ending.verdict == :in_tune => "The piano is untangled, and its keys will play alone now."
+    :finished(_) => "The outlines show where the notes should have been."
+  }
 }
 
 view Ruler() {

@@ -40,6 +40,23 @@
 .carried { z-index: 2; transition: none; cursor: grabbing }
 .target .face { opacity: 0.55; outline: 2px dashed var(--brass); outline-offset: 2px }
 
+.belongs {
+  position: absolute;
+  top: -0.6rem;
+  left: 50%;
+  padding: 0 0.3rem;
+  translate: -50%;
+  border-radius: 1rem;
+  color: #fff;
+  background: #ad2f24;
+  font-size: 0.7rem;
+  font-weight: 600;
+  line-height: 1rem;
+  white-space: nowrap;
+}
+
+.sounding .face { background: color-mix(in srgb, var(--key) 55%, #fff) }
+
 .carried .face, [aria-pressed="true"] .face {
   translate: 0 -9px;
   background: color-mix(in srgb, var(--key) 45%, #fff);

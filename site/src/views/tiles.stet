@@ -4,6 +4,7 @@ import page
 import extra/sortable/dragging
 import ../rules/ruler
 import ../state/arranging
+import ../state/playback
 import ../state/saved
 import ./badge { Badge }
 import ./words
@@ -59,6 +60,7 @@ pub view Tiles() {
       <button
         class="plain tile key-{key}"
         class.carried={in_hand is not none}
+        class.sounding={saved.wiring is not none and playback.keys_down.has(key)}
         class.target={in_hand is none and @target == pitch}
         style.left="{in_hand else ruler.position(@scale, pitch)}%"
         style.width="{ruler.slot_width(@scale)}%"
@@ -71,6 +73,9 @@ pub view Tiles() {
         on.keydown.right.prevent={arranging.nudge(key, 1)}
       >
         <span class="face"><Badge of={key}/><span class="name">{words.key_name(key)}</span></span>
+        if saved.wiring is some(wiring) and wiring[key] != pitch {
+          <span class="belongs">"is {wiring[key]}"</span>
+        }
       </button>
     }
   </div>

@@ -6,11 +6,16 @@
 }
 
 .wires { display: block; width: 100%; height: 100% }
-path { fill: none; stroke-width: 2; vector-effect: non-scaling-stroke; transition: stroke-width 0.15s }
+path { fill: none; stroke-width: 2; vector-effect: non-scaling-stroke; transition: stroke-width 0.1s }
 .pin { stroke: var(--brass); stroke-width: 12 }
 .upper { stroke: #a07d3c }
 .lower { stroke: var(--key) }
 .live .lower { stroke-width: 5 }
+
+.untangled path { transition: stroke-width 0.1s, stroke 1s, d 1s }
+.untangled .upper { stroke: var(--key) }
+.untangled .live .upper { stroke-width: 5 }
+.untangled .knot { opacity: 0; scale: 2.5 0; transition: opacity 0.7s, scale 0.7s }
 
 .knot { position: absolute; inset: 0; height: 100%; margin: auto }
 ellipse { fill: none; stroke: color-mix(in srgb, var(--key) 70%, #6b4d22); stroke-width: 1.6 }

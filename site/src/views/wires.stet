@@ -1,4 +1,5 @@
-// The inside of the piano. Every wire runs through one knot, so the picture gives nothing away.
+// The inside of the piano. Until the round is over, every wire runs through one knot, so the picture
+// gives nothing away.
 import ../state/playback
 import ../state/saved
 import ../state/session
@@ -7,31 +8,31 @@ const width = 800.0
 const height = 100.0
 
 pub view Wires() {
-  live scale = saved.piano.scale
-
-  <div class="inside" aria-hidden="true">
+  <div class="inside" class.untangled={saved.wiring is not none} aria-hidden="true">
     <svg class="wires" viewBox="0 0 {width} {height}" preserveAspectRatio="none">
-      for key, string in @scale.strings key key {
-        key_x = width * (F64(key) + 0.5) / F64(@scale.size())
-        string_x = width * (0.08 + 0.84 * F64(string) / F64(@scale.top()))
-        <g
-          class="wire key-{key}"
-          class.live={session.held_key == key or playback.keys_down.has(key)}
-        >
-          <path class="pin" d="M {string_x} 0 v 5"/>
-          <path class="upper" d={curve(string_x, 0.0, width / 2.0)}/>
-          <path class="lower" d={curve(key_x, height, width / 2.0)}/>
-        </g>
-      }
+      for key in 0..saved.piano.scale.size() { <Wire of={key}/> }
     </svg>
     <Knot/>
   </div>
 }
 
+view Wire(of: Size) {
+  scale = saved.piano.scale
+  string = (saved.wiring else scale.strings)[of]
+  key_x = width * (F64(of) + 0.5) / F64(scale.size())
+  string_x = width * (0.08 + 0.84 * F64(string) / F64(scale.top()))
+  middle_x = if saved.wiring is none { width / 2.0 } else { (key_x + string_x) / 2.0 }
+  <g class="key-{of}" class.live={session.held_key == of or playback.keys_down.has(of)}>
+    <path class="pin" d="M {string_x} 0 v 5"/>
+    <path class="upper" d={curve(string_x, 0.0, middle_x)}/>
+    <path class="lower" d={curve(key_x, height, middle_x)}/>
+  </g>
+}
+
 // Half a wire, from the top or bottom edge to the middle.
 fn curve(x: F64, y: F64, middle_x: F64) -> Text {
-  middle_y = height / 2.0
-  "M {x} {y} C {x} {y * 0.25 + middle_y * 0.75} {(x + middle_x) / 2.0} {middle_y} {middle_x} {middle_y}"
+  (middle_y, bend_y) = (height / 2.0, y * 0.4 + height * 0.3)
+  "M {x} {y} Q {x} {bend_y} {middle_x} {middle_y}"
 }
 
 view Knot() {

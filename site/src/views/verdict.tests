@@ -1,0 +1,84 @@
+import test_tabs { BrowserTab, css, role, wait }
+import ../helpers { Listener, open_toy, solve_upside_down, swap }
+import ../sound/speaker { Speaker }
+
+with test_tabs, Speaker = Listener {}
+
+// Hot Cross Buns, with its three notes given from the highest as it's written.
+fn buns(e: Int, d: Int, c: Int) -> List<Int> { [e, d, c, e, d, c, c, c, c, c, d, d, d, d, e, d, c] }
+
+fn play_tune(tab: BrowserTab, flips: Bool) {
+  solve_upside_down(tab)
+  tab.click("Final note")
+  if flips { tab.click("Flip") }
+  tab.click("Play the tune")
+}
+
+// The line is Moon, Leaf, Sun, Drop, so Leaf and Drop have changed places.
+fn play_wrong_tune(tab: BrowserTab) {
+  swap(tab, "Sun", "Moon")
+  swap(tab, "Sun", "Leaf")
+  tab.click("Final note")
+  tab.click("Take it anyway")
+  tab.click("Play the tune")
+}
+
+test "the right line plays the tune, a key at a time, and then names it" {
+  tab = open_toy()
+  play_tune(tab, flips: true)
+  expect Speaker.heard.last() == buns(64, 62, 60) and tab.is_visible("Listen…")
+  expect tab.texts(css(".piano-key.down")) == ["Sun"]
+  wait(500ms)
+  expect tab.texts(css(".piano-key.down")) == ["Drop"] and tab.count(css(".to-come")) == 15
+  wait(7s)
+  expect tab.is_visible("Bravo! Every key is home") and tab.is_visible("That was Hot Cross Buns.")
+  expect tab.is_visible(role(:img, "The tune has 17 notes, with 0 wrong."))
+  expect tab.count(css(".belongs")) == 0 and not tab.is_visible("Hear it as written")
+}
+
+test "a line that's left the wrong way round plays it upside down" {
+  tab = open_toy()
+  play_tune(tab, flips: false)
+  expect Speaker.heard.last() == buns(62, 64, 66)
+  tab.click("Stop")
+  expect tab.is_visible("Upside down!") and not tab.is_visible("Flip")
+  tab.click("Hear it as written")
+  expect Speaker.heard.last() == buns(64, 62, 60)
+}
+
+test "a wrong line plays wrong notes, and shows where its keys belong" {
+  tab = open_toy()
+  play_wrong_tune(tab)
+  expect Speaker.heard.last() == buns(64, 66, 60)
+  tab.click("Stop")
+  expect tab.is_visible("2 keys are on the wrong strings")
+  expect tab.texts(css(".tile:has(.belongs)")) == ["Leaf is 6", "Drop is 2"]
+  expect tab.is_visible(role(:img, "The tune has 17 notes, with 7 wrong."))
+
+  // The second note sounded above the first, and was written below it.
+  bars = tab.bounding_boxes(css(".sounded"))
+  written = tab.bounding_boxes(css(".written"))[0]
+  expect bars[1].y < bars[0].y < written.y < bars[2].y and written.x == bars[1].x
+  expect bars[2].width.is_near(2.0 * bars[0].width, 1.0)
+}
+
+fn wire_tops(tab: BrowserTab) -> List<Text> {
+  [0, 1, 2, 3].map(key => tab.attribute(css("g.key-{key} .pin"), "d") else "")
+}
+
+test "the wires show the true wiring only once the round is over" {
+  tab = open_toy()
+  [at_0, at_2, at_4, at_6] = wire_tops(tab) else panic("there are four wires")
+  expect at_0 == "M 64 0 v 5" and at_6.starts_with("M 73")
+  play_wrong_tune(tab)
+  expect wire_tops(tab) == [at_4, at_0, at_6, at_2]
+}
+
+test "afterward a key plays alone, and cuts the tune short" {
+  tab = open_toy()
+  play_tune(tab, flips: true)
+  tab.click("Leaf")
+  expect Speaker.heard.last() == [66] and not tab.is_visible("Listen…")
+  wait(2s)
+  expect tab.count(css(".piano-key.down")) == 0
+}
