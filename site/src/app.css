@@ -6,13 +6,15 @@ header {
   align-items: center;
   justify-content: space-between;
   gap: 0.5rem 1.5rem;
-  padding-block: 0.9rem;
+  padding-block: 0.65rem;
 }
 
 h1 { font-size: 1.75rem; white-space: nowrap }
 em { display: inline-block; color: var(--brass); rotate: -3deg }
 
-main {
+.stage {
+  margin: 0;
+  padding: 0;
   display: grid;
   grid-template: "piano notebook" auto "line notebook" 1fr / minmax(0, 1fr) 21rem;
   gap: 1.1rem 1.5rem;

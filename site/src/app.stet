@@ -1,6 +1,7 @@
 // The Scrambled Piano. rules/ has the game, sound/ the synthesizer, state/ what the page remembers,
 // and views/ what it draws.
 import widgets/dialog
+import widgets/tabs
 import ./sound/speaker { Speaker, WebAudio }
 import ./state/saved
 import ./state/session
@@ -8,6 +9,7 @@ import ./views/desk { Desk }
 import ./views/keyboard { Keyboard }
 import ./views/line { Line }
 import ./views/notebook { NotebookPage }
+import ./views/picker { Picker }
 import ./views/wires { Wires }
 
 with Speaker = WebAudio {}
@@ -16,6 +18,7 @@ view Page() {
   <div class="room">
     <header>
       <h1>"The " <em>"Scrambled"</em> " Piano"</h1>
+      <Picker/>
       <label>
         <input
           type="checkbox"
@@ -27,13 +30,15 @@ view Page() {
       </label>
     </header>
     <main>
-      <section class="piano case-{saved.piano.name}" aria-label="The piano">
-        <div class="lid"><Desk/></div>
-        <Wires/>
-        <Keyboard/>
-      </section>
-      <Line/>
-      <NotebookPage/>
+      <tabs.Panel id="pianos" class="stage">
+        <section class="piano case-{saved.piano.name}" aria-label="The piano">
+          <div class="lid"><Desk/></div>
+          <Wires/>
+          <Keyboard/>
+        </section>
+        <Line/>
+        <NotebookPage/>
+      </tabs.Panel>
     </main>
     <dialog.ConfirmDialog/>
   </div>

@@ -24,3 +24,5 @@ pub fn toggle_peek() {
   @is_peeking = not @is_peeking
   saved.change(it => it.round.use(:peek))
 }
+
+pub fn forget() { (@asked_after, @is_peeking) = (none, false) }

@@ -3,9 +3,12 @@ import storage
 import ../rules/game { Game }
 import ../rules/progress { Progress, Round }
 import ../rules/readings { of_game }
+import ./rounds
 
 var first_visit = Progress { round: Round { game: Game(:toy, new_seed()) } }
-live slot = storage.slot("scrambled-piano", @first_visit)
+
+live slot =
+  storage.slot("scrambled-piano", @first_visit, on.outside_change: rounds.clear_the_bench())
 
 pub live progress = @slot.value
 pub live game = @progress.round.game

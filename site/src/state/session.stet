@@ -27,6 +27,8 @@ pub fn press_key(key: Size) {
 
 pub fn let_go() { @held_key = none }
 
+pub fn forget() { (@held_key, @last_pair) = (none, none) }
+
 pub fn hear(pair: Pair) {
   @held_key = none
   @last_pair = pair

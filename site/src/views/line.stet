@@ -3,6 +3,7 @@ import icons { Icon }
 import ../rules/ruler
 import ../state/arranging
 import ../state/ending
+import ../state/rounds
 import ../state/saved
 import ./arcs { Arcs }
 import ./roll { Roll }
@@ -14,7 +15,7 @@ pub view Line() {
     <div class="heading">
       <h2>"Your line"</h2>
       <p>{instruction()}</p>
-      if saved.wiring is none { <Buttons/> }
+      if saved.wiring is none { <Buttons/> } else { <Onward/> }
     </div>
     if ending.notes is some(notes) { <Roll notes={notes}/> } else { <Arcs/> }
     <Tiles/>
@@ -30,17 +31,38 @@ view Buttons() {
       "Final note"
     </button>
   } else {
-    <button class="primary" on.click={ending.finish()}><Icon name={icons.play}/>"Play the tune"</button>
+    <button class="primary" on.click={ending.finish()}>
+      <Icon name={icons.play}/>"Play the tune"
+    </button>
+  }
+}
+
+view Onward() {
+  live next = if ending.verdict == :in_tune { saved.piano.next() } else { none }
+
+  <button class.primary={@next is none} on.click={rounds.scramble()}>
+    <Icon name={icons.shuffle}/>
+    "Scramble again"
+  </button>
+  if @next is some(piano) {
+    <button class="primary" on.click={rounds.sit_at(piano)}>
+      "Next piano"
+      <Icon name={icons.arrow_right}/>
+    </button>
   }
 }
 
 fn instruction() -> Text {
-  if arranging.picked is some(key) { return "Now pick the key that {words.key_name(key)} swaps with." }
+  if arranging.picked is some(key) {
+    return "Now pick the key that {words.key_name(key)} swaps with."
+  }
+
   match saved.game.stage {
     :listening if ending.is_ready => "Everything fits, but so does its mirror. Take the final note."
     :listening => "Drag a key onto another, or pick two, to swap them."
     :turning(_) => "Flip it if it's the wrong way round, and then play the tune."
-    :finished(_) if ending.verdict == :in_tune => "The piano is untangled, and its keys will play alone now."
+    :finished(_) if ending.verdict == :in_tune =>
+      "The piano is untangled, and its keys will play alone now."
     :finished(_) => "The outlines show where the notes should have been."
   }
 }

@@ -8,6 +8,7 @@
   box-shadow: inset 10px 0 10px -10px #0007, 0 14px 30px #0009;
 }
 
+.title { display: flex; align-items: center; justify-content: space-between; height: 1.75rem }
 h2 { font-size: 1.25rem; font-style: italic }
 h3 { font-size: 1.05rem }
 

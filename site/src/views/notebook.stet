@@ -2,15 +2,24 @@
 import icons { Icon }
 import ../rules/readings { Reading }
 import ../state/advice
+import ../state/rounds
 import ../state/saved
 import ../state/session
 import ./badge { PairBadges }
+import ./medals { MedalList }
 import ./twins { Twins }
 import ./words
 
 pub view NotebookPage() {
   <aside class="notebook paper light" aria-label="Notebook">
-    <h2>"Notebook"</h2>
+    <div class="title">
+      <h2>"Notebook"</h2>
+      if saved.wiring is none {
+        <button class="small ghost" on.click={rounds.scramble()}>
+          <Icon name={icons.shuffle}/>"Start over"
+        </button>
+      }
+    </div>
     <Twins/>
     <div class="heading">
       <h3>"Pairs heard"</h3>
@@ -23,6 +32,7 @@ pub view NotebookPage() {
       for reading in saved.readings key reading.pair { <li><Entry reading={reading}/></li> }
     </ol>
     if saved.game.stage == :listening { <Hint/> }
+    if saved.wiring is not none { <MedalList won={saved.progress.round.medals()}/> }
   </aside>
 }
 

@@ -1,5 +1,5 @@
-// The inside of the piano. Until the round is over, every wire runs through one knot, so the picture
-// gives nothing away.
+// The inside of the piano. Until the round is over, every wire runs through one knot, so the
+// picture gives nothing away.
 import ../state/playback
 import ../state/saved
 import ../state/session
@@ -22,6 +22,7 @@ view Wire(of: Size) {
   key_x = width * (F64(of) + 0.5) / F64(scale.size())
   string_x = width * (0.08 + 0.84 * F64(string) / F64(scale.top()))
   middle_x = if saved.wiring is none { width / 2.0 } else { (key_x + string_x) / 2.0 }
+
   <g class="key-{of}" class.live={session.held_key == of or playback.keys_down.has(of)}>
     <path class="pin" d="M {string_x} 0 v 5"/>
     <path class="upper" d={curve(string_x, 0.0, middle_x)}/>

@@ -1,0 +1,42 @@
+// Going from one round to another.
+import widgets/dialog
+import ../rules/pianos { Piano }
+import ./advice
+import ./arranging
+import ./playback
+import ./saved
+import ./session
+
+pub fn sit_at(piano: Piano) {
+  if piano == saved.piano { return }
+  seed = saved.new_seed()
+  clear_the_bench()
+  saved.change(it => it.sit_at(piano, seed))
+}
+
+pub action scramble() {
+  skip if running
+
+  asked_about = saved.game
+  if saved.wiring is none and not saved.game.entries.is_empty() {
+    is_sure = await dialog.confirm(
+      "Scramble this piano again?",
+      detail: "The pairs in your notebook will be lost.",
+      accept: "Scramble",
+      decline: "Keep going",
+    )
+    if not is_sure or saved.game != asked_about { return }
+  }
+
+  seed = saved.new_seed()
+  clear_the_bench()
+  saved.change(it => it.scramble(seed))
+}
+
+// Drops all that belongs to the round that's being left, and isn't saved with it.
+pub fn clear_the_bench() {
+  session.forget()
+  advice.forget()
+  arranging.put_down()
+  playback.stop()
+}

@@ -1,0 +1,16 @@
+.picker :global([role="tablist"]) { gap: 2px; margin: 0; padding: 0; border: 0; box-shadow: none }
+
+.picker :global([role="tab"]) {
+  flex-direction: column;
+  gap: 0;
+  height: auto;
+  padding: 0.3rem 0.6rem;
+  border: 0;
+  border-radius: var(--radius);
+  color: var(--faded);
+  box-shadow: none;
+}
+
+.picker :global([aria-selected="true"]) { color: var(--ivory); background: #ffffff17; box-shadow: inset 0 -2px var(--brass) }
+.title { font: 600 1rem/1.2 var(--font-heading) }
+small { display: flex; align-items: center; gap: 5px; color: inherit; font-size: 0.7rem; line-height: 1.3 }

@@ -1,0 +1,109 @@
+import test_tabs { BrowserTab, css, open_tab }
+import ../helpers { Listener, line, open_toy, press_pair, solve_upside_down, swap, tile }
+import ../sound/speaker { Speaker }
+
+with test_tabs, Speaker = Listener {}
+
+fn piano_tab(title: Str) -> Text { css("[role=tab]", showing: title) }
+
+fn win(tab: BrowserTab) {
+  solve_upside_down(tab)
+  tab.click("Final note")
+  if tab.is_visible("Take it anyway") { tab.click("Take it anyway") }
+  tab.click("Flip")
+  tab.click("Play the tune")
+}
+
+fn medals_won(tab: BrowserTab) -> List<Text> { tab.texts(css("li:has(.medal.won) strong")) }
+
+test "each piano keeps its own round, through a reload" {
+  tab = open_toy()
+  press_pair(tab, "Moon", "Leaf")
+  swap(tab, "Sun", "Drop")
+  tab.click(piano_tab("Tavern"))
+  expect tab.count(css(".piano-key")) == 7 and tab.count(css(".entry")) == 0
+  expect tab.texts(css(".alive strong")) == ["5,040"]
+  tab.reload()
+  tab.click(piano_tab("Toy"))
+  expect tab.texts(css(".entry")) == ["Moon and Leaf 6 steps"] and line(tab) == "Drop Moon Leaf Sun"
+}
+
+test "nothing that's half done follows the player to another piano" {
+  tab = open_toy()
+  tab.click(piano_tab("Grand"))
+  tab.click("Hint")
+  tab.click("Peek")
+  tab.click("Crown")
+  tab.click(tile("Crown"))
+  tab.click(piano_tab("Toy"))
+  expect tab.is_visible("Press any two keys") and tab.is_visible("Peek")
+  expect tab.count(css(".hinted")) == 0 and tab.has_text(css(".bench"), "Drag a key")
+}
+
+test "a win gives its medals, and leads to the next piano" {
+  tab = open_toy()
+  win(tab)
+  expect medals_won(tab) == ["In tune", "On par"]
+  tab.click("Next piano")
+  expect Speaker.play.calls.last()?.args.strikes.is_empty() == true
+  tab.reload()
+  expect tab.count(css(".piano-key")) == 5
+  expect tab.name_of(css("[role=tab]:first-child .dots")) == "Medals: In tune, On par"
+  expect tab.count(css(".dot.won")) == 2
+}
+
+test "a hint, a peek and a glance at the counts each cost what the medals say" {
+  (control, expected) = each(
+    ("Sun", "In tune, On par, By ear"),
+    ("Hint", "In tune, By ear"),
+    ("Peek", "In tune"),
+    ("Show step counts", "In tune, On par"),
+  )
+  tab = open_toy(shows_steps: false)
+  press_pair(tab, "Moon", "Leaf")
+  tab.click(control)
+  tab.click(if control == "Peek" { "Hide" } else { control })
+  win(tab)
+  expect medals_won(tab).join(", ") == expected
+}
+
+test "starting over asks before it empties the notebook" {
+  tab = open_toy()
+  press_pair(tab, "Moon", "Leaf")
+  tab.click("Start over")
+  tab.click("Keep going")
+  expect tab.count(css(".entry")) == 1
+  tab.click("Start over")
+  tab.click("Scramble")
+  expect tab.count(css(".entry")) == 0 and tab.texts(css(".alive strong")) == ["24"]
+}
+
+test "two tabs play the same round, and neither is left with a stale hint or key" {
+  first = open_toy()
+  second = open_tab("/")
+  first.click("Hint")
+  first.click("Drop")
+  press_pair(second, "Sun", "Moon")
+  expect first.count(css(".hinted")) == 0
+  press_pair(first, "Moon", "Leaf")
+  expect second.texts(css(".entry")) == ["Sun and Moon 4 steps", "Moon and Leaf 6 steps"]
+}
+
+test "a question that's left open doesn't apply to another tab's new round" {
+  first = open_toy()
+  second = open_tab("/")
+  first.click("Final note")
+  second.click(piano_tab("School"))
+  first.click("Take it anyway")
+  expect first.is_enabled("Heart") and Speaker.heard.is_empty()
+}
+
+test "a damaged save gives a fresh round, and a full browser can still play" {
+  tab = open_toy()
+  tab.store(:local, "scrambled-piano", "\{\"round\": 3}")
+  tab.reload()
+  tab.set_storage_full(true)
+  press_pair(tab, "Moon", "Leaf")
+  press_pair(tab, "Sun", "Leaf")
+  expect tab.count(css(".entry")) == 2 and Speaker.heard.size == 2
+}
