@@ -4,12 +4,11 @@ header {
   display: flex;
   flex-wrap: wrap;
   align-items: center;
-  justify-content: space-between;
-  gap: 0.5rem 1.5rem;
+  gap: 0.5rem 1.25rem;
   padding-block: 0.65rem;
 }
 
-h1 { font-size: 1.75rem; white-space: nowrap }
+h1 { margin-right: auto; font-size: 1.75rem; white-space: nowrap }
 em { display: inline-block; color: var(--brass); rotate: -3deg }
 
 .stage {

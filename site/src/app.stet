@@ -1,11 +1,14 @@
 // The Scrambled Piano. rules/ has the game, sound/ the synthesizer, state/ what the page remembers,
 // and views/ what it draws.
+import icons { Icon }
 import widgets/dialog
+import widgets/shortcuts
 import widgets/tabs
 import ./sound/speaker { Speaker, WebAudio }
 import ./state/saved
 import ./state/session
 import ./views/desk { Desk }
+import ./views/help
 import ./views/keyboard { Keyboard }
 import ./views/line { Line }
 import ./views/notebook { NotebookPage }
@@ -15,7 +18,9 @@ import ./views/wires { Wires }
 with Speaker = WebAudio {}
 
 view Page() {
-  <div class="room">
+  var listener = shortcuts.Listener()
+
+  <div class="room" on.keydown={if @listener.press(event, help.commands) is some(id) { help.run(id) }}>
     <header>
       <h1>"The " <em>"Scrambled"</em> " Piano"</h1>
       <Picker/>
@@ -28,6 +33,7 @@ view Page() {
         />
         "Show step counts"
       </label>
+      <button class="ghost icon" aria-label="How to play" on.click={help.run(:help)}><Icon name={icons.circle_help}/></button>
     </header>
     <main>
       <tabs.Panel id="pianos" class="stage">
@@ -40,6 +46,7 @@ view Page() {
         <NotebookPage/>
       </tabs.Panel>
     </main>
+    if help.is_open { <help.Help/> }
     <dialog.ConfirmDialog/>
   </div>
 }

@@ -1,0 +1,87 @@
+// How to play, and the keyboard's shortcuts.
+import widgets/dialog
+import widgets/shortcuts { Command }
+import ../state/advice
+import ../state/arranging
+import ../state/ending
+import ../state/saved
+import ../state/session
+import ./medals { MedalList }
+import ./words
+
+pub type Shortcut = piano_key(Size) | hear_again | hint | flip | let_go | help
+
+pub var is_open = false
+
+pub live commands = piano_key_commands() + [
+  Command { id: Shortcut.hear_again, label: "Hear it again", keys: "r" },
+  Command { id: Shortcut.hint, label: "Hint", keys: "h" },
+  Command { id: Shortcut.flip, label: "Flip the line", keys: "f" },
+  Command { id: Shortcut.let_go, label: "Let go of a key", keys: "escape" },
+  Command { id: Shortcut.help, label: "How to play", keys: "?" },
+]
+
+fn piano_key_commands() -> List<Command<Shortcut>> {
+  List.filled_by(saved.piano.scale.size(), key => Command {
+    id: Shortcut.piano_key(key),
+    label: "Press {words.key_name(key)}",
+    keys: "{key + 1}",
+  })
+}
+
+pub fn run(shortcut: Shortcut) {
+  match shortcut {
+    :piano_key(key) => session.press_key(key)
+    :hear_again => hear_again()
+    :hint => advice.ask_for_hint()
+    :flip => arranging.flip()
+    :let_go => {
+      session.let_go()
+      arranging.put_down()
+    }
+    :help => @is_open = true
+  }
+}
+
+fn hear_again() {
+  match saved.game.stage {
+    :listening => if session.current is some(interval) { session.hear(interval.pair) }
+    :turning(_) => ending.hear_final_note()
+    :finished(_) => ending.hear_tune()
+  }
+}
+
+pub view Help() {
+  <dialog.Dialog class="help paper light" aria-label="How to play" on.close={@is_open = false}>
+    <h2 tabindex="-1" autofocus>"How to play"</h2>
+    <ol>
+      <li>
+        <strong>"Press two keys. "</strong>
+        "You hear the gap between their notes, moved onto one fixed bass note. A step is a semitone. "
+        "Judge it by ear, or turn on the step counts."
+      </li>
+      <li>
+        <strong>"Arrange your line. "</strong>
+        "The ruler shows where the strings are. Swap keys until every pair is the right distance apart."
+      </li>
+      <li>
+        <strong>"Take the final note. "</strong>
+        "No gap can tell a line from its mirror image, so the piano plays just one key alone. "
+        "Flip your line if it's the wrong way round."
+      </li>
+      <li>
+        <strong>"Play the tune. "</strong>
+        "The piano uses your line, right or wrong."
+      </li>
+    </ol>
+    <h3>"Medals"</h3>
+    <p>"Following the hints never takes more pairs than par."</p>
+    <MedalList won={none}/>
+    <details>
+      <summary>"Keyboard"</summary>
+      <p>"The left and right arrows move a key on the line that has the focus."</p>
+      <shortcuts.Sheet commands={@commands}/>
+    </details>
+    <button class="primary" on.click={@is_open = false}>"Back to the piano"</button>
+  </dialog.Dialog>
+}

@@ -1,0 +1,46 @@
+import test_tabs { css, role }
+import ../helpers { Listener, line, open_toy, tile }
+import ../sound/speaker { Speaker }
+
+with test_tabs, Speaker = Listener {}
+
+test "the help opens and closes, and keys pressed in it don't play" {
+  tab = open_toy()
+  tab.click("How to play")
+  expect tab.has_text(role(:dialog), "Take the final note.")
+  tab.press("1")
+  tab.click("Back to the piano")
+  expect not tab.is_visible(role(:dialog)) and tab.is_visible("Press any two keys")
+  tab.press("?")
+  expect tab.is_visible(role(:dialog))
+}
+
+test "the number keys press the piano's keys, and letters do the rest" {
+  tab = open_toy()
+  for key in ["5", "2", "3", "r", "h", "f"] { tab.press(key) }
+  expect Speaker.heard == [[55, 61, 55, 61], [55, 61, 55, 61]]
+  expect tab.count(css(".hinted")) == 2 and line(tab) == "Drop Leaf Moon Sun"
+}
+
+test "Escape lets go of a key on the piano and on the line" {
+  tab = open_toy()
+  tab.click("Sun")
+  tab.click(tile("Sun"))
+  tab.press("escape")
+  expect tab.is_visible("Press any two keys") and tab.has_text(css(".bench"), "Drag a key")
+}
+
+test "shortcuts can't get another pair or a hint after the final note" {
+  tab = open_toy()
+  tab.click("Final note")
+  tab.click("Take it anyway")
+  for key in ["2", "3", "h", "r"] { tab.press(key) }
+  expect Speaker.heard == [[64], [64]] and tab.count(css(".hinted")) == 0
+}
+
+test "the shortcuts still work while the step counts' switch has the focus" {
+  tab = open_toy()
+  tab.click("Show step counts")
+  tab.press("1")
+  expect tab.is_visible("Sun won't play alone")
+}
