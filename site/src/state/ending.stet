@@ -35,6 +35,7 @@ pub action take_final_note() {
   arranging.put_down()
   saved.change(it => it.round.game.take_final_note())
   hear_final_note()
+  Window.focus("flip")
 }
 
 fn doubt() -> Text {

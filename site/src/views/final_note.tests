@@ -15,6 +15,7 @@ test "the final note sounds one key at its true pitch, and rules out the mirror"
   expect tab.texts(css(".desk p")) == ["That's step 6, and your line has it at step 0."]
   expect tab.texts(css(".alive"))
     == ["1 arrangement is possible The final note ruled out the mirror."]
+  expect tab.is_focused("Flip")
   tab.click("Peek")
   expect tab.name_of(css(".strip.ruled-out")) == "Ruled out: Leaf, Sun, Drop, Moon"
   tab.click("Flip")
@@ -60,4 +61,13 @@ test "taking it too early asks first, and says why" {
   expect tab.has_text(role(:dialog), "Your line isn't matched to 1 pair in the notebook.")
   tab.press("escape")
   expect Speaker.heard.size == 2 and tab.is_enabled("Sun")
+}
+
+test "a double click doesn't also press the button that takes its place" {
+  tab = open_toy()
+  solve_upside_down(tab)
+  tab.double_click("Final note")
+  expect tab.is_visible("Flip")
+  tab.double_click("Play the tune")
+  expect tab.is_visible("Listen…")
 }

@@ -1,11 +1,10 @@
 // The line on which the player arranges the keys.
-import icons { Icon }
 import ../rules/ruler
 import ../state/arranging
 import ../state/ending
-import ../state/rounds
 import ../state/saved
 import ./arcs { Arcs }
+import ./controls { Controls }
 import ./roll { Roll }
 import ./tiles { Tiles }
 import ./words
@@ -15,41 +14,12 @@ pub view Line() {
     <div class="heading">
       <h2>"Your line"</h2>
       <p>{instruction()}</p>
-      if saved.wiring is none { <Buttons/> } else { <Onward/> }
+      <Controls/>
     </div>
     if ending.notes is some(notes) { <Roll notes={notes}/> } else { <Arcs/> }
     <Tiles/>
     <Ruler/>
   </section>
-}
-
-view Buttons() {
-  <button on.click={arranging.flip()}><Icon name={icons.arrow_left_right}/>"Flip"</button>
-  if saved.game.stage == :listening {
-    <button class.primary={ending.is_ready} on.click={ending.take_final_note()}>
-      <Icon name={icons.music_2}/>
-      "Final note"
-    </button>
-  } else {
-    <button class="primary" on.click={ending.finish()}>
-      <Icon name={icons.play}/>"Play the tune"
-    </button>
-  }
-}
-
-view Onward() {
-  live next = if ending.verdict == :in_tune { saved.piano.next() } else { none }
-
-  <button class.primary={@next is none} on.click={rounds.scramble()}>
-    <Icon name={icons.shuffle}/>
-    "Scramble again"
-  </button>
-  if @next is some(piano) {
-    <button class="primary" on.click={rounds.sit_at(piano)}>
-      "Next piano"
-      <Icon name={icons.arrow_right}/>
-    </button>
-  }
 }
 
 fn instruction() -> Text {
