@@ -20,7 +20,10 @@ with Speaker = WebAudio {}
 view Page() {
   var listener = shortcuts.Listener()
 
-  <div class="room" on.keydown={if @listener.press(event, help.commands) is some(id) { help.run(id) }}>
+  <div
+    class="room"
+    on.keydown={if @listener.press(event, help.commands) is some(id) { help.run(id) }}
+  >
     <header>
       <h1>"The " <em>"Scrambled"</em> " Piano"</h1>
       <Picker/>
@@ -33,7 +36,9 @@ view Page() {
         />
         "Show step counts"
       </label>
-      <button class="ghost icon" aria-label="How to play" on.click={help.run(:help)}><Icon name={icons.circle_help}/></button>
+      <button class="ghost icon" aria-label="How to play" on.click={help.run(:help)}>
+        <Icon name={icons.circle_help}/>
+      </button>
     </header>
     <main>
       <tabs.Panel id="pianos" class="stage">

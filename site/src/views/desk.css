@@ -6,7 +6,7 @@
   align-items: center;
   justify-content: center;
   gap: 0.5rem;
-  width: min(100%, 40rem);
+  width: clamp(min(100%, 30rem), 80%, 40rem);
   min-height: 9.25rem;
   margin-inline: auto;
   padding: 0.6rem 1.25rem;

@@ -71,5 +71,7 @@ view Guesses(pair: Pair) {
       </button>
     }
   </div>
-  <p>"How many steps was that? Try a number to hear it and pencil it in."</p>
+  <p>
+    "How many steps was that? Try a number to hear it and pencil it in, or turn on the step counts."
+  </p>
 }

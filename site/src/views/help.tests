@@ -27,7 +27,8 @@ test "Escape lets go of a key on the piano and on the line" {
   tab.click("Sun")
   tab.click(tile("Sun"))
   tab.press("escape")
-  expect tab.is_visible("Press any two keys") and tab.has_text(css(".bench"), "Drag a key")
+  expect tab.is_visible("Press any two keys")
+    and tab.has_text(css(".bench"), "Put the keys in order")
 }
 
 test "shortcuts can't get another pair or a hint after the final note" {

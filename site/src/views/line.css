@@ -10,7 +10,7 @@
 
 .heading { display: flex; flex-wrap: wrap; align-items: center; gap: 0.25rem 0.6rem; min-height: 2rem }
 h2 { font-size: 1.25rem }
-p { flex: 1; color: var(--faded); line-height: 1.25 }
+p { flex: 1; padding-top: 2px; color: var(--faded); line-height: 1.25 }
 
 .ruler { position: relative; height: 1.7rem; margin-top: 6px; border-top: 2px solid var(--brass) }
 

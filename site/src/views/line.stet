@@ -28,12 +28,15 @@ fn instruction() -> Text {
   }
 
   match saved.game.stage {
-    :listening if ending.is_ready => "Everything fits, but so does its mirror. Take the final note."
-    :listening => "Drag a key onto another, or pick two, to swap them."
+    :listening if ending.is_ready and saved.progress.shows_steps =>
+      "Everything fits, but so does its mirror. Take the final note."
+    :listening if ending.is_ready =>
+      "It fits your guesses, and so does its mirror. Take the final note."
+    :listening => "Put the keys in order of pitch. Drag one, or pick two, to swap."
     :turning(_) => "Flip it if it's the wrong way round, and then play the tune."
     :finished(_) if ending.verdict == :in_tune =>
       "The piano is untangled, and its keys will play alone now."
-    :finished(_) => "The outlines show where the notes should have been."
+    :finished(_) => "Outlines show the written notes, and red tags the true steps."
   }
 }
 

@@ -21,10 +21,17 @@ h3 { font-size: 1.05rem }
   border-bottom: 1px solid var(--pencil);
 }
 
-.tally, .none-yet, .guess, .unknown, .hint p { color: var(--pencil) }
-.none-yet { padding-top: 0.5rem; font: italic 1rem var(--font-heading) }
-ol { flex: 1; margin: 0; padding: 0; list-style: none }
-li { margin: 0; border-bottom: 1px solid #2e241b1f }
+.par, .none-yet, .guess, .unknown, .hint p { color: var(--pencil) }
+.none-yet { font: italic 1rem/2.125rem var(--font-heading) }
+li { margin: 0 }
+
+ol {
+  flex: 1;
+  margin: 0;
+  padding: 0;
+  background: linear-gradient(to top, #2e241b1f 1px, #0000 0) top / 100% 2.125rem;
+  list-style: none;
+}
 
 .entry {
   --disc: 1.4rem;
@@ -32,7 +39,8 @@ li { margin: 0; border-bottom: 1px solid #2e241b1f }
   align-items: center;
   gap: 0.45rem;
   width: 100%;
-  min-height: 2.1rem;
+  height: 2.125rem;
+  min-height: 0;
   padding: 0 0.25rem;
   border-radius: 0;
   font: 0.95rem var(--font-heading);

@@ -22,13 +22,13 @@ pub view NotebookPage() {
     </div>
     <Twins/>
     <div class="heading">
-      <h3>"Pairs heard"</h3>
-      <span class="tally">"{saved.readings.size} · par is {saved.piano.par}"</span>
+      <h3>"{saved.readings.size.with_noun("pair", "pairs")} heard"</h3>
+      <span class="par">"Par is {saved.piano.par}"</span>
     </div>
-    if saved.readings.is_empty() {
-      <p class="none-yet">"None yet. Hearing one again is free."</p>
-    }
     <ol>
+      if saved.readings.is_empty() {
+        <li class="none-yet">"Hearing a pair again is always free."</li>
+      }
       for reading in saved.readings key reading.pair { <li><Entry reading={reading}/></li> }
     </ol>
     if saved.game.stage == :listening { <Hint/> }

@@ -25,7 +25,8 @@ test "each pair is listed once, and can be heard again for free" {
   press_pair(tab, "Sun", "Drop")
   tab.click(css(".entry", showing: "Moon and Leaf"))
   expect tab.texts(css(".entry")) == ["Moon and Leaf 6 steps", "Sun and Drop 2 steps"]
-  expect tab.texts(css(".tally")) == ["2 · par is 4"] and Speaker.heard[2] == [55, 61, 55, 61]
+  expect tab.texts(css(".notebook .heading > *")) == ["2 pairs heard", "Par is 4"]
+    and Speaker.heard[2] == [55, 61, 55, 61]
   expect tab.has_text(css(".desk h2"), "Moon and Leaf")
 
   swap(tab, "Sun", "Moon")

@@ -37,7 +37,7 @@ test "nothing that's half done follows the player to another piano" {
   tab.click(tile("Crown"))
   tab.click(piano_tab("Toy"))
   expect tab.is_visible("Press any two keys") and tab.is_visible("Peek")
-  expect tab.count(css(".hinted")) == 0 and tab.has_text(css(".bench"), "Drag a key")
+  expect tab.count(css(".hinted")) == 0 and tab.has_text(css(".bench"), "Put the keys in order")
 }
 
 test "a win gives its medals, and leads to the next piano" {

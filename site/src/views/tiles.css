@@ -42,7 +42,7 @@
 
 .belongs {
   position: absolute;
-  top: -0.6rem;
+  top: -0.7rem;
   left: 50%;
   padding: 0 0.3rem;
   translate: -50%;

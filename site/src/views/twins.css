@@ -5,15 +5,15 @@ strong { font: 600 2.1rem/1.1 var(--font-heading); letter-spacing: -0.02em }
 small { color: var(--pencil) }
 
 ul { height: 5.25rem; margin: 0; padding: 0; list-style: none; align-content: center }
-li { display: flex; align-items: center; gap: 5px; height: 1.75rem; margin: 0 }
+li { display: grid; grid-template-columns: minmax(0, 1fr) auto minmax(0, 1fr); align-items: center; gap: 5px; height: 1.75rem; margin: 0 }
 .glass { align-self: stretch; border-left: 1px dashed var(--pencil) }
 
-.strip { position: relative; display: flex; flex: 1; gap: 1px; min-width: 0 }
-.strip:first-child { justify-content: end }
+.strip { position: relative; display: flex; justify-self: start; gap: 1px; max-width: 100%; min-width: 0 }
+.strip:first-child { justify-self: end }
 
 .strip :global(.disc), .face-down {
-  flex: 0 1 1.5rem;
-  width: auto;
+  flex: 0 1 auto;
+  width: 1.5rem;
   min-width: 0;
   height: auto;
   aspect-ratio: 1;
@@ -24,4 +24,4 @@ li { display: flex; align-items: center; gap: 5px; height: 1.75rem; margin: 0 }
 .ruled-out :global(.disc), .ruled-out .face-down { opacity: 0.4 }
 .ruled-out::after { content: ""; position: absolute; inset: 50% 0 auto; border-top: 2px solid var(--wrong) }
 
-.more { display: flex; align-items: center; justify-content: space-between }
+.more { display: flex; align-items: center; justify-content: space-between; min-height: 1.75rem }

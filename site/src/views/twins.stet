@@ -1,5 +1,5 @@
 // How many arrangements are alive, with the first few beside their mirror images. They're face down
-// until the player peeks.
+// until the player peeks, or the round is over.
 import icons { Icon }
 import ../rules/scale { Arrangement }
 import ../state/advice
@@ -8,6 +8,8 @@ import ./badge { Badge }
 import ./words
 
 const most_shown = 3
+
+live is_face_up = advice.is_peeking or saved.wiring is not none
 
 pub view Twins() {
   live count = advice.notebook.alive.size
@@ -29,7 +31,7 @@ pub view Twins() {
       </small>
     </span>
   </p>
-  <ul aria-hidden={not advice.is_peeking}>
+  <ul aria-hidden={not @is_face_up}>
     for at, pitches in @twins.first_items(most_shown) key at {
       <li>
         <Strip pitches={pitches} is_ruled_out={false}/>
@@ -42,23 +44,22 @@ pub view Twins() {
     <small>
       if @twins.size > most_shown { "and {(@twins.size - most_shown).with_commas()} more" }
     </small>
-    <button class="small ghost" on.click={advice.toggle_peek()}>
-      if advice.is_peeking {
-        <Icon name={icons.eye_off}/>
-        "Hide"
-      } else {
-        <Icon name={icons.eye}/>
-        "Peek"
-      }
-    </button>
+    if saved.wiring is none { <PeekButton/> }
   </div>
+}
+
+view PeekButton() {
+  <button class="small ghost" on.click={advice.toggle_peek()}>
+    <Icon name={if advice.is_peeking { icons.eye_off } else { icons.eye }}/>
+    if advice.is_peeking { "Hide" } else { "Peek" }
+  </button>
 }
 
 // An arrangement's keys, from low to high.
 view Strip(pitches: Arrangement, is_ruled_out: Bool) {
   scale = saved.piano.scale
 
-  if advice.is_peeking {
+  if @is_face_up {
     keys = scale.strings.map(string => scale.key_on(pitches, string))
     names = keys.map(key => "{words.key_name(key)}").join(", ")
     <span
