@@ -31,6 +31,13 @@ em { display: inline-block; color: var(--brass); rotate: -3deg }
   box-shadow: inset 0 2px #ffffff30, inset 0 0 0 1px #ffffff12, 0 14px 30px #0009;
 }
 
+.triumphant { animation: glow 1.6s both }
+
+@keyframes glow {
+  30% { box-shadow: 0 0 0 2px var(--brass), 0 0 110px 14px #e2b45caa }
+  to { box-shadow: 0 0 0 2px var(--brass), 0 0 50px #e2b45c55 }
+}
+
 .case-toy { --case: #b5352d; --case-width: 36rem }
 .case-school { --case: #a8733a; --case-width: 41rem }
 .case-parlor { --case: #6b3a20; --case-width: 46rem }
@@ -39,3 +46,26 @@ em { display: inline-block; color: var(--brass); rotate: -3deg }
 .case-grand { --case: #2b2b31 }
 
 .lid { padding-top: 1rem; border-bottom: 7px solid color-mix(in srgb, var(--case) 88%, #fff) }
+
+@media (width < 72rem) {
+  header { gap: 0.35rem 0.5rem }
+  header :global(.picker) { order: 1; width: 100% }
+}
+
+@media (width < 62rem) {
+  .stage { grid-template: "piano" "line" "notebook" / minmax(0, 1fr); gap: 0.75rem }
+}
+
+@media (width < 40rem) {
+  .room { padding-inline: 0.5rem }
+  h1 { font-size: 1.3rem }
+  label { align-items: center; flex: 0 0 6.75rem; gap: 0.4rem; font-size: 0.72rem; line-height: 1.1 }
+  header { gap: 0.35rem 0.25rem }
+  .piano { padding: 0 0.4rem 0.5rem }
+  .lid { padding-top: 0.5rem }
+}
+
+@media (height < 48rem) {
+  .lid { padding-top: 0.5rem }
+  .stage { row-gap: 0.6rem }
+}

@@ -5,6 +5,8 @@ import widgets/dialog
 import widgets/shortcuts
 import widgets/tabs
 import ./sound/speaker { Speaker, WebAudio }
+import ./state/ending
+import ./state/playback
 import ./state/saved
 import ./state/session
 import ./views/desk { Desk }
@@ -42,7 +44,11 @@ view Page() {
     </header>
     <main>
       <tabs.Panel id="pianos" class="stage">
-        <section class="piano case-{saved.piano.name}" aria-label="The piano">
+        <section
+          class="piano case-{saved.piano.name}"
+          class.triumphant={ending.verdict == :in_tune and not playback.is_playing_tune}
+          aria-label="The piano"
+        >
           <div class="lid"><Desk/></div>
           <Wires/>
           <Keyboard/>

@@ -1,4 +1,4 @@
-import test_tabs { css, open_tab, wait }
+import test_tabs { BrowserTab, css, open_tab, wait }
 import ./helpers { Listener, open_piano, open_toy, press_pair }
 
 with test_tabs, Speaker = Listener {}
@@ -44,4 +44,29 @@ test "the step count is shown only if it's asked for" {
   expect not tab.has_text(css(".desk"), "7 steps")
   tab.click("Show step counts")
   expect tab.texts(css(".desk p")) == ["7 steps apart, a perfect fifth"]
+}
+
+test "the largest piano fits the screen, and its keys stay put whatever the desk says" {
+  set_time_limit(120s)
+  (width, height) = each((360, 740), (820, 1100), (1366, 660), (1280, 800))
+  tab = open_piano(:chapel, [9, 2, 12, 5, 0, 10, 3, 7], shows_steps: false)
+  tab.resize(width, height)
+  top = keyboard_top(tab)
+  press_pair(tab, "Heart", "Crown")
+  expect keyboard_top(tab) == top and not tab.overflows_horizontally(css("html"))
+  tab.click("Final note")
+  tab.click("Take it anyway")
+  expect keyboard_top(tab) == top
+  tab.click("Play the tune")
+  tab.click("Stop")
+  expect keyboard_top(tab) == top and not tab.overflows_horizontally(css("html"))
+}
+
+fn keyboard_top(tab: BrowserTab) -> F64 {
+  tab.bounding_box(css(".keyboard")).y - tab.bounding_box(css("h1")).y
+}
+
+test "clicking and typing at random breaks nothing" {
+  set_time_limit(120s)
+  open_piano(:school, [7, 0, 10, 3, 5]).run_random_steps(120)
 }

@@ -40,3 +40,7 @@ span {
 }
 
 .current span { z-index: 2 }
+
+@media (width < 40rem) {
+  span { padding-inline: 0.25rem; font-size: 0.68rem; line-height: 0.95rem }
+}

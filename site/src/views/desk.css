@@ -33,3 +33,14 @@
 .guesses, .desk :global(.choices) { display: flex; flex-wrap: wrap; justify-content: center; gap: 5px }
 .guesses button { width: 2.6rem; padding: 0; font: 600 1.15rem var(--font-heading) }
 .guesses [aria-pressed="true"] { color: var(--ivory); background: var(--ink) }
+
+@media (height < 48rem) {
+  .desk { gap: 0.3rem; min-height: 7.75rem; padding-block: 0.25rem }
+}
+
+@media (width < 40rem) {
+  .desk { --disc: 1.5rem; gap: 0.35rem; min-height: 10.5rem; padding: 0.4rem 0.5rem }
+  .desk :global(:is(h2, strong)) { column-gap: 0.4rem; font-size: 1.15rem }
+  .desk :global(p) { font-size: 0.82rem }
+  .guesses button { width: 2.9rem; height: 2.1rem; min-height: 0 }
+}

@@ -1,11 +1,11 @@
 // The sheet on the music desk, which says what has just happened and what to do next.
-import icons { Icon }
 import ../rules/evidence { Interval, Pair }
 import ../state/ending
 import ../state/saved
 import ../state/session
 import ./badge { Badge, PairBadges }
 import ./final_note { FinalNote }
+import ./replay { Replay }
 import ./verdict { Outcome }
 import ./words
 
@@ -42,10 +42,7 @@ view Heard(interval: Interval) {
   <h2>
     <PairBadges pair={interval.pair}/>
     {words.pair_name(interval.pair)}
-    <button class="small" on.click={session.hear(interval.pair)}>
-      <Icon name={icons.volume_2}/>
-      "Hear it again"
-    </button>
+    <Replay on.press={session.hear(interval.pair)}/>
   </h2>
   if saved.progress.shows_steps {
     <p>

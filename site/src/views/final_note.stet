@@ -1,10 +1,10 @@
 // What the music desk says between the final note and the tune.
-import icons { Icon }
 import ../rules/evidence { SingleNote }
 import ../state/ending
 import ../state/playback
 import ../state/saved
 import ./badge { Badge }
+import ./replay { Replay }
 import ./words
 
 pub view FinalNote(note: SingleNote) {
@@ -15,10 +15,7 @@ pub view FinalNote(note: SingleNote) {
   <h2>
     <Badge of={note.key}/>
     "{words.key_name(note.key)}, all alone"
-    <button class="small" on.click={ending.hear_final_note()}>
-      <Icon name={icons.volume_2}/>
-      "Hear it again"
-    </button>
+    <Replay on.press={ending.hear_final_note()}/>
   </h2>
   if saved.progress.shows_steps {
     <p>

@@ -62,3 +62,8 @@
 @keyframes beckon {
   to { translate: 0 -4px }
 }
+
+@media (width < 40rem), (height < 48rem) {
+  .piano-key { --disc: clamp(1.6rem, 7cqi, 2.1rem); height: 6.5rem; gap: 2px }
+  .black-key { height: 2.3rem }
+}

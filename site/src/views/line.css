@@ -26,3 +26,15 @@ p { flex: 1; padding-top: 2px; color: var(--faded); line-height: 1.25 }
 
 .string { background: linear-gradient(var(--brass) 0 0) top / 2px 7px no-repeat }
 .ends { display: flex; justify-content: space-between; color: var(--faded); font-size: 0.75rem }
+
+@media (height < 48rem) and (width >= 62rem) {
+  .bench { --above-line: 5rem; padding-top: 0.5rem }
+}
+
+@media (width < 40rem) {
+  .bench { padding: 0.5rem }
+  h2 { flex: 1; font-size: 1.1rem; white-space: nowrap }
+  .heading { column-gap: 0.35rem }
+  .heading :global(button svg) { display: none }
+  p { order: 1; flex-basis: 100%; min-height: 2.2rem; font-size: 0.82rem }
+}

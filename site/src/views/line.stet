@@ -35,7 +35,7 @@ fn instruction() -> Text {
     :listening => "Put the keys in order of pitch. Drag one, or pick two, to swap."
     :turning(_) => "Flip it if it's the wrong way round, and then play the tune."
     :finished(_) if ending.verdict == :in_tune =>
-      "The piano is untangled, and its keys will play alone now."
+      "You've sorted it, and the keys will play alone now. Try them."
     :finished(_) => "Outlines show the written notes, and red tags the true steps."
   }
 }

@@ -14,3 +14,13 @@
 .picker :global([aria-selected="true"]) { color: var(--ivory); background: #ffffff17; box-shadow: inset 0 -2px var(--brass) }
 .title { font: 600 1rem/1.2 var(--font-heading) }
 small { display: flex; align-items: center; gap: 5px; color: inherit; font-size: 0.7rem; line-height: 1.3 }
+
+@media (width < 72rem) {
+  .picker :global([role="tab"]) { flex: 1; min-width: 0; padding-inline: 0 }
+}
+
+@media (width < 40rem) {
+  .title { font-size: 0.9rem }
+  .size { display: none }
+  small { height: 0.8rem }
+}

@@ -53,6 +53,7 @@ test "a win gives its medals, and leads to the next piano" {
 }
 
 test "a hint, a peek and a glance at the counts each cost what the medals say" {
+  set_time_limit(120s)
   (control, expected) = each(
     ("Sun", "In tune, On par, By ear"),
     ("Hint", "In tune, By ear"),

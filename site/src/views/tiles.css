@@ -35,7 +35,7 @@
 }
 
 .name { font: 600 0.8rem/1.3 var(--font-heading) }
-@container (width < 2.4rem) { .name { display: none } }
+@container (width < 2.4rem) { .name, .word { display: none } }
 
 .carried { z-index: 2; transition: none; cursor: grabbing }
 .target .face { opacity: 0.55; outline: 2px dashed var(--brass); outline-offset: 2px }

@@ -74,7 +74,7 @@ pub view Tiles() {
       >
         <span class="face"><Badge of={key}/><span class="name">{words.key_name(key)}</span></span>
         if saved.wiring is some(wiring) and wiring[key] != pitch {
-          <span class="belongs">"is {wiring[key]}"</span>
+          <span class="belongs"><span class="word">"is "</span>"{wiring[key]}"</span>
         }
       </button>
     }

@@ -26,3 +26,7 @@ ellipse { fill: none; stroke: color-mix(in srgb, var(--key) 70%, #6b4d22); strok
   from { transform: rotate(-1.5deg) }
   to { transform: rotate(1.5deg) scale(1.03) }
 }
+
+@media (width < 40rem), (height < 48rem) {
+  .inside { height: 3.75rem }
+}
