@@ -102,6 +102,11 @@ pub fn Game.pencil_in(edit self, pair: Pair, guess: Int) {
 pub fn Game.swap(edit self, pair: Pair) {
   claim identical(self, Game { ..old self, line: @line })
   claim if old @stage != :listening { @line == old @line }
+  claim if old @stage == :listening and pair.second < @line.size {
+    @line[pair.first] == old @line[pair.second] and @line[pair.second] == old @line[pair.first]
+  }
+
+  claim every key in 0..@line.size { pair.has(key) or @line[key] == old @line[key] }
 
   if @stage == :listening and pair.second < @line.size { @line.swap(pair.first, pair.second) }
 }
@@ -128,7 +133,7 @@ pub fn Game.take_final_note(edit self) {
 
 pub fn Game.finish(edit self) {
   claim identical(self, Game { ..old self, stage: @stage })
-  claim @final_key() == old @final_key()
+  claim @stage == if old @stage is :turning(key) { Stage.finished(key) } else { old @stage }
 
   if @stage is :turning(key) { @stage = :finished(key) }
 }
