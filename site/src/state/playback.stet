@@ -45,13 +45,16 @@ action play(strikes: List<Strike>, keys: List<Size>, tune_keys: List<Size> = [])
     @keys_down = [key]
 
     // The key comes up a little early, so that a repeated note is seen to be struck again.
-    await sleep(began + strike.at + strike.held - 40ms - Clock.monotonic())
+    await sleep_until(began + strike.at + strike.held - 40ms)
     @keys_down = []
-    await sleep(began + strike.at + strike.held - Clock.monotonic())
+    await sleep_until(began + strike.at + strike.held)
   }
 
   length = strikes.map(strike => strike.at + strike.held).max() else 0s
-  await sleep(began + length - Clock.monotonic())
+  await sleep_until(began + length)
   @keys_down = []
   @tune_position = none
 }
+
+// Waiting for a time, and not for a length of time, stops the keys from drifting behind the sound.
+fn sleep_until(time: MonotonicTime) { await sleep(max(time - Clock.monotonic(), 0s)) }

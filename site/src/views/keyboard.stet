@@ -10,7 +10,7 @@ pub view Keyboard() {
     for key in 0..saved.piano.scale.size() {
       <button
         class="plain piano-key key-{key}"
-        class.down={session.held_key == key or playback.keys_down.has(key)}
+        class.down={session.held_key == key or playback.keys_down.has(Size(key))}
         class.hinted={advice.hint?.has(key) else false}
         aria-pressed={session.held_key == key}
         disabled={saved.game.stage is :turning(_)}

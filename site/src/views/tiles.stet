@@ -60,7 +60,7 @@ pub view Tiles() {
       <button
         class="plain tile key-{key}"
         class.carried={in_hand is not none}
-        class.sounding={saved.wiring is not none and playback.keys_down.has(key)}
+        class.sounding={saved.wiring is not none and playback.keys_down.has(Size(key))}
         class.target={in_hand is none and @target == pitch}
         style.left="{in_hand else ruler.position(@scale, pitch)}%"
         style.width="{ruler.slot_width(@scale)}%"
