@@ -21,8 +21,6 @@ pub fn all_pairs(key_count: Size) -> List<Pair> {
 
   var pairs = List<Pair>()
   for second in 0..key_count {
-    invariant every pair: Pair { pairs.has(pair) == (pair.second < second) }
-
     for first in 0..second {
       invariant every pair: Pair {
         pairs.has(pair) == (pair.second < second or (pair.second == second and pair.first < first))

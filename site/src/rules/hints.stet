@@ -69,12 +69,13 @@ proof fn same_gaps_make_twins(strings: Scale, one: Arrangement, other: Arrangeme
 
   claim other == one or other == strings.mirror(one)
 
-  // The keys at the ends are as far apart as keys can be, so they're at the ends in both. Every
-  // other key is then fixed by its distance from the lowest.
   scale.every_string_has_a_key(strings, one)
   lowest = strings.key_on(one, 0)
   highest = strings.key_on(one, strings.top())
+
+  // The keys at the ends are as far apart as keys can be, so they're at the ends in both.
   prove (other[lowest] - other[highest]).abs() == strings.top()
-  prove other[lowest] == 0 or other[lowest] == strings.top()
+
+  // Every other key is then fixed by its distance from the lowest.
   prove every key in 0..one.size { (other[key] - other[lowest]).abs() == one[key] }
 }

@@ -24,8 +24,6 @@ pub fn Notebook.new(scale: Scale, evidence: Evidence) -> Notebook {
 pub proof fn keeps_both_mirror_images(notebook: Notebook, pitches: Arrangement) {
   require notebook.evidence.final_note is none and notebook.alive.has(pitches)
   claim notebook.alive.has(notebook.scale.mirror(pitches))
-
-  evidence.intervals_leave_the_mirror(notebook.scale, notebook.evidence, pitches)
 }
 
 // One arrangement for each set of mirror twins that's alive. After the final note, that's the twin

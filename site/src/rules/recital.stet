@@ -20,8 +20,6 @@ pub fn perform(piano: Piano, line: [Pitch], wiring: [Pitch]) -> List<PlayedNote>
 
   var played = List<PlayedNote>(), start = 0
   for note in piano.tune.notes() {
-    invariant every done in played { uses_the_line(done, line, wiring) }
-
     written = Pitch(note.number - piano.lowest_note)
     key = piano.scale.key_on(line, written)
     played.push(PlayedNote { key, written, sounded: wiring[key], start, beats: note.beats })

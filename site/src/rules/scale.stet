@@ -107,7 +107,6 @@ fn Scale.ways_to_place(self, count: Size) -> List<Arrangement> {
     if pitches.size == count and @has_room_for(pitches) { ways.has(pitches) }
   } by {
     prove shorter.has(pitches[..count - 1])
-    prove pitches == pitches[..count - 1] + [pitches[count - 1]]
   }
 
   ways
