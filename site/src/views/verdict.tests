@@ -1,5 +1,5 @@
 import test_tabs { BrowserTab, css, role, wait }
-import ../helpers { Listener, open_toy, solve_upside_down, swap }
+import ../helpers { Listener, open_toy, press_pair, solve_upside_down, swap }
 import ../sound/speaker { Speaker }
 
 with test_tabs, Speaker = Listener {}
@@ -55,6 +55,9 @@ test "a wrong line plays wrong notes, and shows where its keys belong" {
   expect tab.texts(css(".tile:has(.belongs)")) == ["Leaf is 6", "Drop is 2"]
   expect tab.is_visible(role(:img, "The tune has 17 notes, with 7 wrong."))
 
+  // Leaf, which is key 2, plays the seven middle notes, and Drop is never pressed.
+  expect [0, 1, 2, 3].map(key => tab.count(css(".sounded.key-{key}"))) == [3, 7, 7, 0]
+
   // The second note sounded above the first, and was written below it.
   bars = tab.bounding_boxes(css(".sounded"))
   written = tab.bounding_boxes(css(".written"))[0]
@@ -81,4 +84,32 @@ test "afterward a key plays alone, and cuts the tune short" {
   expect Speaker.heard.last() == [66] and not tab.is_visible("Listen…")
   wait(2s)
   expect tab.count(css(".piano-key.down")) == 0
+}
+
+test "a lost round shows the true counts, plays the same mistakes again, and leads nowhere" {
+  tab = open_toy(shows_steps: false)
+  press_pair(tab, "Moon", "Leaf")
+  tab.click("2 steps")
+  play_wrong_tune(tab)
+  tab.click("Stop")
+  expect tab.texts(css(".entry")) == ["Moon and Leaf 6 steps"]
+  expect tab.name_of(css("li:first-child .strip:first-child")) == "Moon, Sun, Drop, Leaf"
+  expect tab.count(css(".medal.won")) == 0 and not tab.is_visible("Next piano")
+  tab.click("Play it again")
+  expect Speaker.heard.size == 5 and Speaker.heard.last() == buns(64, 66, 60)
+}
+
+test "scrambling again asks nothing, and deals a wiring at random" {
+  tab = open_toy()
+  var wirings = Set<List<Text>>()
+  for _ in 0..4 {
+    tab.click("Final note")
+    tab.click("Take it anyway")
+    tab.click("Play the tune")
+    wirings.add(wire_tops(tab))
+    tab.click("Scramble again")
+    expect tab.is_visible("Press any two keys")
+  }
+
+  expect wirings.size > 2
 }

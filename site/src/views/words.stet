@@ -27,3 +27,14 @@ pub table interval_name(count: Int) -> Str {
   14   => "a major ninth"
   else => "wider than a ninth"
 }
+
+test "the intervals within an octave pair off, major with minor and perfect with perfect" {
+  expect interval_name(6) == "a tritone" and interval_name(12) == "an octave"
+  expect [1, 2, 3, 4, 5].map(count => "{interval_name(count)}, {interval_name(12 - count)}") == [
+    "a minor second, a major seventh",
+    "a major second, a minor seventh",
+    "a minor third, a major sixth",
+    "a major third, a minor sixth",
+    "a perfect fourth, a perfect fifth",
+  ]
+}
