@@ -75,7 +75,7 @@ pub view Help() {
       </li>
     </ol>
     <h3>"Medals"</h3>
-    <p>"Following the hints never takes more pairs than par."</p>
+    <p>"Par is the most pairs that you could need by following the hints from the start."</p>
     <MedalList won={none}/>
     <details>
       <summary>"Keyboard"</summary>
