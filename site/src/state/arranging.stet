@@ -6,6 +6,11 @@ import ./saved
 // A key that has been picked up by a click, and is waiting for another to change places with.
 pub var picked: Size? = none
 
+var pointed: Size? = none
+
+// The key that the player has picked up, or else is pointing at.
+pub live of_interest = if @picked is none { @pointed } else { @picked }
+
 pub live can_move = saved.game.stage == :listening
 
 pub fn pick(key: Size) {
@@ -15,7 +20,9 @@ pub fn pick(key: Size) {
   }
 }
 
-pub fn put_down() { @picked = none }
+pub fn point_at(key: Size?) { @pointed = key }
+
+pub fn put_down() { (@picked, @pointed) = (none, none) }
 
 pub fn move_to(key: Size, string: Pitch) {
   swap(key, saved.piano.scale.key_on(saved.game.line, string))

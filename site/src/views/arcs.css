@@ -16,11 +16,12 @@ p {
   border-bottom: 0;
   border-radius: 50% 50% 0 0 / 100% 100% 0 0;
   color: var(--faded);
-  transition: left var(--ease), width var(--ease), height var(--ease), color 0.35s;
+  transition: left var(--ease), width var(--ease), height var(--ease), color 0.35s, opacity 0.2s;
 }
 
 .agrees { color: var(--right) }
 .clashes { color: var(--wrong); border-style: dashed }
+.faint { opacity: 0.25 }
 .current { border-width: 3px 3px 0 }
 
 span {

@@ -1,6 +1,8 @@
 // An arc over the line for each pair that has been heard, which shows whether the line agrees.
+// Many arcs are hard to tell apart, so those of the key in hand stand out from the rest.
 import ../rules/readings { Reading }
 import ../rules/ruler
+import ../state/arranging
 import ../state/saved
 import ../state/session
 
@@ -19,6 +21,7 @@ view Arc(reading: Reading) {
   <div
     class="arc {fit.name}"
     class.current={session.current?.pair == reading.pair}
+    class.faint={arranging.of_interest is some(key) and not reading.pair.has(key)}
     style.left="{ruler.position(scale, low)}%"
     style.width="{F64(reading.on_line) * ruler.step_width(scale)}%"
     style.height="{16 + 72 * reading.on_line / scale.top()}%"

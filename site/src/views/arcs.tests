@@ -44,3 +44,18 @@ test "by ear, the arcs go by the player's guesses and give nothing away" {
   tab.click("Show step counts")
   expect arcs(tab) == ["needs 4"]
 }
+
+test "pointing at a key, or picking it up, fades the other keys' arcs" {
+  tab = open_toy()
+  press_pair(tab, "Sun", "Moon")
+  press_pair(tab, "Moon", "Leaf")
+  tab.hover(tile("Sun"))
+  expect tab.texts(css(".arc.faint")) == ["needs 6"]
+  tab.hover("Flip")
+  expect tab.count(css(".arc.faint")) == 0
+  tab.click(tile("Leaf"))
+  tab.hover(tile("Sun"))
+  expect tab.texts(css(".arc.faint")) == ["needs 4"]
+  tab.click(tile("Sun"))
+  expect tab.count(css(".arc.faint")) == 0
+}

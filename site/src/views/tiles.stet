@@ -57,6 +57,7 @@ pub view Tiles() {
   <div id="tiles" class="tiles" on.touchmove={if @drag.is_lifted { event.prevent_default() }}>
     for key, pitch in saved.game.line key key {
       in_hand = if @carried is some(it) and it.key == key { some(it.percent) } else { none }
+      // A key is pointed at only once the mouse moves, and not when a swap slides it underneath.
       <button
         class="plain tile key-{key}"
         class.carried={in_hand is not none}
@@ -68,6 +69,8 @@ pub view Tiles() {
         aria-pressed={arranging.picked == key}
         disabled={not arranging.can_move}
         on.pointerdown={if arranging.can_move { @drag.begin(key, event.handle, on_handle: true) }}
+        on.mousemove={arranging.point_at(Size(key))}
+        on.pointerleave={arranging.point_at(none)}
         on.click={arranging.pick(key)}
         on.keydown.left.prevent={arranging.nudge(key, -1)}
         on.keydown.right.prevent={arranging.nudge(key, 1)}
