@@ -2,7 +2,7 @@ import test_tabs { css, wait }
 import ../helpers { open_toy, press_pair }
 
 // The other page tests replace the Speaker. This one can't hear anything, but fails if the browser
-// refuses one of the real one's calls.
+// refuses one of the real one's calls. site/test/speaker.py listens to it.
 test "a whole round can be played through Web Audio" with test_tabs {
   tab = open_toy()
   press_pair(tab, "Sun", "Moon")
