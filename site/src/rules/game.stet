@@ -25,16 +25,39 @@ pub type Game {
   // Each key owns a different string, both in the piano and on the player's line.
   claim @piano.scale.is_arrangement(@wiring) and @piano.scale.is_arrangement(@line)
   claim every entry in @entries { entry.pair.second < @wiring.size }
+  // A pair is written down once, so it counts against par once.
+  // allow(slow-guard): the largest piano has 28 pairs, and the test stops at the first repeat.
+  claim every later, entry in @entries {
+    every earlier in 0..later { @entries[earlier].pair != entry.pair }
+  }
   // The middle string is the same from either end, so it's never the final note.
   claim if @stage is :turning(key) | :finished(key) {
     key < @wiring.size and @wiring[key] * 2 != @piano.scale.top()
   }
+  // No move rewires the piano, or takes back a pair that was heard.
+  claim every method {
+    @piano == old @piano and @wiring == old @wiring and keeps_pairs(old @entries, @entries)
+  }
+  // Once a key has sounded alone, no other can take its place, and there are no new pairs.
+  claim every method {
+    if old @final_key() is some(key) { @final_key() == key and @entries.size == old @entries.size }
+  }
+  // Once the wiring has been shown, the line can't be put right.
+  claim every method {
+    if old @stage is :finished(_) { @stage == old @stage and @line == old @line }
+  }
+
+spec fn keeps_pairs(before: [Entry], after: [Entry]) -> Bool {
+  before.size <= after.size and every at, entry in before { after[at].pair == entry.pair }
+}
 
 pub Game is Json
 
 // The line starts in the keyboard's order, so the wiring is never that or its mirror image.
 pub fn Game.new(piano: Piano, seed: Int) -> Game {
   claim result.piano == piano and result.entries.is_empty() and result.stage == :listening
+  claim result.line == piano.scale.strings
+  claim result.wiring != result.line and result.wiring != piano.scale.mirror(result.line)
 
   line = piano.scale.strings
   flipped = piano.scale.mirror(line)
@@ -45,6 +68,9 @@ pub fn Game.new(piano: Piano, seed: Int) -> Game {
 }
 
 pub fn Game.final_key(self) -> Size? {
+  claim (result is none) == (@stage == :listening)
+  claim if result is some(key) { @stage == :turning(key) or @stage == :finished(key) }
+
   match @stage {
     :listening => none
     :turning(key) | :finished(key) => key
@@ -77,7 +103,11 @@ pub fn Game.evidence(self) -> Evidence {
   }
 }
 
-pub fn Game.has_heard(self, pair: Pair) -> Bool { @entries.any(entry => entry.pair == pair) }
+pub fn Game.has_heard(self, pair: Pair) -> Bool {
+  claim result == any entry in @entries { entry.pair == pair }
+
+  @entries.any(entry => entry.pair == pair)
+}
 
 // A pair is written down once, however often it's pressed, and only before the final note.
 pub fn Game.press(edit self, pair: Pair) {
@@ -91,8 +121,13 @@ pub fn Game.press(edit self, pair: Pair) {
   }
 }
 
+// A guess goes beside its own pair, if that has been heard, and nothing else changes.
 pub fn Game.pencil_in(edit self, pair: Pair, guess: Int) {
   claim identical(self, Game { ..old self, entries: @entries })
+  claim @entries.size == old @entries.size
+  claim every at, was in old @entries {
+    @entries[at] == if was.pair == pair { Entry { pair, guess } } else { was }
+  }
 
   at = @entries.find_where(entry => entry.pair == pair) else return
   @entries[at].guess = guess
@@ -123,6 +158,13 @@ pub fn Game.flip(edit self) {
 pub fn Game.take_final_note(edit self) {
   claim identical(self, Game { ..old self, stage: @stage })
   claim if old @stage == :listening { @stage is :turning(_) } else { @stage == old @stage }
+  claim if old @stage == :listening and @stage is :turning(key) {
+    is_middle_lowest = any low, pitch in @line {
+      pitch == 0 and @wiring[low] * 2 == @piano.scale.top()
+    }
+
+    @line[key] == if is_middle_lowest { @piano.scale.top() } else { 0 }
+  }
 
   if @stage != :listening { return }
   top = @piano.scale.top()

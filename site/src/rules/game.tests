@@ -14,6 +14,11 @@ test "every other wiring can be dealt" {
   expect dealt.size == 22
 }
 
+test "every piano can be dealt, and the seed decides how" {
+  piano = each(Piano.all)
+  expect Set.of([1, 2, 3, 4].map(seed => Game(piano, seed).wiring)).size >= 3
+}
+
 test "a pair is written down once, with its exact interval" {
   var game = wired(:school, [7, 0, 10, 3, 5])
   game.press(Pair.of_keys(3, 0))
@@ -53,4 +58,13 @@ test "a saved game that breaks the rules can't be read" {
   expect json.try_decode<Game>(saved) is not none
   expect json.try_decode<Game>(saved.replace("[4,0,6,2]", "[4,0,6,6]")) is none
   expect json.try_decode<Game>(saved.replace("[0,2,4,6]", "[0,2,4]")) is none
+}
+
+test "a saved game can't have a pair twice" {
+  var game = wired(:toy, [4, 0, 6, 2])
+  game.press(Pair.of_keys(0, 1))
+  game.press(Pair.of_keys(0, 2))
+  saved = json.encode(game)
+  expect json.try_decode<Game>(saved) == game
+  expect json.try_decode<Game>(saved.replace(`"second":2`, `"second":1`)) is none
 }
