@@ -3,7 +3,7 @@ import test_tabs { BrowserTab, css, open_blank_tab }
 import ./rules/game { wired }
 import ./rules/phrases { Strike }
 import ./rules/pianos { Piano }
-import ./rules/progress { Progress, Round }
+import ./rules/progress { Progress }
 import ./rules/scale { Arrangement }
 import ./sound/speaker { Speaker }
 
@@ -18,7 +18,8 @@ pub Listener is Speaker {
 
 pub fn open_piano(piano: Piano, wiring: Arrangement, shows_steps: Bool = true) -> BrowserTab {
   tab = open_blank_tab()
-  saved = Progress { round: Round { game: wired(piano, wiring) }, shows_steps }
+  var saved = Progress(wired(piano, wiring))
+  saved.shows_steps = shows_steps
   tab.store(:local, "scrambled-piano", json.encode(saved))
   tab.visit("/")
   tab

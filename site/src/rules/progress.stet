@@ -20,23 +20,41 @@ pub Round is Json
 pub data Award { piano: Piano, medal: Medal }
 pub Award is Json
 
-pub data Progress {
-  round: Round,
-  set_aside: List<Round> = [],
-  awards: List<Award> = [],
-  shows_steps: Bool = false,
+pub type Progress {
+  pub round: Round,
+  pub readonly set_aside: List<Round> = [],
+  pub readonly awards: List<Award> = [],
+  pub shows_steps: Bool = false,
 }
+  // Only taking stock touches the medals, and only changing pianos touches the waiting rounds.
+  claim every method except [take_stock] { @awards == old @awards }
+  claim every method except [sit_at] { @set_aside == old @set_aside }
 
 pub Progress is Json
 
+pub fn Progress.new(game: Game) -> Progress {
+  claim result.round == Round { game } and result.set_aside.is_empty() and result.awards.is_empty()
+
+  Progress { round: Round { game } }
+}
+
 // Once the wiring has been revealed, nothing counts as help.
 pub fn Round.use(edit self, aid: Aid) {
+  claim @game == old @game
+  claim every other: Aid {
+    @aids.has(other) == (old @aids.has(other) or (other == aid and @game.stage is not :finished(_)))
+  }
+
   if @game.stage is not :finished(_) and not @aids.has(aid) { @aids.push(aid) }
 }
 
 pub fn Round.medals(self) -> List<Medal> {
   claim result.has(:in_tune) == (@game.revealed_wiring() == @game.line)
   claim result.is_empty() or result.has(:in_tune)
+  spec is_own_work = result.has(:in_tune) and not @aids.has(:peek)
+  claim result.has(:on_par)
+    == (is_own_work and not @aids.has(:hint) and @game.entries.size <= @game.piano.par)
+  claim result.has(:by_ear) == (is_own_work and not @aids.has(:step_counts))
 
   if @game.revealed_wiring() != @game.line { return [] }
   var medals: List<Medal> = [:in_tune]
@@ -47,12 +65,32 @@ pub fn Round.medals(self) -> List<Medal> {
 }
 
 pub fn Progress.has_won(self, piano: Piano, medal: Medal) -> Bool {
+  claim result == any award in @awards { award.piano == piano and award.medal == medal }
+
   @awards.has(Award { piano, medal })
 }
 
 // Brings the record up to date. The page calls this after every change.
 pub fn Progress.take_stock(edit self) {
-  claim every award in old @awards { @awards.has(award) }
+  claim @round.game == old @round.game and @shows_steps == old @shows_steps
+
+  // No medal is taken away. The new ones are just those that this round has won, at this piano.
+  claim every award: Award {
+    is_earned = award.piano == @round.game.piano and @round.medals().has(award.medal)
+    @awards.has(award) == (old @awards.has(award) or is_earned)
+  }
+
+  // Step counts are help as soon as one is on show. No other help is added or forgotten.
+  spec game = old @round.game
+  spec sees_a_count = old @shows_steps and match game.stage {
+    :listening => game.entries.size > 0
+    :turning(_) => true
+    :finished(_) => false
+  }
+
+  claim every aid: Aid {
+    @round.aids.has(aid) == (old @round.aids.has(aid) or (aid == :step_counts and sees_a_count))
+  }
 
   has_a_count = not @round.game.entries.is_empty() or @round.game.final_key() is not none
   if @shows_steps and has_a_count { @round.use(:step_counts) }
@@ -62,12 +100,38 @@ pub fn Progress.take_stock(edit self) {
   }
 }
 
+// Begins a new round at the same piano.
 pub fn Progress.scramble(edit self, seed: Int) {
+  claim identical(self, Progress {
+    ..old self,
+    round: Round { game: Game(old @round.game.piano, seed) },
+  })
+
   @round = Round { game: Game(@round.game.piano, seed) }
 }
 
 // Goes back to the round that was left unfinished at this piano, or else begins one.
 pub fn Progress.sit_at(edit self, piano: Piano, seed: Int) {
+  spec left = old @round
+  claim @round.game.piano == piano and @shows_steps == old @shows_steps
+  claim if left.game.piano == piano { identical(self, old self) }
+  claim if left.game.piano != piano {
+    if any round in old @set_aside { round.game.piano == piano } {
+      (old @set_aside).has(@round)
+    } else {
+      @round == Round { game: Game(piano, seed) }
+    }
+  }
+
+  // No unfinished round is lost, and none is made up.
+  claim every round in old @set_aside { @set_aside.has(round) or @round == round }
+  claim if left.game.piano != piano and left.game.stage is not :finished(_) { @set_aside.has(left) }
+  claim every round in @set_aside {
+    old @set_aside.has(round) or (round == left and left.game.stage is not :finished(_))
+  }
+
+  claim if has_one_round_each(old self) { has_one_round_each(self) }
+
   if piano == @round.game.piano { return }
   if @round.game.stage is not :finished(_) { @set_aside.push(@round) }
   waiting = @set_aside.find_where(round => round.game.piano == piano)
@@ -76,4 +140,10 @@ pub fn Progress.sit_at(edit self, piano: Piano, seed: Int) {
   } else {
     Round { game: Game(piano, seed) }
   }
+}
+
+// So no round can hide another that's waiting at the same piano.
+spec fn has_one_round_each(progress: Progress) -> Bool {
+  progress.set_aside.all_distinct(round => round.game.piano)
+    and progress.set_aside.all(round => round.game.piano != progress.round.game.piano)
 }

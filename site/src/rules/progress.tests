@@ -59,3 +59,16 @@ test "medals are given once, and outlast their round" {
   expect progress.round.game.stage == :listening and progress.awards.size == 3
   expect progress.has_won(:toy, :by_ear) and not progress.has_won(:school, :by_ear)
 }
+
+test "scrambling one piano leaves the other rounds, the medals and the switch alone" {
+  var progress = Progress { ..begun(), awards: [Award { piano: :parlor, medal: :by_ear }] }
+  progress.shows_steps = true
+  progress.round.game.press(Pair.of_keys(0, 1))
+  left = progress.round
+  progress.sit_at(:school, 1)
+  progress.round.use(:peek)
+  progress.scramble(2)
+  expect progress.round == Round { game: Game(:school, 2) }
+  progress.sit_at(:toy, 3)
+  expect progress.round == left and progress.shows_steps and progress.has_won(:parlor, :by_ear)
+}

@@ -1,11 +1,11 @@
 // The player's progress, which the browser keeps, and all that follows from it.
 import storage
 import ../rules/game { Game }
-import ../rules/progress { Progress, Round }
+import ../rules/progress { Progress }
 import ../rules/readings { of_game }
 import ./rounds
 
-var first_visit = Progress { round: Round { game: Game(:toy, new_seed()) } }
+var first_visit = Progress(Game(:toy, new_seed()))
 
 live slot =
   storage.slot("scrambled-piano", @first_visit, on.outside_change: rounds.clear_the_bench())

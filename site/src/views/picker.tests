@@ -79,6 +79,18 @@ test "starting over asks before it empties the notebook" {
   expect tab.count(css(".entry")) == 0 and tab.texts(css(".alive strong")) == ["24"]
 }
 
+test "starting over keeps the medals, and the rounds at the other pianos" {
+  tab = open_toy()
+  win(tab)
+  tab.click("Next piano")
+  press_pair(tab, "Heart", "Sun")
+  left = tab.texts(css(".entry"))
+  tab.click(piano_tab("Parlor"))
+  tab.click("Start over")
+  tab.click(piano_tab("School"))
+  expect left.size == 1 and tab.texts(css(".entry")) == left and tab.count(css(".dot.won")) == 2
+}
+
 test "two tabs play the same round, and neither is left with a stale hint or key" {
   first = open_toy()
   second = open_tab("/")
