@@ -61,6 +61,21 @@ pub proof fn no_hint_leaves_only_twins(notebook: Notebook, one: Arrangement, oth
   same_gaps_make_twins(notebook.scale, one, other)
 }
 
+// The Hint button is on exactly when there's a hint to give.
+pub proof fn hints_last_until_only_twins_are_left(notebook: Notebook) {
+  require notebook.evidence.final_note is none
+  require suggest(notebook) returns _
+  claim (suggest(notebook) is none) == notebook.has_only_twins()
+
+  if suggest(notebook) is none {
+    prove every one in notebook.alive {
+      every other in notebook.alive { other == one or other == notebook.scale.mirror(one) }
+    } by {
+      no_hint_leaves_only_twins(notebook, one, other)
+    }
+  }
+}
+
 proof fn same_gaps_make_twins(strings: Scale, one: Arrangement, other: Arrangement) {
   require strings.is_arrangement(one) and strings.is_arrangement(other)
   require every a in 0..one.size {

@@ -17,12 +17,14 @@ test "the widest interval puts its keys at the ends, either way round" {
   notebook = Notebook(four, Evidence { intervals: [heard(0, 2, 6)] })
   expect notebook.alive == [[0, 2, 6, 4], [0, 4, 6, 2], [6, 2, 0, 4], [6, 4, 0, 2]]
   expect notebook.one_of_each_twin() == [[0, 2, 6, 4], [0, 4, 6, 2]]
+  expect not notebook.has_only_twins()
 }
 
 test "hearing every pair still leaves two, and the final note leaves one" {
   wiring: Arrangement = [4, 0, 6, 2]
   intervals = evidence.all_pairs(4).map(pair => Interval { pair, steps: pair.gap_in(wiring) })
   expect Notebook(four, Evidence { intervals }).alive == [[2, 6, 0, 4], [4, 0, 6, 2]]
+  expect Notebook(four, Evidence { intervals }).has_only_twins()
 
   settled = Notebook(four, Evidence { intervals, final_note: SingleNote { key: 0, pitch: 4 } })
   expect settled.alive == [[4, 0, 6, 2]] and settled.one_of_each_twin() == [[4, 0, 6, 2]]

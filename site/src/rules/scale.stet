@@ -75,11 +75,24 @@ pub fn Scale.mirror(self, pitches: [Pitch]) -> Arrangement {
   pitches.map(pitch => Pitch(@top() - pitch))
 }
 
+pub proof fn mirror_is_another_arrangement(scale: Scale, pitches: Arrangement) {
+  require scale.is_arrangement(pitches)
+  claim scale.mirror(pitches) != pitches and scale.mirror(scale.mirror(pitches)) == pitches
+
+  prove pitches[0] != pitches[1]
+}
+
+pub spec fn has_no_repeats(arrangements: [Arrangement]) -> Bool {
+  arrangements.all_distinct(pitches => pitches)
+}
+
 pub fn Scale.arrangements(self) -> List<Arrangement> {
   claim every pitches in result { @is_arrangement(pitches) }
   claim every pitches: Arrangement {
     if @is_arrangement(pitches) { result.has(pitches) }
   }
+
+  claim has_no_repeats(result)
 
   @ways_to_place(@size())
 }
@@ -91,6 +104,8 @@ fn Scale.ways_to_place(self, count: Size) -> List<Arrangement> {
     if pitches.size == count and @has_room_for(pitches) { result.has(pitches) }
   }
 
+  claim has_no_repeats(result)
+
   if count == 0 { return [[]] }
   shorter = @ways_to_place(count - 1)
   var ways = List<Arrangement>()
@@ -99,6 +114,9 @@ fn Scale.ways_to_place(self, count: Size) -> List<Arrangement> {
     invariant every done in shorter[..at] {
       every pitch in @strings { done.has(pitch) or ways.has(done + [pitch]) }
     }
+
+    invariant has_no_repeats(ways)
+    invariant every pitches in ways { shorter[..at].has(pitches[..count - 1]) }
 
     ways.append(@ways_to_extend(placed))
   }
@@ -117,9 +135,14 @@ fn Scale.ways_to_extend(self, placed: [Pitch]) -> List<Arrangement> {
   proved require @has_room_for(placed)
   claim every pitches in result { pitches.size == placed.size + 1 and @has_room_for(pitches) }
   claim every pitch in @strings { placed.has(pitch) or result.has(placed + [pitch]) }
+  claim every pitches in result { pitches[..placed.size] == placed }
+  claim has_no_repeats(result)
 
   var ways = List<Arrangement>()
-  for pitch in @strings {
+  for at, pitch in @strings {
+    invariant has_no_repeats(ways)
+    invariant every pitches in ways { @strings[..at].has(pitches[placed.size]) }
+
     if not placed.has(pitch) { ways.push(placed + [pitch]) }
   }
 

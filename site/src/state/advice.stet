@@ -5,7 +5,7 @@ import ../rules/notebook { Notebook }
 import ./saved
 
 pub live notebook = Notebook(saved.piano.scale, saved.evidence)
-pub live has_only_twins = @notebook.alive.size <= 2
+pub live has_only_twins = @notebook.has_only_twins()
 
 // The hint itself isn't kept, so it can't go stale. It's worked out from the notebook as it is now,
 // for as long as nothing new has been heard.
