@@ -12,6 +12,7 @@ pub data Evidence { intervals: List<Interval> = [], final_note: SingleNote? = no
 
 pub fn Pair.of_keys(one: Size, other: Size) -> Pair {
   require one != other
+  claim result.has(one) and result.has(other)
 
   Pair { first: min(one, other), second: max(one, other) }
 }
@@ -46,6 +47,19 @@ pub fn SingleNote.fits(self, pitches: [Pitch]) -> Bool { pitches.get(@key) == @p
 
 // Whether a piano that was wired this way would have sounded just the same.
 pub fn Evidence.fits(self, pitches: [Pitch]) -> Bool {
+  // The notebook's claims rest on this, so it's spelled out without the helpers above.
+  spec has_every_gap = every heard in @intervals {
+    (one, other) = (heard.pair.first, heard.pair.second)
+    other < pitches.size
+      and max(pitches[one], pitches[other]) - min(pitches[one], pitches[other]) == heard.steps
+  }
+
+  spec has_the_note = if @final_note is some(note) {
+    note.key < pitches.size and pitches[note.key] == note.pitch
+  }
+
+  claim result == (has_every_gap and has_the_note)
+
   @intervals.all(interval => interval.fits(pitches)) and (@final_note?.fits(pitches) else true)
 }
 

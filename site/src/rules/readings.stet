@@ -25,6 +25,13 @@ pub fn of_game(game: Game, shows_steps: Bool) -> List<Reading> {
       }
   }
 
+  claim every at, reading in result {
+    pair = game.entries[at].pair
+    reading.pair == pair
+      and reading.is_guess != shows_steps
+      and reading.on_line == (game.line[pair.first] - game.line[pair.second]).abs()
+  }
+
   heard = game.evidence().intervals
   List.filled_by(heard.size, at => Reading {
     pair: heard[at].pair,

@@ -36,6 +36,11 @@ spec fn uses_the_line(note: PlayedNote, line: [Pitch], wiring: [Pitch]) -> Bool 
 pub fn judge(piano: Piano, line: [Pitch], wiring: [Pitch]) -> Verdict {
   require piano.scale.is_arrangement(line) and piano.scale.is_arrangement(wiring)
   claim (result == :in_tune) == (line == wiring)
+  claim (result == :upside_down)
+    == every key in 0..line.size { line[key] + wiring[key] == piano.scale.top() }
+  claim if result is :misplaced(keys) {
+    keys == range_list(0, line.size).count(key => line[key] != wiring[key])
+  }
 
   if line == wiring { return :in_tune }
   if line == piano.scale.mirror(wiring) { return :upside_down }
