@@ -4,6 +4,8 @@ import icons { Icon }
 import widgets/dialog
 import widgets/shortcuts
 import widgets/tabs
+import ./rules/game { Game }
+import ./rules/requests
 import ./sound/speaker { Speaker, WebAudio }
 import ./state/ending
 import ./state/playback
@@ -18,6 +20,19 @@ import ./views/picker { Picker }
 import ./views/wires { Wires }
 
 with Speaker = WebAudio {}
+
+// No control, now or later, can sound a key alone before the final note, or a second one after it.
+claim before Speaker.play(strikes) {
+  any saved.game_now() returned game { requests.may_sound(game, strikes) }
+}
+
+// Nor can one play in some other way. package.stet keeps Web Audio for the speaker alone.
+claim never uses Speaker except [playback.play]
+
+// Nor can one learn a secret by making its move on a copy of the game.
+claim never uses Game.press except [session.hear]
+claim never uses Game.take_final_note except [ending.take_final_note]
+claim never uses Game.finish except [ending.finish]
 
 view Page() {
   var listener = shortcuts.Listener()

@@ -67,6 +67,11 @@ pub fn Game.new(piano: Piano, seed: Int) -> Game {
   Game { piano, wiring, line }
 }
 
+// This lets other files' claims speak of the wiring. No code can call it.
+pub spec fn Game.true_pitch(self, key: Int) -> Int {
+  if 0 <= key < @wiring.size { @wiring[key] } else { -1 }
+}
+
 pub fn Game.final_key(self) -> Size? {
   claim (result is none) == (@stage == :listening)
   claim if result is some(key) { @stage == :turning(key) or @stage == :finished(key) }

@@ -34,7 +34,7 @@ pub action take_final_note() {
   session.let_go()
   arranging.put_down()
   saved.change(it => it.round.game.take_final_note())
-  hear_final_note()
+  playback.play(:final_note)
   Window.focus("flip")
 }
 
@@ -47,21 +47,7 @@ fn doubt() -> Text {
   "{count} arrangements are still possible, and one note only settles the direction."
 }
 
-pub fn hear_final_note() {
-  note = saved.evidence.final_note else return
-  playback.play_note(saved.piano, note.pitch, [note.key])
-}
-
 pub fn finish() {
   saved.change(it => it.round.game.finish())
-  hear_tune()
-}
-
-pub fn hear_tune() {
-  if @notes is some(notes) { playback.play_tune(saved.piano, notes) }
-}
-
-pub fn hear_tune_as_written() {
-  wiring = saved.wiring else return
-  playback.play_tune(saved.piano, recital.perform(saved.piano, wiring, wiring))
+  playback.play(:tune)
 }

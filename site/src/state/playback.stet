@@ -1,11 +1,8 @@
 // What's sounding now. Only one thing sounds at a time, and the page lights up the keys that it's
 // played on.
-import ../rules/evidence { Interval }
-import ../rules/phrases { Strike }
-import ../rules/pianos { Piano }
-import ../rules/recital { PlayedNote }
-import ../rules/scale { Pitch }
+import ../rules/requests { Phrase, Request }
 import ../sound/speaker { Speaker }
+import ./saved
 
 pub var keys_down: List<Size> = []
 
@@ -13,28 +10,17 @@ pub var keys_down: List<Size> = []
 pub var tune_position: Int? = none
 pub live is_playing_tune = @tune_position is not none
 
-// Both keys stay down for the whole phrase, since taking turns would show which is the lower.
-pub fn play_interval(interval: Interval) {
-  play(phrases.interval(interval.steps), [interval.pair.first, interval.pair.second])
+// If the piano refuses, whatever is sounding goes on.
+pub fn play(request: Request) {
+  if requests.answer(saved.game_now(), request) is some(phrase) { perform(phrase) }
 }
 
-// An interval for comparison, which comes from no keys.
-pub fn play_example(steps: Int) { play(phrases.interval(steps), []) }
+pub fn stop() { play(:silence) }
 
-pub fn play_note(piano: Piano, pitch: Pitch, keys: List<Size>) {
-  play(phrases.single_note(piano, pitch), keys)
-}
-
-pub fn play_tune(piano: Piano, notes: List<PlayedNote>) {
-  play(phrases.tune(piano, notes), [], tune_keys: notes.map(note => note.key))
-}
-
-pub fn stop() { play([], []) }
-
-// `keys` are down throughout. A tune has `tune_keys` instead, with one for each strike.
-action play(strikes: List<Strike>, keys: List<Size>, tune_keys: List<Size> = []) {
+action perform(phrase: Phrase) {
   restart if running
 
+  Phrase { strikes, keys, tune_keys } = phrase
   Speaker.play(strikes)
   began = Clock.monotonic()
   @keys_down = keys

@@ -17,6 +17,9 @@ pub live evidence = @game.evidence()
 pub live wiring = @game.revealed_wiring()
 pub live readings = of_game(@game, @progress.shows_steps or @wiring is not none)
 
+// A claim can't name a live value, so the one in app.stet names this call.
+pub fn game_now() -> Game { @game }
+
 pub fn new_seed() -> Int { Random.below(1_000_000_000) }
 
 pub fn change(make_change: pure fn(edit Progress)) {

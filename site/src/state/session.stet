@@ -16,7 +16,7 @@ fn interval_of(pair: Pair?) -> Interval? {
 
 pub fn press_key(key: Size) {
   // Once the round is over there's nothing to hide, and the keys can be played for fun.
-  if saved.wiring is some(wiring) { return playback.play_note(saved.piano, wiring[key], [key]) }
+  if saved.wiring is not none { return playback.play(:key(key)) }
   if saved.game.stage != :listening { return }
   match @held_key {
     none => @held_key = key
@@ -33,12 +33,12 @@ pub fn hear(pair: Pair) {
   @held_key = none
   @last_pair = pair
   saved.change(it => it.round.game.press(pair))
-  if interval_of(pair) is some(interval) { playback.play_interval(interval) }
+  playback.play(:pair(pair))
 }
 
 pub fn guess(pair: Pair, steps: Int) {
   saved.change(it => it.round.game.pencil_in(pair, steps))
-  playback.play_example(steps)
+  playback.play(:example(steps))
 }
 
 pub fn show_steps(is_on: Bool) { saved.change(it => it.shows_steps = is_on) }

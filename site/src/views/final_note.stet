@@ -1,6 +1,5 @@
 // What the music desk says between the final note and the tune.
 import ../rules/evidence { SingleNote }
-import ../state/ending
 import ../state/playback
 import ../state/saved
 import ./badge { Badge }
@@ -9,13 +8,12 @@ import ./words
 
 pub view FinalNote(note: SingleNote) {
   live on_line = saved.game.line[note.key]
-  live top = saved.piano.scale.top()
   live line_says = if @on_line == 0 { "the low end" } else { "the high end" }
 
   <h2>
     <Badge of={note.key}/>
     "{words.key_name(note.key)}, all alone"
-    <Replay on.press={ending.hear_final_note()}/>
+    <Replay on.press={playback.play(:final_note)}/>
   </h2>
   if saved.progress.shows_steps {
     <p>
@@ -24,8 +22,8 @@ pub view FinalNote(note: SingleNote) {
   } else {
     <p>"Your line has it at {@line_says}. Does it belong there? Compare it with:"</p>
     <div class="choices">
-      <button on.click={playback.play_note(saved.piano, 0, [])}>"The lowest string"</button>
-      <button on.click={playback.play_note(saved.piano, @top, [])}>"The highest string"</button>
+      <button on.click={playback.play(:lowest_string)}>"The lowest string"</button>
+      <button on.click={playback.play(:highest_string)}>"The highest string"</button>
     </div>
   }
 }

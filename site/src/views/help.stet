@@ -3,7 +3,7 @@ import widgets/dialog
 import widgets/shortcuts { Command }
 import ../state/advice
 import ../state/arranging
-import ../state/ending
+import ../state/playback
 import ../state/saved
 import ../state/session
 import ./medals { MedalList }
@@ -46,8 +46,8 @@ pub fn run(shortcut: Shortcut) {
 fn hear_again() {
   match saved.game.stage {
     :listening => if session.current is some(interval) { session.hear(interval.pair) }
-    :turning(_) => ending.hear_final_note()
-    :finished(_) => ending.hear_tune()
+    :turning(_) => playback.play(:final_note)
+    :finished(_) => playback.play(:tune)
   }
 }
 

@@ -1,7 +1,6 @@
 // What the music desk says during the tune, and after it.
 import icons { Icon }
 import ../rules/recital { Verdict }
-import ../state/ending
 import ../state/playback
 import ../state/saved
 
@@ -31,9 +30,9 @@ pub view Outcome(verdict: Verdict) {
     if playback.is_playing_tune {
       <button on.click={playback.stop()}><Icon name={icons.square}/>"Stop"</button>
     } else {
-      <button on.click={ending.hear_tune()}><Icon name={icons.play}/>"Play it again"</button>
+      <button on.click={playback.play(:tune)}><Icon name={icons.play}/>"Play it again"</button>
       if verdict != :in_tune {
-        <button on.click={ending.hear_tune_as_written()}>"Hear it as written"</button>
+        <button on.click={playback.play(:tune_as_written)}>"Hear it as written"</button>
       }
     }
   </div>
