@@ -1,0 +1,229 @@
+// Generated rounds on the page. The proofs stop at the rules, so these check that the page gives
+// them the right values, shows their answers, and shows nothing else of the wiring.
+import random
+import test_tabs { BrowserTab, css }
+import ./helpers { Listener, open_piano, tile }
+import ./sound/speaker { Speaker }
+import ./rules/scale { Arrangement }
+
+with test_tabs, Speaker = Listener {}
+
+// These are all on the School piano, which has uneven gaps and a middle string.
+const strings: Arrangement = [0, 3, 5, 7, 10]
+const names: List<Text> = ["Sun", "Moon", "Leaf", "Drop", "Heart"]
+const lowest_note = 69
+
+type Move = pair(Int, Int) | swap(Int, Int) | flip | hint | peek | switch_counts | reload
+
+// A round takes a second or two, so the tests play a few from fixed seeds, and not hundreds. Help
+// is drawn seldom enough that some rounds go without it.
+fn draw_moves(seed: Int, count: Int) -> List<Move> {
+  var rng = random.new(seed), moves = List<Move>()
+  for _ in 0..count {
+    (one, other) = (rng.below(5), rng.below(5))
+    moves.push(match rng.below(16) {
+      0 => :flip
+      1 | 2 => :hint
+      3 => :peek
+      4 => :switch_counts
+      5 => :reload
+      6 | 7 => :swap(one, other)
+      else => :pair(one, other)
+    })
+  }
+
+  moves
+}
+
+fn every_wiring() -> List<Arrangement> {
+  var wirings: List<Arrangement> = [[]]
+  for _ in strings {
+    wirings = wirings.flat_map(some_keys => {
+      strings.filter(pitch => not some_keys.has(pitch)).map(pitch => some_keys + [pitch])
+    })
+  }
+
+  wirings
+}
+
+fn mirrored(pitches: Arrangement) -> Arrangement { pitches.map(pitch => 10 - pitch) }
+
+fn gap(pitches: Arrangement, one: Int, other: Int) -> Int { (pitches[one] - pitches[other]).abs() }
+
+// A shortcut can be pressed even when its button is disabled. Clicking a tile would need Chromium,
+// which is too slow for so many rounds.
+fn make(tab: BrowserTab, move: Move) {
+  match move {
+    :pair(one, other) => {
+      tab.press("{one + 1}")
+      tab.press("{other + 1}")
+    }
+    :swap(one, other) => if tab.count(css(".tile:disabled")) == 0 {
+      for key in [one, other] { tab.press_in(tile(names[key]), "enter") }
+    }
+    :flip => tab.press("f")
+    :hint => tab.press("h")
+    :peek => tab.click(css(".more button"))
+    :switch_counts => tab.click("Show step counts")
+    :reload => tab.reload()
+  }
+}
+
+// Reading a tile's own text would need Chromium too.
+fn tiles(tab: BrowserTab) -> List<Text> {
+  names.map(name => tab.attribute(tile(name), "aria-label") else panic("a tile has a label"))
+}
+
+fn take_final_note(tab: BrowserTab) {
+  tab.click("Final note")
+  if tab.is_visible("Take it anyway") { tab.click("Take it anyway") }
+}
+
+// The round as README.md describes it. It shares no code with the rules.
+type Model {
+  wiring: Arrangement,
+  line: Arrangement = strings,
+  pairs: List<(Int, Int)> = [],
+  final_key: Int? = none,
+  sounds: List<List<Int>> = [],
+  shows_counts: Bool = false,
+  saw_counts: Bool = false,
+  had_hint: Bool = false,
+  peeked: Bool = false,
+}
+
+fn Model.possible(self) -> List<Arrangement> {
+  every_wiring().filter(guess => {
+    @pairs.all(((one, other)) => gap(guess, one, other) == gap(@wiring, one, other))
+      and (@final_key.map(key => guess[key] == @wiring[key]) else true)
+  })
+}
+
+fn Model.is_open(self, one: Int, other: Int) -> Bool {
+  @possible().any(guess => gap(guess, one, other) != gap(@wiring, one, other))
+}
+
+fn Model.make(edit self, move: Move) {
+  is_listening = @final_key is none
+  match move {
+    :pair(one, other) => if is_listening and one != other {
+      pair = (min(one, other), max(one, other))
+      if not @pairs.has(pair) { @pairs.push(pair) }
+      above = 55 + gap(@wiring, one, other)
+      @sounds.push([55, above, 55, above])
+    }
+    :swap(one, other) => if is_listening { @line.swap(one, other) }
+    :flip => @line = mirrored(@line)
+    :hint => if is_listening and @possible().size > 2 { @had_hint = true }
+    :peek => @peeked = true
+    :switch_counts => @shows_counts = not @shows_counts
+    :reload => {}
+  }
+
+  if @shows_counts and not (is_listening and @pairs.is_empty()) { @saw_counts = true }
+}
+
+fn Model.key_at(self, pitch: Int) -> Int {
+  @line.find_where(own => own == pitch) else panic("every string has a key")
+}
+
+fn Model.take_final_note(edit self) {
+  key = if @wiring[@key_at(0)] == 5 { @key_at(10) } else { @key_at(0) }
+  @final_key = key
+  @sounds.push([lowest_note + @wiring[key]])
+  if @shows_counts { @saw_counts = true }
+}
+
+fn Model.medals(self) -> List<Text> {
+  if @line != @wiring { return [] }
+  var medals: List<Text> = ["In tune"]
+  if @pairs.size <= 4 and not @had_hint and not @peeked { medals.push("On par") }
+  if not @saw_counts and not @peeked { medals.push("By ear") }
+  medals
+}
+
+fn expect_to_match(tab: BrowserTab, model: Model) {
+  expect Speaker.heard == model.sounds
+  expect tiles(tab) == [0, 1, 2, 3, 4].map(key => "{names[key]} at step {model.line[key]}")
+  expect tab.texts(css(".alive strong")) == ["{model.possible().size}"]
+  expect tab.texts(css(".entry")) == model.pairs.map(((one, other)) => {
+    count = if model.shows_counts { "{gap(model.wiring, one, other)} steps" } else { "no guess" }
+    "{names[one]} and {names[other]} {count}"
+  })
+
+  hinted = tab.texts(css(".hinted")).filter_map(name => names.find(name))
+  if hinted is [one, other] { expect model.is_open(one, other) } else { expect hinted.is_empty() }
+}
+
+fn play(tab: BrowserTab, edit model: Model, moves: [Move]) {
+  for move in moves {
+    make(tab, move)
+    model.make(move)
+    expect_to_match(tab, model)
+  }
+}
+
+test "the page agrees with a plain model of a round" {
+  set_time_limit(120s)
+  seed = each(0..20)
+  var model = Model { wiring: every_wiring()[seed * 6 + 1] }
+  tab = open_piano(:school, model.wiring, shows_steps: false)
+  play(tab, edit model, draw_moves(seed, 3 + seed % 10))
+
+  // Random moves would hardly ever win a medal.
+  if seed % 4 != 0 {
+    for key in 0..5 {
+      play(tab, edit model, [:swap(key, model.key_at(model.wiring[key]))])
+    }
+  }
+
+  take_final_note(tab)
+  model.take_final_note()
+  expect_to_match(tab, model)
+  play(tab, edit model, draw_moves(100 + seed, 3))
+  tab.click("Play the tune")
+  expect tab.texts(css("li:has(.medal.won) strong")) == model.medals()
+  expect tab.count(css(".dot.won")) == model.medals().size
+  expect Speaker.heard.last()?.first_items(3)
+    == [7, 5, 3].map(pitch => lowest_note + model.wiring[model.key_at(pitch)])
+}
+
+// The page's text, with the parts of the picture that go by a key or a string.
+fn appearance(tab: BrowserTab) -> List<Text> {
+  var parts = tiles(tab) + tab.texts(css("header, .piano, .bench > :not(.tiles), .notebook"))
+  parts += tab.texts(css(".piano-key.down")) + tab.texts(css(".piano-key.hinted"))
+  parts.push("{tab.count(css(".belongs"))} tags, {tab.count(css(".strip .disc"))} keys face up")
+  for key in 0..5 {
+    for wire in ["pin", "upper", "lower"] {
+      parts.push(tab.attribute(css("g.key-{key} .{wire}"), "d") else panic("a wire has a path"))
+    }
+  }
+
+  parts
+}
+
+test "a wiring and its mirror image look and sound alike until the final note" {
+  set_time_limit(120s)
+  seed = each(0..6)
+  wiring = every_wiring()[seed * 17 + 5]
+  tabs = [
+    open_piano(:school, wiring, browser: "one"),
+    open_piano(:school, mirrored(wiring), browser: "other"),
+  ]
+  for move in draw_moves(200 + seed, 12) {
+    [one, other] = tabs.map(tab => {
+      Speaker.heard = []
+      make(tab, move)
+      (copy Speaker.heard, appearance(tab))
+    }) else panic("there are two tabs")
+
+    expect one == other
+  }
+
+  Speaker.heard = []
+  for tab in tabs { take_final_note(tab) }
+  expect Speaker.heard[0] != Speaker.heard[1]
+
+  // Even then, only the step counts put the difference into words.
+  expect (appearance(tabs[0]) != appearance(tabs[1])) == tabs[0].is_checked("Show step counts")
+}
