@@ -16,7 +16,12 @@ pub Listener is Speaker {
   }
 }
 
-pub fn open_piano(piano: Piano, wiring: Arrangement, shows_steps: Bool = true, browser: Str = "tab") -> BrowserTab {
+pub fn open_piano(
+  piano: Piano,
+  wiring: Arrangement,
+  shows_steps: Bool = true,
+  browser: Str = "tab",
+) -> BrowserTab {
   tab = open_blank_tab(browser: browser)
   var saved = Progress(wired(piano, wiring))
   saved.shows_steps = shows_steps

@@ -26,11 +26,10 @@ pub action take_final_note() {
       accept: "Take it anyway",
       decline: "Keep listening",
     )
-
-    // Another tab may have moved on while the question was open.
-    if not is_sure or saved.game != asked_about { return }
+    if not is_sure { return }
   }
 
+  if not saved.is_still(asked_about) { return }
   session.let_go()
   arranging.put_down()
   saved.change(it => it.round.game.take_final_note())
@@ -48,6 +47,8 @@ fn doubt() -> Text {
 }
 
 pub fn finish() {
+  seen = saved.game
+  if not saved.is_still(seen) { return }
   saved.change(it => it.round.game.finish())
   playback.play(:tune)
 }

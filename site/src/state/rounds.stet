@@ -25,9 +25,10 @@ pub action scramble() {
       accept: "Scramble",
       decline: "Keep going",
     )
-    if not is_sure or saved.game != asked_about { return }
+    if not is_sure { return }
   }
 
+  if not saved.is_still(asked_about) { return }
   seed = saved.new_seed()
   clear_the_bench()
   saved.change(it => it.scramble(seed))

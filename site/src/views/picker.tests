@@ -1,5 +1,9 @@
+import json
 import test_tabs { BrowserTab, css, open_tab }
 import ../helpers { Listener, line, open_toy, press_pair, solve_upside_down, swap, tile }
+import ../rules/evidence { Pair }
+import ../rules/game { wired }
+import ../rules/progress { Progress }
 import ../sound/speaker { Speaker }
 
 with test_tabs, Speaker = Listener {}
@@ -109,6 +113,29 @@ test "a question that's left open doesn't apply to another tab's new round" {
   second.click(piano_tab("School"))
   first.click("Take it anyway")
   expect first.is_enabled("Heart") and Speaker.heard.is_empty()
+}
+
+// A tab that's frozen doesn't hear of what the others save.
+test "a tab that missed another's new round catches up, and doesn't end or scramble it" {
+  (first_steps, last_step, has_final_note): (List<Text>, Text, Bool) = each(
+    ([], "Start over", false),
+    (["Sun", "Moon", "Start over"], "Scramble", false),
+    (["Final note"], "Take it anyway", false),
+    (["Final note", "Take it anyway"], "Play the tune", true),
+  )
+  tab = open_toy()
+  for label in first_steps { tab.click(label) }
+  var game = wired(:school, [7, 0, 10, 3, 5])
+  game.press(Pair.of_keys(0, 1))
+  if has_final_note { game.take_final_note() }
+  saved = json.encode(Progress(game))
+  tab.store(:local, "scrambled-piano", saved, is_heard: false)
+  sounds = Speaker.heard.size
+
+  tab.click(last_step)
+  expect tab.stored(:local, "scrambled-piano") == saved
+  expect tab.texts(css(".entry .pair")) == ["Sun and Moon"] and tab.count(css(".piano-key")) == 5
+  expect Speaker.heard.size == sounds
 }
 
 test "a damaged save gives a fresh round, and a full browser can still play" {
