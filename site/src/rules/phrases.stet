@@ -30,6 +30,10 @@ pub fn single_note(piano: Piano, pitch: Pitch) -> List<Strike> {
 pub fn tune(piano: Piano, notes: [PlayedNote]) -> List<Strike> {
   claim result.size == notes.size
   claim every at, strike in result { strike.note == piano.lowest_note + notes[at].sounded }
+  claim every at, strike in result {
+    strike.at == piano.tune.beat * notes[at].start
+      and strike.held == piano.tune.beat * notes[at].beats
+  }
 
   beat = piano.tune.beat
   notes.map(note => Strike {

@@ -18,8 +18,16 @@ pub fn perform(piano: Piano, line: [Pitch], wiring: [Pitch]) -> List<PlayedNote>
 
   claim every note in result { uses_the_line(note, line, wiring) }
 
+  // Each note has its written length, and begins as the one before it ends.
+  claim every at, note in result {
+    note.beats == piano.tune.notes()[at].beats
+      and note.start == if at == 0 { 0 } else { result[at - 1].start + result[at - 1].beats }
+  }
+
   var played = List<PlayedNote>(), start = 0
   for note in piano.tune.notes() {
+    invariant start == if played.last() is some(last) { last.start + last.beats } else { 0 }
+
     written = Pitch(note.number - piano.lowest_note)
     key = piano.scale.key_on(line, written)
     played.push(PlayedNote { key, written, sounded: wiring[key], start, beats: note.beats })

@@ -16,7 +16,9 @@ test "the final note sounds one key at its true pitch, and rules out the mirror"
   expect tab.texts(css(".alive"))
     == ["1 arrangement is possible The final note ruled out the mirror."]
   expect tab.is_focused("Flip")
+  expect tab.count(css(".strip .disc")) == 0
   tab.click("Peek")
+  expect tab.count(css(".strip .disc")) == 8
   expect tab.name_of(css(".strip.ruled-out")) == "Ruled out: Leaf, Sun, Drop, Moon"
   tab.click("Flip")
   expect tab.texts(css(".desk p")) == ["That's step 6, and your line has it at step 6."]
@@ -61,6 +63,19 @@ test "taking it too early asks first, and says why" {
   expect tab.has_text(role(:dialog), "Your line isn't matched to 1 pair in the notebook.")
   tab.press("escape")
   expect Speaker.heard.size == 2 and tab.is_enabled("Sun")
+}
+
+test "by ear, it asks first until every pair has a guess that the line agrees with" {
+  tab = open_toy(shows_steps: false)
+  solve_upside_down(tab)
+  tab.click("4 steps")
+  tab.click("Final note")
+  expect tab.has_text(role(:dialog), "Your line isn't matched to 1 pair in the notebook.")
+  tab.click("Keep listening")
+  tab.click(css(".entry", showing: "Moon and Leaf"))
+  tab.click("6 steps")
+  tab.click("Final note")
+  expect not tab.is_visible(role(:dialog)) and Speaker.heard.last() == [66]
 }
 
 test "a double click doesn't also press the button that takes its place" {

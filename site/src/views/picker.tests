@@ -72,6 +72,38 @@ test "a hint, a peek and a glance at the counts each cost what the medals say" {
   expect medals_won(tab).join(", ") == expected
 }
 
+test "asking for a hint when there's none to give costs nothing" {
+  tab = open_toy()
+  press_pair(tab, "Moon", "Leaf")
+  press_pair(tab, "Sun", "Moon")
+  tab.press("h")
+  win(tab)
+  expect medals_won(tab) == ["In tune", "On par"]
+}
+
+test "a peek or a hint isn't carried into a new round, where it would be free" {
+  tab = open_toy()
+  tab.click("Peek")
+  tab.click("Hint")
+  expect tab.count(css(".strip .disc")) == 24 and tab.count(css(".hinted")) == 2
+  tab.click("Start over")
+  expect tab.count(css(".strip .disc")) == 0 and tab.count(css(".hinted")) == 0
+}
+
+test "players aren't all dealt the same first round at a piano" {
+  title = each("Toy", "School")
+  var wirings = Set<Text>()
+  for player in 0..4 {
+    tab = open_tab("/", browser: "player {player}")
+    tab.click(piano_tab(title))
+    tab.click("Flip")
+    saved = tab.stored(:local, "scrambled-piano") else panic("a move is saved")
+    wirings.add(json.encode(json.decode<Progress>(saved).round.game))
+  }
+
+  expect wirings.size > 2
+}
+
 test "starting over asks before it empties the notebook" {
   tab = open_toy()
   press_pair(tab, "Moon", "Leaf")
