@@ -70,21 +70,15 @@ proof fn one_of_each_is_half(notebook: Notebook, these: [Arrangement]) {
 
   claim 2 * these.size == notebook.alive.size
 
-  prove every pitches in notebook.alive { scale.mirror(scale.mirror(pitches)) == pitches } by {
-    mirror_is_another_arrangement(scale, pitches)
-  }
+  prove every pitches in notebook.alive { scale.mirror(scale.mirror(pitches)) == pitches }
 
   mirrors = these.map(pitches => scale.mirror(pitches))
   prove every at in 0..these.size {
     notebook.alive.has(mirrors[at]) and not these.has(mirrors[at])
-  } by {
-    keeps_both_mirror_images(notebook, these[at])
   }
 
-  prove every at in 0..these.size { scale.mirror(mirrors[at]) == these[at] }
-  prove has_no_repeats(mirrors)
+  // Neither list has a repeat and each has all of the other, so they're the same size.
   prove has_no_repeats(these + mirrors)
-  prove every pitches in notebook.alive { these.has(pitches) or mirrors.has(pitches) }
   pigeonhole(these + mirrors, pitches => pitches, notebook.alive)
   pigeonhole(notebook.alive, pitches => pitches, these + mirrors)
 }
