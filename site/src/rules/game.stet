@@ -42,6 +42,12 @@ pub type Game {
   claim every method {
     if old @final_key() is some(key) { @final_key() == key and @entries.size == old @entries.size }
   }
+  // From then on, the line can only be turned round.
+  claim every method {
+    if old @stage != :listening {
+      @line == old @line or @line == @piano.scale.mirror(old @line)
+    }
+  }
   // Once the wiring has been shown, the line can't be put right.
   claim every method {
     if old @stage is :finished(_) { @stage == old @stage and @line == old @line }
