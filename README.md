@@ -14,6 +14,7 @@ kept in the browser. All the sound is synthesized by the page.
 
     stet run --watch    # serves it at http://127.0.0.1:8080
     stet test           # needs Chromium for some of the tests
+    stet test --scripts # also measures the real sound, and needs Python 3.11
     stet prove
     stet release        # writes the site to site/dist
 
@@ -21,33 +22,68 @@ It's written in Stet, whose pages are experimental. It has been tried only in Ch
 
 ## The rules, and what's proved
 
+### Of the whole page
+
+These cover every control, including one that's added later. They're in app.stet and package.stet,
+and rest on Stet's experimental model of how a page runs.
+
+- Until the final note, the speaker is given only intervals from the bass. From then until the tune,
+  it may also be given one key's note, and the two end strings for comparison.
+- Nothing else can use the speaker or Web Audio.
+- Hearing a new pair, taking the final note and ending the round are each done in one place, so no
+  other code can try them on a copy of the game.
+
+The first goes by the stage of the round that's saved. Code that put an earlier copy of a round back,
+as an Undo would, could get a second final note, and no claim rules that out.
+
+### Of the rules
+
 These are proved of the functions in site/src/rules, for calls that return. That the page calls them
-with the right values, and shows and sounds their answers, is only tested.
+with the right values, and shows their answers, is only tested.
 
 | Rule | Where |
 |-|-|
-| Each key owns a different whole-number pitch, both in the piano and on the line. | `Game` |
+| Each key owns a different whole-number pitch, both in the piano and on the line. No move rewires the piano. | `Game` |
+| A piano never starts solved, or solved in the mirror. | `Game.new` |
 | Every interval is the exact distance between its two keys' pitches. | `Game.evidence` |
-| An interval's notes are the same bass note, and the note that many steps above it. | `phrases.interval` |
-| The notebook has every arrangement that fits what was heard, and no other. | `Notebook` |
-| Until the final note, it has the mirror image of each one too. | `keeps_both_mirror_images` |
+| A pair that has been pressed sounds the bass note and the note that far above it. The final note is its key's real string. Neither is refused. | `requests.answer` |
+| Until the round is over, two wirings that gave the same intervals and final note sound the same, and light the same keys, whatever is asked for. | `gives_away_only_the_evidence` |
+| A pair is written down once, and never changed or dropped. A guess changes only its own pair's guess. | `Game`, `Game.pencil_in` |
+| The final note is the key at the line's low end, or at its high end if the first is the middle string. | `Game.take_final_note` |
+| After it, no move gives another note or a new pair, and the line can only be flipped. After the tune, it can't even be flipped. | `Game` |
+| The notebook has every arrangement that fits what was heard, once each, and no other. So its count is exact. | `Notebook`, `Evidence.fits` |
+| Until the final note, it has the mirror image of each one too, and half as many mirror pairs as arrangements. | `keeps_both_mirror_images`, `one_of_each_twin` |
 | It always has the true wiring. The final note always rules out that wiring's mirror image. | `final_note_settles_the_direction` |
-| A second request for the final note changes nothing, and after the first there are no new pairs and no swaps. | `Game`'s methods |
 | A hint is a pair that could still sound two ways, so its interval is never determined, even by elimination. There's a hint whenever there's such a pair. | `hints.suggest` |
-| When there's no hint, at most one arrangement and its mirror image are left. | `no_hint_leaves_only_twins` |
+| Before the final note, the hints run out exactly when only an arrangement and its mirror image are left. The Hint button and the warning go by this function. | `Notebook.has_only_twins`, `hints_last_until_only_twins_are_left` |
 | With step counts off, the number that's kept for a pair is the player's own guess. | `readings.of_game` |
-| Each note of the tune is played on the key that the line has for it, and sounds that key's real string. | `recital.perform`, `phrases.tune` |
-| A round is in tune exactly when the line is the wiring, and no other round wins a medal. | `recital.judge`, `Round.medals` |
+| Each note of the tune is played on the key that the line has for it, and sounds that key's real string. | `requests.answer` |
+| Each note has its written length, and begins as the last one ends. | `recital.perform`, `phrases.tune` |
+| A round is in tune exactly when the line is the wiring, and upside down exactly when it's the mirror image. Otherwise the misplaced keys are counted exactly. | `recital.judge` |
+| A finished round wins each medal exactly when that medal's rule is met, going by the help that was recorded. | `Round.medals` |
+| The medals that are added are just those that the round won, at its own piano. None is ever taken away. | `Progress`, `Progress.take_stock` |
+| An unfinished round waits unchanged while the player is at another piano, and is given back. Scrambling replaces only the round in hand. | `Progress`, `Progress.sit_at`, `Progress.scramble` |
+
+## What's checked as it runs
+
+A saved round is checked against `Game`'s claims about its wiring, line, pairs and final note as it's
+read. If a save fails that, the page begins afresh. Its medals and recorded help are taken on trust.
 
 ## What's only tested
 
-- No arrangement is listed twice, on which the notebook's count depends.
+- **The real sound.** site/test/speaker.py plays the built page in Chromium and measures what reaches
+  the output. Every gap and string of every piano is at its pitch, to about a tenth of a step. Hot Cross
+  Buns keeps time, notes end, a stop silences, and no interval or tune that it plays clips. It records
+  offline, so it can't tell whether a device lets the page make a sound.
+- **All that the page shows,** and that each control asks for the right thing. These tests hear notes
+  through a fake speaker. whole_rounds.tests plays drawn rounds on the School piano against a plain
+  model, and checks that a wiring and its mirror image look alike until the final note.
+- That the page records each hint and peek, and takes stock of the medals after each change.
+- What the sounds for comparison are, and the keys and the written tune once the round is over.
 - Par is the most pairs that following the hints can take. The test tries every wiring of each piano.
 - A tune leaves out at most one of its piano's strings, so any wrong line is heard to be wrong.
-- The other two verdicts, the rules for On par and By ear, and saving.
-- The synthesizer's notes are at the right pitch, and don't clip one at a time.
-- All that the page does and shows. Its tests hear notes through a fake speaker. One plays through
-  Web Audio, but can only tell that no call fails.
+- That deals vary, and that dealing, hinting and playing a tune never panic.
+- Saving, and playing in two tabs.
 
 Nothing checks that the tunes are written down correctly.
 
@@ -57,17 +93,21 @@ Nothing checks that the tunes are written down correctly.
   piano's scale is spaced alike from either end, so that a mirror image is a real possibility.
 - **The piano chooses the final note.** It's the key at the line's low end, unless that's really the
   middle string, which would settle nothing. Then it's the key at the high end. It can be replayed.
+  The notebook uses the note's pitch, and draws nothing from which end was chosen.
 - **The final note can be taken early,** after a warning.
 - **A piano never starts solved,** or solved in the mirror. The notebook goes only by what was heard,
   so it still counts those two arrangements until an interval rules them out.
 - **A pair counts against par once,** however often it's heard.
 - **Once the round is over,** the wiring is shown and the keys play singly.
+- **Tabs share one save.** If another tab has changed the round that this one is showing, taking the
+  final note, playing the tune or scrambling only brings this tab up to date.
 - The wiring is in the browser's storage, where a determined player can read it.
 
 ## The code
 
 In site/src, rules/ is the game, with no page in it. sound/ is the synthesizer, state/ is what the
-page remembers, and views/ is what it draws. saved/ records the layout of what's kept in the browser.
+page remembers, and views/ is what it draws. A control gets a sound by passing a `Request` to
+`playback.play`. saved/ records the layout of what's kept in the browser.
 
 The page uses Stet's look, icons, tabs, dialog, shortcuts and extra/sortable/dragging. It leaves out
 extra/sortable's list, which shifts every row between two places, because here two keys swap and the
