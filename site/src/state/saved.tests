@@ -1,7 +1,9 @@
 import json
-import test_tabs { css }
+import test_tabs { BrowserTab, css, role }
 import ../helpers { Listener, open_toy, press_pair }
+import ../rules/evidence { Pair }
 import ../rules/game { wired }
+import ../rules/scale { Arrangement }
 import ../sound/speaker { Speaker }
 
 with test_tabs, Speaker = Listener {}
@@ -18,4 +20,51 @@ test "a tab that missed another's new round doesn't cost it a pair or a medal" {
   tab.click(last_step)
   expect tab.stored(:local, save_key) == newer
   expect tab.count(css(".piano-key")) == 5 and tab.count(css(".hinted, .strip .disc")) == 0
+}
+
+type Phase = listening | turning | finished
+
+fn toy_save(phase: Phase, wiring: Arrangement) -> Text {
+  var played = wired(:toy, wiring)
+  played.press(Pair.of_keys(1, 2))
+  if phase != :listening { played.take_final_note() }
+  if phase == :finished { played.finish() }
+  json.encode(Progress(played))
+}
+
+// The two rounds have the same controls, so the focus stays put as the tab goes from one to the
+// other.
+fn expect_no_change_from_behind(tab: BrowserTab, phase: Phase, keys: [Text]) {
+  tab.store(:local, save_key, toy_save(phase, [4, 0, 6, 2]))
+  newer = toy_save(phase, [2, 6, 0, 4])
+  tab.store(:local, save_key, newer, is_heard: false)
+  for key in keys { tab.press(key) }
+  if tab.is_visible(role(:dialog)) { tab.click(css("dialog button:last-child")) }
+  expect tab.stored(:local, save_key) == newer
+}
+
+// This finds the controls by the Tab key, so it covers one that's added later.
+test "no control changes a save that its tab hasn't shown" {
+  set_time_limit(120s)
+  phase = each(Phase.all)
+  last_control = if phase == :listening { "Hint" } else { css(".entry") }
+  tab = open_toy()
+  tab.store(:local, save_key, toy_save(phase, [4, 0, 6, 2]))
+  for _ in 0..40 {
+    tab.press("tab")
+    for key in ["space", "right"] { expect_no_change_from_behind(tab, phase, [key]) }
+    expect_no_change_from_behind(tab, phase, ["1", "space"])
+    if tab.is_focused(last_control) { return }
+  }
+
+  panic("the Tab key never reached the last control")
+}
+
+test "nor does any shortcut" {
+  set_time_limit(120s)
+  phase = each(Phase.all)
+  tab = open_toy()
+  for key in "abcdefghijklmnopqrstuvwxyz1234".chars {
+    expect_no_change_from_behind(tab, phase, ["4", "{key}"])
+  }
 }
