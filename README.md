@@ -99,8 +99,8 @@ Nothing checks that the tunes are written down correctly.
   so it still counts those two arrangements until an interval rules them out.
 - **A pair counts against par once,** however often it's heard.
 - **Once the round is over,** the wiring is shown and the keys play singly.
-- **Tabs share one save.** In a tab that has fallen behind, such as one that was frozen, taking the
-  final note, playing the tune or scrambling only brings it up to date.
+- **Tabs share one save.** In a tab that has fallen behind, such as one that was frozen, a control
+  that would change the save only brings the tab up to date.
 - The wiring is in the browser's storage, where a determined player can read it.
 
 ## The code

@@ -26,13 +26,14 @@ pub action take_final_note() {
       accept: "Take it anyway",
       decline: "Keep listening",
     )
-    if not is_sure { return }
+
+    // Another tab may have moved on while the question was open.
+    if not is_sure or saved.game != asked_about { return }
   }
 
-  if not saved.is_still(asked_about) { return }
   session.let_go()
   arranging.put_down()
-  saved.change(it => it.round.game.take_final_note())
+  if not saved.change(it => it.round.game.take_final_note()) { return }
   playback.play(:final_note)
   Window.focus("flip")
 }
@@ -47,8 +48,5 @@ fn doubt() -> Text {
 }
 
 pub fn finish() {
-  seen = saved.game
-  if not saved.is_still(seen) { return }
-  saved.change(it => it.round.game.finish())
-  playback.play(:tune)
+  if saved.change(it => it.round.game.finish()) { playback.play(:tune) }
 }

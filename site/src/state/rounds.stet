@@ -25,10 +25,11 @@ pub action scramble() {
       accept: "Scramble",
       decline: "Keep going",
     )
-    if not is_sure { return }
+
+    // Another tab may have moved on while the question was open.
+    if not is_sure or saved.game != asked_about { return }
   }
 
-  if not saved.is_still(asked_about) { return }
   seed = saved.new_seed()
   clear_the_bench()
   saved.change(it => it.scramble(seed))

@@ -20,18 +20,18 @@ pub live readings = of_game(@game, @progress.shows_steps or @wiring is not none)
 // A claim can't name a live value, so the one in app.stet names this call.
 pub fn game_now() -> Game { @game }
 
-// Ask this before a step that can't be undone. Another tab may have moved on while a question was
-// open, or while this one was frozen and couldn't hear of it.
-pub fn is_still(seen: Game) -> Bool {
-  @slot.read_again()
-  @game == seen
-}
-
 pub fn new_seed() -> Int { Random.below(1_000_000_000) }
 
-pub fn change(make_change: pure fn(edit Progress)) {
+// A tab that was frozen may have missed another's save. The player chose this change by what they
+// were shown, so then the tab only catches up, and this returns false.
+pub fn change(make_change: pure fn(edit Progress)) -> ignorable Bool {
+  shown = @progress
+  @slot.read_again()
+  if @progress != shown { return false }
   @slot.change(it => {
     make_change(edit it)
     it.take_stock()
   })
+
+  true
 }

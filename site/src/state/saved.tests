@@ -1,5 +1,5 @@
 import json
-import test_tabs { BrowserTab, css, role }
+import test_tabs { BrowserTab, css, open_tab, role }
 import ../helpers { Listener, open_toy, press_pair }
 import ../rules/evidence { Pair }
 import ../rules/game { wired }
@@ -50,11 +50,14 @@ test "no control changes a save that its tab hasn't shown" {
   last_control = if phase == :listening { "Hint" } else { css(".entry") }
   tab = open_toy()
   tab.store(:local, save_key, toy_save(phase, [4, 0, 6, 2]))
-  for _ in 0..40 {
-    tab.press("tab")
+  for stop in 0..40 {
+    // Pressing a control may replace it and move the focus, so each is counted from the first.
+    tab.focus(css("[role=tab][aria-selected=true]"))
+    for _ in 0..stop { tab.press("tab") }
+    is_last = tab.is_focused(last_control)
     for key in ["space", "right"] { expect_no_change_from_behind(tab, phase, [key]) }
     expect_no_change_from_behind(tab, phase, ["1", "space"])
-    if tab.is_focused(last_control) { return }
+    if is_last { return }
   }
 
   panic("the Tab key never reached the last control")
@@ -67,4 +70,31 @@ test "nor does any shortcut" {
   for key in "abcdefghijklmnopqrstuvwxyz1234".chars {
     expect_no_change_from_behind(tab, phase, ["4", "{key}"])
   }
+}
+
+test "a tab that catches up shows the switch as it's saved, and the next press works" {
+  tab = open_toy(shows_steps: false)
+  tab.store(:local, save_key, toy_save(:listening, [2, 6, 0, 4]), is_heard: false)
+  tab.click("Show step counts")
+  expect not tab.is_checked("Show step counts")
+  expect tab.texts(css(".entry")) == ["Moon and Leaf no guess"]
+  tab.click("Show step counts")
+  expect tab.texts(css(".entry")) == ["Moon and Leaf 6 steps"]
+}
+
+test "a question about starting over doesn't apply to a round that another tab has moved on" {
+  first = open_toy()
+  press_pair(first, "Moon", "Leaf")
+  first.click("Start over")
+  press_pair(open_tab("/"), "Sun", "Moon")
+  first.click("Scramble")
+  expect first.count(css(".entry")) == 2
+}
+
+test "a round can be played to its end when nothing can be saved" {
+  tab = open_toy()
+  tab.set_storage_full(true)
+  press_pair(tab, "Moon", "Leaf")
+  for label in ["Final note", "Take it anyway", "Play the tune"] { tab.click(label) }
+  expect tab.is_visible("Listen…") and tab.texts(css(".entry")) == ["Moon and Leaf 6 steps"]
 }
