@@ -45,3 +45,15 @@ test "the shortcuts still work while the step counts' switch has the focus" {
   tab.press("1")
   expect tab.is_visible("Sun won't play alone")
 }
+
+test "holding two number keys down spends only their own pair" {
+  tab = open_toy()
+  tab.key_down("1")
+  tab.key_down("2")
+  tab.key_repeat("2")
+  tab.key_up("1")
+  tab.key_up("2")
+  tab.press("3")
+  tab.press("4")
+  expect tab.texts(css(".entry .pair")) == ["Sun and Moon", "Leaf and Drop"]
+}
