@@ -1,5 +1,5 @@
 import test_tabs { css, role }
-import ../helpers { Listener, line, open_toy, tile }
+import ../helpers { Listener, line, open_piano, open_toy, tile }
 import ../sound/speaker { Speaker }
 
 with test_tabs, Speaker = Listener {}
@@ -56,4 +56,21 @@ test "holding two number keys down spends only their own pair" {
   tab.press("3")
   tab.press("4")
   expect tab.texts(css(".entry .pair")) == ["Sun and Moon", "Leaf and Drop"]
+}
+
+test "any shortcut does the same when it's held down as when it's tapped" {
+  set_time_limit(120s)
+  (tapped, held) = (open_toy(), open_piano(:toy, [4, 0, 6, 2], browser: "other"))
+  for character in "12abcdefghijklmnopqrstuvwxyz34".chars {
+    key = "{character}"
+    Speaker.heard = []
+    tapped.press(key)
+    sounds = copy Speaker.heard
+
+    Speaker.heard = []
+    held.key_down(key)
+    held.key_repeat(key)
+    held.key_up(key)
+    expect (held.screen(), Speaker.heard) == (tapped.screen(), sounds)
+  }
 }
