@@ -37,9 +37,12 @@ claim never uses Game.finish except [ending.finish]
 view Page() {
   var listener = shortcuts.Listener()
 
+  // A key that's held down repeats, which would press a piano key or flip the line again.
   <div
     class="room"
-    on.keydown={if @listener.press(event, help.commands) is some(id) { help.run(id) }}
+    on.keydown={
+      if @listener.press(event, help.commands) is some(id) and not event.repeat { help.run(id) }
+    }
   >
     <header>
       <h1>"The " <em>"Scrambled"</em> " Piano"</h1>
