@@ -25,6 +25,12 @@ pub fn press_key(key: Size) {
   }
 }
 
+pub fn press_together(one: Size, other: Size) {
+  let_go()
+  press_key(one)
+  press_key(other)
+}
+
 pub fn let_go() { @held_key = none }
 
 pub fn forget() { (@held_key, @last_pair) = (none, none) }

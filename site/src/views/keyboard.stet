@@ -6,7 +6,33 @@ import ./badge { Badge }
 import ./words
 
 pub view Keyboard() {
-  <div class="keyboard" role="group" aria-label="Piano keys">
+  // A browser sends no click while two fingers are down, so this keeps the key under each finger.
+  var fingers = Map<Int, Size>()
+
+  // A key that has been removed may never hear its finger lift.
+  task forget_fingers {
+    restart on saved.piano
+
+    @fingers.clear()
+  }
+
+  // A pair waits for a finger to lift, since until then the two may be the start of a pinch.
+  fn lift(finger: Int) {
+    lifted = @fingers.swap_remove(finger) else return
+    if @fingers.values() is [resting] and resting != lifted {
+      session.press_together(resting, lifted)
+    } else {
+      @fingers.clear()
+    }
+  }
+
+  <div
+    class="keyboard"
+    role="group"
+    aria-label="Piano keys"
+    on.pointerup={lift(event.id)}
+    on.pointercancel={@fingers.clear()}
+  >
     for key in 0..saved.piano.scale.size() {
       <button
         class="plain piano-key key-{key}"
@@ -14,6 +40,7 @@ pub view Keyboard() {
         class.hinted={advice.hint?.has(key) else false}
         aria-pressed={session.held_key == key}
         disabled={saved.game.stage is :turning(_)}
+        on.pointerdown={if event.touch { @fingers[event.id] = key }}
         on.click={session.press_key(key)}
       >
         <Badge of={key}/>

@@ -78,3 +78,11 @@ test "a finger whose key was taken away isn't paired with a later one" {
   make(tab, [:tap("Sun"), :tap("Moon")])
   expect tab.texts(css(".entry .pair")) == ["Sun and Moon"]
 }
+
+test "pinching the keyboard to zoom in spends no pair" {
+  tab = open_toy()
+  make(tab, [:down(1), :down(2)])
+  tab.finger_move(css(".piano-key.key-2"), 260.0, 90.0, finger: 3)
+  make(tab, [:up(2), :up(1)])
+  expect Speaker.heard.is_empty() and tab.count(css(".entry")) == 0
+}
