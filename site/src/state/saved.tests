@@ -98,3 +98,17 @@ test "a round can be played to its end when nothing can be saved" {
   for label in ["Final note", "Take it anyway", "Play the tune"] { tab.click(label) }
   expect tab.is_visible("Listen…") and tab.texts(css(".entry")) == ["Moon and Leaf 6 steps"]
 }
+
+// Plays the round in hand to its end, and returns the wiring that's then shown.
+fn reveal_wiring(tab: BrowserTab) -> Arrangement {
+  for label in ["Final note", "Take it anyway", "Play the tune"] { tab.click(label) }
+  text = tab.stored(:local, save_key) else panic("a move is saved")
+  json.try_decode<Progress>(text)?.round.game.revealed_wiring() else panic("the round is over")
+}
+
+test "clearing the site's data doesn't deal again the wiring that was just shown" {
+  tab = open_tab("/")
+  shown = reveal_wiring(tab)
+  tab.store(:local, save_key, none)
+  expect reveal_wiring(tab) != shown
+}
