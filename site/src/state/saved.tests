@@ -112,3 +112,17 @@ test "clearing the site's data doesn't deal again the wiring that was just shown
   tab.store(:local, save_key, none)
   expect reveal_wiring(tab) != shown
 }
+
+// A new deal can match an earlier one by chance, so this asks only that they vary.
+test "however a save is lost, and however often, the next round is a new deal" {
+  (left, is_heard): (Text?, Bool) = (each(none, some("\{\"round\": 3}")), each(true, false))
+  tab = open_tab("/")
+  var wirings = Set<Arrangement>()
+  for _ in 0..5 {
+    wirings.add(reveal_wiring(tab))
+    tab.store(:local, save_key, left, is_heard: is_heard)
+    if not is_heard { tab.click("Show step counts") }
+  }
+
+  expect wirings.size > 2
+}
