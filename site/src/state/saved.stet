@@ -5,10 +5,10 @@ import ../rules/progress { Progress }
 import ../rules/readings { of_game }
 import ./rounds
 
-var first_visit = Progress(Game(:toy, new_seed()))
+// This stands in for the save while there's none that can be read.
+var fresh_start = deal_first_round()
 
-live slot =
-  storage.slot("scrambled-piano", @first_visit, on.outside_change: rounds.clear_the_bench())
+live slot = storage.slot("scrambled-piano", @fresh_start, on.outside_change: catch_up())
 
 pub live progress = @slot.value
 pub live game = @progress.round.game
@@ -21,6 +21,14 @@ pub live readings = of_game(@game, @progress.shows_steps or @wiring is not none)
 pub fn game_now() -> Game { @game }
 
 pub fn new_seed() -> Int { Random.below(1_000_000_000) }
+
+fn deal_first_round() -> Progress { Progress(Game(:toy, new_seed())) }
+
+fn catch_up() {
+  // The save may have been cleared, and the player may know the wiring that last stood in for it.
+  @fresh_start = deal_first_round()
+  rounds.clear_the_bench()
+}
 
 // A tab that was frozen may have missed another's save. The player chose this change by what they
 // were shown, so then the tab only catches up, and this returns false.

@@ -114,15 +114,24 @@ test "clearing the site's data doesn't deal again the wiring that was just shown
 }
 
 // A new deal can match an earlier one by chance, so this asks only that they vary.
-test "however a save is lost, and however often, the next round is a new deal" {
-  (left, is_heard): (Text?, Bool) = (each(none, some("\{\"round\": 3}")), each(true, false))
+test "however often the save is cleared, the next round is a new deal" {
+  is_heard = each(true, false)
   tab = open_tab("/")
   var wirings = Set<Arrangement>()
   for _ in 0..5 {
     wirings.add(reveal_wiring(tab))
-    tab.store(:local, save_key, left, is_heard: is_heard)
+    tab.store(:local, save_key, none, is_heard: is_heard)
     if not is_heard { tab.click("Show step counts") }
   }
 
   expect wirings.size > 2
+}
+
+test "an open tab keeps its round when the save is damaged, and saves it again" {
+  tab = open_toy()
+  press_pair(tab, "Moon", "Leaf")
+  tab.store(:local, save_key, "\{\"round\": 3}", is_heard: each(true, false))
+  press_pair(tab, "Sun", "Moon")
+  tab.reload()
+  expect tab.texts(css(".entry")) == ["Moon and Leaf 6 steps", "Sun and Moon 4 steps"]
 }
