@@ -20,6 +20,25 @@ kept in the browser. All the sound is synthesized by the page.
 
 It's written in Stet, whose pages are experimental. It has been tried only in Chromium.
 
+## Questions for the owner
+
+1. **Should a piano be allowed to start solved?** Today it never does, but the notebook and the hints
+   don't use that. So a hint can name a pair that a player who knows it has already worked out. On the
+   Toy, if Sun and Drop are 6 apart, only one mirror pair could have been dealt, and Hint still says to
+   try Sun and Moon. Dealing every wiring would end that, but 1 Toy round in 12 would need no swap.
+2. **Should the notebook's count be hidden when playing by ear?** It goes by the true intervals, so it
+   can give them away. After the Toy's first pair, 12, 8 or 4 arrangements mean 2, 4 or 6 steps, and
+   By ear can still be won.
+3. **May the choice of final note give away a second pitch?** If the high end sounds, the low end must
+   be the middle string. The notebook ignores that, and may count 24 where a careful player has 6. It
+   happens only on the School and Tavern pianos, in a round that's already lost.
+4. **Should each round have its own step counts switch?** There's one for all the pianos. Going back
+   with it on to a round that was begun by ear loses By ear at once, with no warning. So does passing
+   that piano's tab with the arrow keys.
+5. **Should the medals outlast a damaged round?** One round that can't be read makes the page begin
+   afresh without a word, medals and all. The old text stays in storage, under
+   `scrambled-piano.unread`. It takes a hand-edited save, or a later change to a piano's strings.
+
 ## The rules, and what's proved
 
 ### Of the whole page
@@ -33,8 +52,12 @@ and rest on Stet's experimental model of how a page runs.
 - Hearing a new pair, taking the final note and ending the round are each done in one place, so no
   other code can try them on a copy of the game.
 
-The first goes by the stage of the round that's saved. Code that put an earlier copy of a round back,
-as an Undo would, could get a second final note, and no claim rules that out.
+No claim rules out these two:
+
+- Code that put an earlier copy of the save back, as an Undo would, could get a second final note or
+  take medals away. The first claim goes by the round that's saved, and those below by single moves.
+- Code could read the wiring from a game's JSON, and show it, or sound a key's pitch as the top of an
+  interval. The first claim doesn't say which intervals are played.
 
 ### Of the rules
 
@@ -67,7 +90,8 @@ with the right values, and shows their answers, is only tested.
 ## What's checked as it runs
 
 A saved round is checked against `Game`'s claims about its wiring, line, pairs and final note as it's
-read. If a save fails that, the page begins afresh. Its medals and recorded help are taken on trust.
+read. If a save fails that as the page opens, the page begins afresh. A tab that's already open keeps
+what it has. A save's medals and recorded help are taken on trust.
 
 ## What's only tested
 
@@ -83,7 +107,8 @@ read. If a save fails that, the page begins afresh. Its medals and recorded help
 - Par is the most pairs that following the hints can take. The test tries every wiring of each piano.
 - A tune leaves out at most one of its piano's strings, so any wrong line is heard to be wrong.
 - That deals vary, and that dealing, hinting and playing a tune never panic.
-- Saving, and playing in two tabs.
+- Saving, and playing in two tabs. Every control and shortcut is tried from a tab that has fallen behind.
+- Pressing keys with several fingers, and holding a shortcut down.
 
 Nothing checks that the tunes are written down correctly.
 
@@ -97,11 +122,14 @@ Nothing checks that the tunes are written down correctly.
 - **The final note can be taken early,** after a warning.
 - **A piano never starts solved,** or solved in the mirror. The notebook goes only by what was heard,
   so it still counts those two arrangements until an interval rules them out.
+- **A pair's keys can be pressed in turn, or with two fingers at once.** Those sound as one finger
+  lifts, so a pinch spends no pair. Three fingers sound nothing.
 - **A pair counts against par once,** however often it's heard.
 - **Once the round is over,** the wiring is shown and the keys play singly.
 - **Tabs share one save.** In a tab that has fallen behind, such as one that was frozen, a control
   that would change the save only brings the tab up to date.
 - The wiring is in the browser's storage, where a determined player can read it.
+- If the browser can't save, the page says so and play goes on. A reload then goes back to the last save.
 
 ## The code
 

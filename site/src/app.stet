@@ -21,7 +21,8 @@ import ./views/wires { Wires }
 
 with Speaker = WebAudio {}
 
-// No control, now or later, can sound a key alone before the final note, or a second one after it.
+// No control, now or later, can sound a key alone before the saved round's final note, or a second
+// one after it.
 claim before Speaker.play(strikes) {
   any saved.game_now() returned game { requests.may_sound(game, strikes) }
 }

@@ -16,7 +16,8 @@ pub Stage is Json
 
 pub type Game {
   pub readonly piano: Piano,
-  // No other file can read this, so the page learns of it only through the methods below.
+  // No other file can name this, so the page learns of it through the methods below. It's in the
+  // game's JSON too, which is only for saving.
   wiring: Arrangement,
   pub readonly line: Arrangement,
   pub readonly entries: List<Entry> = [],
