@@ -20,24 +20,25 @@ kept in the browser. All the sound is synthesized by the page.
 
 It's written in Stet, whose pages are experimental. It has been tried only in Chromium.
 
-## Questions for the owner
+## The owner's decisions
 
-1. **Should a piano be allowed to start solved?** Today it never does, but the notebook and the hints
-   don't use that. So a hint can name a pair that a player who knows it has already worked out. On the
-   Toy, if Sun and Drop are 6 apart, only one mirror pair could have been dealt, and Hint still says to
-   try Sun and Moon. Dealing every wiring would end that, but 1 Toy round in 12 would need no swap.
-2. **Should the notebook's count be hidden when playing by ear?** It goes by the true intervals, so it
-   can give them away. After the Toy's first pair, 12, 8 or 4 arrangements mean 2, 4 or 6 steps, and
-   By ear can still be won.
-3. **May the choice of final note give away a second pitch?** If the high end sounds, the low end must
-   be the middle string. The notebook ignores that, and may count 24 where a careful player has 6. It
-   happens only on the School and Tavern pianos, in a round that's already lost.
-4. **Should each round have its own step counts switch?** There's one for all the pianos. Going back
-   with it on to a round that was begun by ear loses By ear at once, with no warning. So does passing
-   that piano's tab with the arrow keys.
-5. **Should the medals outlast a damaged round?** One round that can't be read makes the page begin
-   afresh without a word, medals and all. The old text stays in storage, under
-   `scrambled-piano.unread`. It takes a hand-edited save, or a later change to a piano's strings.
+1. **A piano never starts solved,** or solved in the mirror. An interval is "determined" when the ruler
+   and what was heard determine it, so the notebook and the hints don't use how a piano is dealt.
+2. **By ear, the notebook gives no count** of the arrangements until the round is over, since that would
+   give the intervals away. Peek shows it while it's open, and costs On par and By ear.
+3. **The choice of final note may reveal that the low key is the middle string.**
+4. **Each round has its own step counts setting,** once a pair or the final note has sounded in it. The
+   switch shows and changes the setting of the round in hand. A round in which nothing has sounded
+   follows the last use of the switch.
+5. **A damaged round is dropped alone.** The medals and the other rounds are kept, its piano is dealt
+   anew, and the page says so.
+
+These must always hold:
+
+- Once a round has been begun by ear, only turning on its own switch, or peeking in it, forfeits By ear.
+- By ear, without a hint or a peek, nothing that's shown before the round is over depends on the wiring,
+  except whether another pair could tell the player more, and which key gives the final note.
+- A medal that has been won stays won for as long as the saved medals can be read.
 
 ## The rules, and what's proved
 
@@ -120,8 +121,8 @@ Nothing checks that the tunes are written down correctly.
   middle string, which would settle nothing. Then it's the key at the high end. It can be replayed.
   The notebook uses the note's pitch, and draws nothing from which end was chosen.
 - **The final note can be taken early,** after a warning.
-- **A piano never starts solved,** or solved in the mirror. The notebook goes only by what was heard,
-  so it still counts those two arrangements until an interval rules them out.
+- **The notebook goes only by what was heard,** so it counts the two solved arrangements, which are
+  never dealt, until an interval rules them out.
 - **A pair's keys can be pressed in turn, or with two fingers at once.** Those sound as one finger
   lifts, so a pinch spends no pair. Three fingers sound nothing.
 - **A pair counts against par once,** however often it's heard.
