@@ -39,6 +39,18 @@ test "shortcuts can't get another pair or a hint after the final note" {
   expect Speaker.heard == [[64], [64]] and tab.count(css(".hinted")) == 0
 }
 
+test "Escape doesn't take the final note back" {
+  tab = open_toy()
+  tab.click("Final note")
+  tab.click("Take it anyway")
+  expect tab.texts(css(".desk p")) == ["That's step 4, and your line has it at step 0."]
+  tab.press("escape")
+  expect tab.count(css(".tile:disabled")) == 4 and not tab.is_visible("Final note")
+  tab.click("Flip")
+  tab.click("Hear it again")
+  expect line(tab) == "Drop Leaf Moon Sun" and Speaker.heard == [[64], [64]]
+}
+
 test "the shortcuts still work while the step counts' switch has the focus" {
   tab = open_toy()
   tab.click("Show step counts")
