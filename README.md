@@ -52,11 +52,11 @@ and rest on Stet's experimental model of how a page runs.
 - Nothing else can use the speaker or Web Audio.
 - Hearing a new pair, taking the final note and ending the round are each done in one place, so no
   other code can try them on a copy of the game.
+- No control can put an earlier save back. All that's stored is the newest save after one move, and no
+  move takes back a pair, the final note, recorded help or a medal.
 
-No claim rules out these two:
+No claim rules out this:
 
-- Code that put an earlier copy of the save back, as an Undo would, could get a second final note or
-  take medals away. The first claim goes by the round that's saved, and those below by single moves.
 - Code could read the wiring from a game's JSON, and show it, or sound a key's pitch as the top of an
   interval. The first claim doesn't say which intervals are played.
 
@@ -85,7 +85,8 @@ with the right values, and shows their answers, is only tested.
 | Each note has its written length, and begins as the last one ends. | `recital.perform`, `phrases.tune` |
 | A round is in tune exactly when the line is the wiring, and upside down exactly when it's the mirror image. Otherwise the misplaced keys are counted exactly. | `recital.judge` |
 | A finished round wins each medal exactly when that medal's rule is met, going by the help that was recorded. | `Round.medals` |
-| The medals that are added are just those that the round won, at its own piano. None is ever taken away. | `Progress`, `Progress.take_stock` |
+| The medals that are added are just those that the round won, at its own piano. No move takes one away. | `Progress.after` |
+| After any move, each round is a new deal, or goes on from the one that was at its piano with nothing taken back. | `Progress.after`, `game.goes_on` |
 | An unfinished round waits unchanged while the player is at another piano, and is given back. Scrambling replaces only the round in hand. | `Progress`, `Progress.sit_at`, `Progress.scramble` |
 
 ## What's checked as it runs
@@ -103,7 +104,7 @@ what it has. A save's medals and recorded help are taken on trust.
 - **All that the page shows,** and that each control asks for the right thing. These tests hear notes
   through a fake speaker. whole_rounds.tests plays drawn rounds on the School piano against a plain
   model, and checks that a wiring and its mirror image look alike until the final note.
-- That the page records each hint and peek, and takes stock of the medals after each change.
+- That the page records each hint and peek.
 - What the sounds for comparison are, and the keys and the written tune once the round is over.
 - Par is the most pairs that following the hints can take. The test tries every wiring of each piano.
 - A tune leaves out at most one of its piano's strings, so any wrong line is heard to be wrong.
@@ -136,7 +137,8 @@ Nothing checks that the tunes are written down correctly.
 
 In site/src, rules/ is the game, with no page in it. sound/ is the synthesizer, state/ is what the
 page remembers, and views/ is what it draws. A control gets a sound by passing a `Request` to
-`playback.play`. saved/ records the layout of what's kept in the browser.
+`playback.play`, and changes the save by passing a `Move` to `saved.change`. saved/ records the
+layout of what's kept in the browser.
 
 The page uses Stet's look, icons, tabs, dialog, shortcuts and extra/sortable/dragging. It leaves out
 extra/sortable's list, which shifts every row between two places, because here two keys swap and the

@@ -5,6 +5,7 @@ import widgets/dialog
 import widgets/shortcuts
 import widgets/tabs
 import ./rules/game { Game }
+import ./rules/progress { Progress }
 import ./rules/requests
 import ./sound/speaker { Speaker, WebAudio }
 import ./state/ending
@@ -31,9 +32,21 @@ claim before Speaker.play(strikes) {
 claim never uses Speaker except [playback.play]
 
 // Nor can one learn a secret by making its move on a copy of the game.
-claim never uses Game.press except [session.hear]
-claim never uses Game.take_final_note except [ending.take_final_note]
-claim never uses Game.finish except [ending.finish]
+claim never uses Game.press except [saved.change]
+claim never uses Game.take_final_note except [saved.change]
+claim never uses Game.finish except [saved.change]
+
+// Nor can one put an earlier save back, to get a second final note or to take a medal away.
+// All that's stored is the newest save after a move, and a move only goes forward.
+claim before saved.store(now) {
+  any saved.read_newest() returned newest {
+    any Progress.after(was, _, seed) returned next {
+      was == newest and next == now and saved.new_seed() returned seed
+    }
+  }
+}
+
+claim never uses Storage.set except [saved.store]
 
 view Page() {
   var listener = shortcuts.Listener()

@@ -23,8 +23,7 @@ pub fn open_piano(
   browser: Str = "tab",
 ) -> BrowserTab {
   tab = open_blank_tab(browser: browser)
-  var saved = Progress(wired(piano, wiring))
-  saved.shows_steps = shows_steps
+  saved = Progress(wired(piano, wiring)).after(:show_steps(shows_steps), 0)
   tab.store(:local, "scrambled-piano", json.encode(saved))
   tab.visit("/")
   tab

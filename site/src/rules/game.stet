@@ -58,6 +58,20 @@ spec fn keeps_pairs(before: [Entry], after: [Entry]) -> Bool {
   before.size <= after.size and every at, entry in before { after[at].pair == entry.pair }
 }
 
+// Whether `now` is the same round as `was`, with nothing taken back. The claims above say that of a
+// method, and this lets the save say it of a whole Game that takes another's place.
+pub spec fn goes_on(was: Game, now: Game) -> Bool {
+  is_same_round = now.piano == was.piano and now.wiring == was.wiring
+  is_same_round and keeps_pairs(was.entries, now.entries) and match was.stage {
+    :listening => true
+    :turning(key) => now.final_key() == key
+      and now.entries.size == was.entries.size
+      and (now.line == was.line or now.line == was.piano.scale.mirror(was.line))
+    :finished(_) =>
+      now.stage == was.stage and now.entries.size == was.entries.size and now.line == was.line
+  }
+}
+
 pub Game is Json
 
 // The line starts in the keyboard's order, so the wiring is never that or its mirror image.

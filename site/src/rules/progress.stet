@@ -1,5 +1,6 @@
 // All that's kept between visits: a round for each piano that has been tried, and the medals.
 import json { Json }
+import ./evidence { Pair }
 import ./game { Game }
 import ./pianos { Piano }
 
@@ -20,11 +21,24 @@ pub Round is Json
 pub data Award { piano: Piano, medal: Medal }
 pub Award is Json
 
+// All that a control can do to the save.
+pub type Move =
+  | press(Pair)
+  | pencil_in(Pair, guess: Int)
+  | swap(Pair)
+  | flip
+  | take_final_note
+  | finish
+  | use(Aid)
+  | show_steps(is_on: Bool)
+  | sit_at(Piano)
+  | scramble
+
 pub type Progress {
-  pub round: Round,
+  pub readonly round: Round,
   pub readonly set_aside: List<Round> = [],
   pub readonly awards: List<Award> = [],
-  pub shows_steps: Bool = false,
+  pub readonly shows_steps: Bool = false,
 }
   // Only taking stock touches the medals, and only changing pianos touches the waiting rounds.
   claim every method except [take_stock] { @awards == old @awards }
@@ -70,8 +84,56 @@ pub fn Progress.has_won(self, piano: Piano, medal: Medal) -> Bool {
   @awards.has(Award { piano, medal })
 }
 
-// Brings the record up to date. The page calls this after every change.
-pub fn Progress.take_stock(edit self) {
+// `seed` deals a new round, if the move needs one.
+pub fn Progress.after(self, move: Move, seed: Int) -> Progress {
+  claim may_follow(self, result, seed)
+  claim if move is not :sit_at(_) { result.set_aside == @set_aside }
+
+  // The new medals are just those that the round in hand has won, at its own piano.
+  claim every award: Award {
+    is_earned = award.piano == result.round.game.piano and result.round.medals().has(award.medal)
+    result.awards.has(award) == (@awards.has(award) or is_earned)
+  }
+
+  var next = copy self
+  match move {
+    :press(pair) => next.round.game.press(pair)
+    :pencil_in(pair, guess) => next.round.game.pencil_in(pair, guess)
+    :swap(pair) => next.round.game.swap(pair)
+    :flip => next.round.game.flip()
+    :take_final_note => next.round.game.take_final_note()
+    :finish => next.round.game.finish()
+    :use(aid) => next.round.use(aid)
+    :show_steps(is_on) => next.shows_steps = is_on
+    :sit_at(piano) => next.sit_at(piano, seed)
+    :scramble => next.scramble(seed)
+  }
+
+  next.take_stock()
+  next
+}
+
+// Nothing is taken back. The medals are kept, and each round is either a new deal or goes on from
+// the one that was at its piano. No second copy of a round is kept, to go back to.
+spec fn may_follow(was: Progress, now: Progress, seed: Int) -> Bool {
+  was.awards.all(award => now.awards.has(award))
+    and (not has_one_round_each(was) or has_one_round_each(now))
+    and comes_from(was, now.round, seed)
+    and now.set_aside.all(round => comes_from(was, round, seed))
+}
+
+spec fn comes_from(was: Progress, round: Round, seed: Int) -> Bool {
+  goes_on(was.round, round)
+    or was.set_aside.any(earlier => goes_on(earlier, round))
+    or round.game == Game(round.game.piano, seed)
+}
+
+spec fn goes_on(was: Round, now: Round) -> Bool {
+  game.goes_on(was.game, now.game) and every aid: Aid { not was.aids.has(aid) or now.aids.has(aid) }
+}
+
+// Brings the record up to date after a move.
+fn Progress.take_stock(edit self) {
   claim @round.game == old @round.game and @shows_steps == old @shows_steps
 
   // No medal is taken away. The new ones are just those that this round has won, at this piano.
@@ -101,7 +163,7 @@ pub fn Progress.take_stock(edit self) {
 }
 
 // Begins a new round at the same piano.
-pub fn Progress.scramble(edit self, seed: Int) {
+fn Progress.scramble(edit self, seed: Int) {
   claim identical(self, Progress {
     ..old self,
     round: Round { game: Game(old @round.game.piano, seed) },
@@ -111,7 +173,7 @@ pub fn Progress.scramble(edit self, seed: Int) {
 }
 
 // Goes back to the round that was left unfinished at this piano, or else begins one.
-pub fn Progress.sit_at(edit self, piano: Piano, seed: Int) {
+fn Progress.sit_at(edit self, piano: Piano, seed: Int) {
   spec left = old @round
   claim @round.game.piano == piano and @shows_steps == old @shows_steps
   claim if left.game.piano == piano { identical(self, old self) }

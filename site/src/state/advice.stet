@@ -16,11 +16,11 @@ pub var is_peeking = false
 
 pub fn ask_for_hint() {
   if saved.game.stage != :listening or @has_only_twins { return }
-  if saved.change(it => it.round.use(:hint)) { @asked_after = saved.evidence }
+  if saved.change(:use(:hint)) { @asked_after = saved.evidence }
 }
 
 pub fn toggle_peek() {
-  if saved.change(it => it.round.use(:peek)) { @is_peeking = not @is_peeking }
+  if saved.change(:use(:peek)) { @is_peeking = not @is_peeking }
 }
 
 pub fn forget() { (@asked_after, @is_peeking) = (none, false) }

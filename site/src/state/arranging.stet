@@ -37,12 +37,10 @@ pub fn nudge(key: Size, places: Int) {
 
 pub fn flip() {
   put_down()
-  saved.change(it => it.round.game.flip())
+  saved.change(:flip)
 }
 
 fn swap(one: Size, other: Size) {
   put_down()
-  if one != other {
-    saved.change(it => it.round.game.swap(Pair.of_keys(one, other)))
-  }
+  if one != other { saved.change(:swap(Pair.of_keys(one, other))) }
 }

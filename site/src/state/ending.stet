@@ -33,7 +33,7 @@ pub action take_final_note() {
 
   session.let_go()
   arranging.put_down()
-  if not saved.change(it => it.round.game.take_final_note()) { return }
+  if not saved.change(:take_final_note) { return }
   playback.play(:final_note)
   Window.focus("flip")
 }
@@ -48,5 +48,5 @@ fn doubt() -> Text {
 }
 
 pub fn finish() {
-  if saved.change(it => it.round.game.finish()) { playback.play(:tune) }
+  if saved.change(:finish) { playback.play(:tune) }
 }

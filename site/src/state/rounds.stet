@@ -9,9 +9,8 @@ import ./session
 
 pub fn sit_at(piano: Piano) {
   if piano == saved.piano { return }
-  seed = saved.new_seed()
   clear_the_bench()
-  saved.change(it => it.sit_at(piano, seed))
+  saved.change(:sit_at(piano))
 }
 
 pub action scramble() {
@@ -30,9 +29,8 @@ pub action scramble() {
     if not is_sure or saved.game != asked_about { return }
   }
 
-  seed = saved.new_seed()
   clear_the_bench()
-  saved.change(it => it.scramble(seed))
+  saved.change(:scramble)
 }
 
 // Drops all that belongs to the round that's being left, and isn't saved with it.

@@ -1,7 +1,7 @@
 // The player's progress, which the browser keeps, and all that follows from it.
 import storage
 import ../rules/game { Game }
-import ../rules/progress { Progress }
+import ../rules/progress { Move, Progress }
 import ../rules/readings { of_game }
 import ./rounds
 
@@ -20,7 +20,8 @@ pub live readings = of_game(@game, @progress.shows_steps or @wiring is not none)
 // A claim can't name a live value, so the one in app.stet names this call.
 pub fn game_now() -> Game { @game }
 
-pub fn new_seed() -> Int { Random.below(1_000_000_000) }
+// No control chooses a seed, or it could have the same wiring dealt twice.
+fn new_seed() -> Int { Random.below(1_000_000_000) }
 
 fn deal_first_round() -> Progress { Progress(Game(:toy, new_seed())) }
 
@@ -30,16 +31,20 @@ fn catch_up() {
   rounds.clear_the_bench()
 }
 
-// A tab that was frozen may have missed another's save. The player chose this change by what they
+// A tab that was frozen may have missed another's save. The player chose this move by what they
 // were shown, so then the tab only catches up, and this returns false.
-pub fn change(make_change: pure fn(edit Progress)) -> ignorable Bool {
+pub fn change(move: Move) -> ignorable Bool {
   shown = @progress
-  @slot.read_again()
-  if @progress != shown { return false }
-  @slot.change(it => {
-    make_change(edit it)
-    it.take_stock()
-  })
-
+  newest = read_newest()
+  if newest != shown { return false }
+  store(newest.after(move, new_seed()))
   true
 }
+
+// A claim in app.stet compares what these two read and store.
+fn read_newest() -> Progress {
+  @slot.read_again()
+  @slot.value
+}
+
+fn store(next: Progress) { @slot.set(next) }

@@ -37,13 +37,13 @@ pub fn forget() { (@held_key, @last_pair) = (none, none) }
 
 pub fn hear(pair: Pair) {
   @held_key = none
-  if not saved.change(it => it.round.game.press(pair)) { return }
+  if not saved.change(:press(pair)) { return }
   @last_pair = pair
   playback.play(:pair(pair))
 }
 
 pub fn guess(pair: Pair, steps: Int) {
-  if saved.change(it => it.round.game.pencil_in(pair, steps)) { playback.play(:example(steps)) }
+  if saved.change(:pencil_in(pair, steps)) { playback.play(:example(steps)) }
 }
 
-pub fn show_steps(is_on: Bool) { saved.change(it => it.shows_steps = is_on) }
+pub fn show_steps(is_on: Bool) { saved.change(:show_steps(is_on)) }
