@@ -41,6 +41,28 @@ pub fn press_pair(tab: BrowserTab, one: Str, other: Str) {
 
 pub fn tile(name: Str) -> Text { css(".tile[aria-label^={name}]") }
 
+// Each tile's label, in the keyboard's order. Reading a tile's own text would need Chromium.
+pub fn tiles(tab: BrowserTab) -> List<Text> {
+  tab.texts(css(".piano-key")).map(name => {
+    tab.attribute(tile(name), "aria-label") else panic("a tile has a label")
+  })
+}
+
+// The page's text, with the parts of the picture that go by a key or a string.
+pub fn appearance(tab: BrowserTab) -> List<Text> {
+  var parts = tiles(tab)
+  parts += tab.texts(css("header, .piano, .bench > :not(.tiles), .notebook, dialog"))
+  parts += tab.texts(css(".piano-key.down")) + tab.texts(css(".piano-key.hinted"))
+  parts.push("{tab.count(css(".belongs"))} tags, {tab.count(css(".strip .disc"))} keys face up")
+  for key in 0..tab.count(css(".piano-key")) {
+    for wire in ["pin", "upper", "lower"] {
+      parts.push(tab.attribute(css("g.key-{key} .{wire}"), "d") else panic("a wire has a path"))
+    }
+  }
+
+  parts
+}
+
 pub fn swap(tab: BrowserTab, one: Str, other: Str) {
   tab.click(tile(one))
   tab.click(tile(other))

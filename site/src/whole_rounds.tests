@@ -2,7 +2,7 @@
 // them the right values, shows their answers, and shows nothing else of the wiring.
 import random
 import test_tabs { BrowserTab, css }
-import ./helpers { Listener, open_piano, tile }
+import ./helpers { Listener, appearance, open_piano, tile, tiles }
 import ./sound/speaker { Speaker }
 import ./rules/scale { Arrangement }
 
@@ -67,11 +67,6 @@ fn make(tab: BrowserTab, move: Move) {
     :switch_counts => tab.click("Show step counts")
     :reload => tab.reload()
   }
-}
-
-// Reading a tile's own text would need Chromium too.
-fn tiles(tab: BrowserTab) -> List<Text> {
-  names.map(name => tab.attribute(tile(name), "aria-label") else panic("a tile has a label"))
 }
 
 fn take_final_note(tab: BrowserTab) {
@@ -186,20 +181,6 @@ test "the page agrees with a plain model of a round" {
   expect tab.count(css(".dot.won")) == model.medals().size
   expect Speaker.heard.last()?.first_items(3)
     == [7, 5, 3].map(pitch => lowest_note + model.wiring[model.key_at(pitch)])
-}
-
-// The page's text, with the parts of the picture that go by a key or a string.
-fn appearance(tab: BrowserTab) -> List<Text> {
-  var parts = tiles(tab) + tab.texts(css("header, .piano, .bench > :not(.tiles), .notebook"))
-  parts += tab.texts(css(".piano-key.down")) + tab.texts(css(".piano-key.hinted"))
-  parts.push("{tab.count(css(".belongs"))} tags, {tab.count(css(".strip .disc"))} keys face up")
-  for key in 0..5 {
-    for wire in ["pin", "upper", "lower"] {
-      parts.push(tab.attribute(css("g.key-{key} .{wire}"), "d") else panic("a wire has a path"))
-    }
-  }
-
-  parts
 }
 
 test "a wiring and its mirror image look and sound alike until the final note" {

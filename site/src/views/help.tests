@@ -22,6 +22,12 @@ test "the number keys press the piano's keys, and letters do the rest" {
   expect tab.count(css(".hinted")) == 2 and line(tab) == "Drop Leaf Moon Sun"
 }
 
+test "with nothing heard, there's nothing to hear again" {
+  tab = open_toy()
+  tab.press("r")
+  expect Speaker.heard.is_empty()
+}
+
 test "Escape lets go of a key on the piano and on the line" {
   tab = open_toy()
   tab.click("Sun")
