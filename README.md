@@ -47,18 +47,26 @@ These must always hold:
 These cover every control, including one that's added later. They're in app.stet and package.stet,
 and rest on Stet's experimental model of how a page runs.
 
-- Until the final note, the speaker is given only intervals from the bass. From then until the tune,
-  it may also be given one key's note, and the two end strings for comparison.
+- Until the final note, the speaker is given only intervals from the bass, and each is that of a pair in
+  the notebook, or a guess that's pencilled beside one. So nothing sounds until a pair is pressed. From
+  the final note until the tune, it may also be given one key's note, and the two end strings.
 - Nothing else can use the speaker or Web Audio.
 - Hearing a new pair, taking the final note and ending the round are each done in one place, so no
   other code can try them on a copy of the game.
 - No control can put an earlier save back. All that's stored is the newest save after one move, and no
   move takes back a pair, the final note, recorded help or a medal.
+- Only the code that saves can use the browser's storage, or call json's usual readers and writers. So
+  a control can't use those to get at the wiring.
 
-No claim rules out this:
+These have limits:
 
-- Code could read the wiring from a game's JSON, and show it, or sound a key's pitch as the top of an
-  interval. The first claim doesn't say which intervals are played.
+- **A game can still be turned into JSON,** since it has to be saved. package.stet lists the functions
+  that do that by name, so one that it doesn't list, such as another library's, would get past it. So
+  would a change to state/saved.stet or rules/game.stet that handed the wiring out. Such code could
+  show a key's pitch, or pencil it in as a guess and play that. Only secrets.tests would notice, which
+  presses every shortcut and control on a Toy and on its mirror image, with one pair heard or none.
+- **The save can be changed from outside the page.** A player who puts an old copy of it back by hand
+  gets that round back.
 
 ### Of the rules
 
@@ -71,7 +79,7 @@ with the right values, and shows their answers, is only tested.
 | A piano never starts solved, or solved in the mirror. | `Game.new` |
 | Every interval is the exact distance between its two keys' pitches. | `Game.evidence` |
 | A pair that has been pressed sounds the bass note and the note that far above it. The final note is its key's real string. Neither is refused. | `requests.answer` |
-| Until the round is over, two wirings that gave the same intervals and final note sound the same, and light the same keys, whatever is asked for. | `gives_away_only_the_evidence` |
+| Until the round is over, two wirings that gave the same intervals and final note sound the same, and light the same keys, whatever is asked for, if the player's guesses are the same too. | `gives_away_only_the_evidence` |
 | A pair is written down once, and never changed or dropped. A guess changes only its own pair's guess. | `Game`, `Game.pencil_in` |
 | The final note is the key at the line's low end, or at its high end if the first is the middle string. | `Game.take_final_note` |
 | After it, no move gives another note or a new pair, and the line can only be flipped. After the tune, it can't even be flipped. | `Game` |

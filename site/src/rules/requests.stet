@@ -6,7 +6,8 @@ import ./phrases { Strike, bass_note }
 import ./recital
 import ./scale { Arrangement }
 
-// `example` and the two end strings are for comparison, and come from no key.
+// `example` and the two end strings are for comparison, and come from no key. An example has to be
+// a guess that the player has pencilled in.
 pub type Request =
   | silence
   | pair(Pair)
@@ -21,12 +22,19 @@ pub type Request =
 // `keys` are down throughout. A tune has `tune_keys` instead, with one for each strike.
 pub data Phrase { strikes: List<Strike> = [], keys: List<Size> = [], tune_keys: List<Size> = [] }
 
-// The brief's first rule. Until the final note there are only intervals from the bass. Then one key
-// sounds alone, and so do the two end strings, whose pitches are no secret.
+// The brief's first rule. Until the final note there are only intervals from the bass, and each is
+// a pair's in the notebook, or the player's guess at one. Then one key sounds alone, and so do the
+// two end strings, whose pitches are no secret.
 pub spec fn may_sound(game: Game, strikes: [Strike]) -> Bool {
   notes = strikes.map(strike => strike.note)
   lowest = game.piano.lowest_note
-  is_interval = notes.size == 4 and notes == [bass_note, notes[1], bass_note, notes[1]]
+  is_interval = notes.size == 4
+    and notes == [bass_note, notes[1], bass_note, notes[1]]
+    and any entry in game.entries {
+      gap = (game.true_pitch(entry.pair.first) - game.true_pitch(entry.pair.second)).abs()
+      notes[1] == bass_note + gap or (entry.guess is some(guess) and notes[1] == bass_note + guess)
+    }
+
   notes.size == 0 or is_interval or match game.stage {
     :listening => false
     :turning(key) => notes.size == 1
@@ -41,7 +49,8 @@ pub spec fn may_sound(game: Game, strikes: [Strike]) -> Bool {
 pub fn answer(game: Game, request: Request) -> Phrase? {
   claim if result is some(phrase) { may_sound(game, phrase.strikes) }
   claim (result is not none) == match request {
-    :silence | :example(_) => true
+    :silence => true
+    :example(steps) => any entry in game.entries { entry.guess == steps }
     :pair(pair) => game.has_heard(pair)
     :final_note | :lowest_string | :highest_string => game.stage != :listening
     :key(key) => game.stage is :finished(_) and key < game.line.size
@@ -81,6 +90,7 @@ pub fn answer(game: Game, request: Request) -> Phrase? {
       heard = try game.evidence().intervals.first_where(interval => interval.pair == pair)
       Phrase { strikes: phrases.interval(heard.steps), keys: [pair.first, pair.second] }
     }
+    :example(steps) if not game.entries.any(entry => entry.guess == steps) => none
     :example(steps) => Phrase { strikes: phrases.interval(steps) }
     :final_note => {
       note = try game.evidence().final_note
@@ -107,6 +117,7 @@ fn tune_on(game: Game, line: Arrangement) -> Phrase? {
 // wirings that it can't tell apart, such as mirror images, can't be told apart by ear either.
 pub proof fn gives_away_only_the_evidence(one: Game, other: Game, request: Request) {
   require one.piano == other.piano and one.evidence() == other.evidence()
+  require one.entries == other.entries
   require one.stage is not :finished(_) and other.stage is not :finished(_)
   claim answer(one, request) == answer(other, request)
 }
