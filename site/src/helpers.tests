@@ -22,9 +22,13 @@ pub fn open_piano(
   shows_steps: Bool = true,
   browser: Str = "tab",
 ) -> BrowserTab {
-  tab = open_blank_tab(browser: browser)
   saved = Progress(wired(piano, wiring)).after(:show_steps(shows_steps), 0)
-  tab.store(:local, "scrambled-piano", json.encode(saved))
+  open_save(json.encode(saved), browser: browser)
+}
+
+pub fn open_save(text: Str, browser: Str = "tab") -> BrowserTab {
+  tab = open_blank_tab(browser: browser)
+  tab.store(:local, "scrambled-piano", text)
   tab.visit("/")
   tab
 }
@@ -38,6 +42,10 @@ pub fn press_pair(tab: BrowserTab, one: Str, other: Str) {
   tab.click(one)
   tab.click(other)
 }
+
+pub fn piano_tab(title: Str) -> Text { css("[role=tab]", showing: title) }
+
+pub fn medals_won(tab: BrowserTab) -> List<Text> { tab.texts(css("li:has(.medal.won) strong")) }
 
 pub fn tile(name: Str) -> Text { css(".tile[aria-label^={name}]") }
 

@@ -1,14 +1,12 @@
 import json
 import test_tabs { BrowserTab, css, open_tab }
-import ../helpers { Listener, line, open_toy, press_pair, solve_upside_down, swap, tile }
+import ../helpers { Listener, line, medals_won, open_toy, piano_tab, press_pair, solve_upside_down, swap, tile }
 import ../rules/evidence { Pair }
 import ../rules/game { wired }
 import ../rules/progress { Progress }
 import ../sound/speaker { Speaker }
 
 with test_tabs, Speaker = Listener {}
-
-fn piano_tab(title: Str) -> Text { css("[role=tab]", showing: title) }
 
 fn win(tab: BrowserTab) {
   solve_upside_down(tab)
@@ -17,8 +15,6 @@ fn win(tab: BrowserTab) {
   tab.click("Flip")
   tab.click("Play the tune")
 }
-
-fn medals_won(tab: BrowserTab) -> List<Text> { tab.texts(css("li:has(.medal.won) strong")) }
 
 test "each piano keeps its own round, through a reload" {
   tab = open_toy()

@@ -1,0 +1,63 @@
+// Which rounds show their step counts, as the player goes from piano to piano.
+import test_tabs { BrowserTab, css }
+import ./helpers { Listener, line, medals_won, open_piano, open_save, piano_tab, press_pair, swap }
+import ./sound/speaker { Speaker }
+
+with test_tabs, Speaker = Listener {}
+
+const switch = "Show step counts"
+
+test "walking past a round with the counts on doesn't cost it By ear" {
+  tab = open_piano(:school, [7, 0, 10, 3, 5], shows_steps: false)
+  press_pair(tab, "Sun", "Moon")
+  tab.click(piano_tab("Toy"))
+  tab.click(switch)
+  tab.press_in(piano_tab("Toy"), "right")
+  tab.press("right")
+  expect tab.count(css(".piano-key")) == 6 and tab.is_checked(switch)
+
+  tab.reload()
+  tab.click(piano_tab("School"))
+  expect not tab.is_checked(switch) and tab.texts(css(".entry")) == ["Sun and Moon no guess"]
+  swap(tab, "Sun", "Moon")
+  swap(tab, "Sun", "Drop")
+  swap(tab, "Leaf", "Heart")
+  for label in ["Final note", "Take it anyway", "Play the tune"] { tab.click(label) }
+  expect medals_won(tab) == ["In tune", "On par", "By ear"]
+}
+
+// This is from before rounds had settings of their own. The Tavern has had only its final note.
+const earlier_save = """
+  \{"round": \{"game": \{"piano": "toy", "wiring": [4, 0, 6, 2], "line": [2, 0, 4, 6],
+    "entries": [\{"pair": \{"first": 1, "second": 2}}], "stage": "listening"}, "aids": ["step_counts"]},
+  "set_aside": [
+    \{"game": \{"piano": "school", "wiring": [7, 0, 10, 3, 5], "line": [10, 3, 5, 7, 0],
+      "entries": [\{"pair": \{"first": 0, "second": 1}, "guess": 5}], "stage": "listening"}, "aids": []},
+    \{"game": \{"piano": "parlor", "wiring": [5, 9, 0, 7, 2, 4], "line": [0, 2, 4, 5, 7, 9],
+      "entries": [\{"pair": \{"first": 0, "second": 1}}], "stage": "listening"}, "aids": ["step_counts"]},
+    \{"game": \{"piano": "tavern", "wiring": [9, 14, 2, 7, 0, 12, 5], "line": [0, 2, 5, 7, 9, 12, 14],
+      "entries": [], "stage": \{"turning": 0}}, "aids": ["hint"]}],
+  "awards": [\{"piano": "toy", "medal": "in_tune"}, \{"piano": "grand", "medal": "by_ear"}],
+  "shows_steps": true}
+  """
+
+test "in an earlier save, a waiting round has counts on only if it has shown one" {
+  is_on = each(true, false)
+  tab = open_save(earlier_save.replace("true", "{is_on}"))
+  for _ in 0..2 {
+    expect tab.is_checked(switch) == is_on and line(tab) == "Moon Sun Leaf Drop"
+    expect tab.texts(css(".entry"))
+      == ["Moon and Leaf {if is_on { "6 steps" } else { "no guess" }}"]
+    tab.click(piano_tab("School"))
+    expect not tab.is_checked(switch) and line(tab) == "Heart Moon Leaf Drop Sun"
+    expect tab.texts(css(".entry")) == ["Sun and Moon 5 steps?"]
+    tab.click(piano_tab("Parlor"))
+    expect tab.is_checked(switch) and tab.texts(css(".entry")) == ["Sun and Moon 4 steps"]
+    tab.click(piano_tab("Tavern"))
+    expect not tab.is_checked(switch) and tab.is_visible("The lowest string")
+    tab.click(piano_tab("Chapel"))
+    expect tab.is_checked(switch) == is_on and tab.count(css(".dot.won")) == 2
+    tab.click(piano_tab("Toy"))
+    tab.reload()
+  }
+}
