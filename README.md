@@ -95,6 +95,8 @@ with the right values, and shows their answers, is only tested.
 | A finished round wins each medal exactly when that medal's rule is met, going by the help that was recorded. | `Round.medals` |
 | The medals that are added are just those that the round won, at its own piano. No move takes one away. | `Progress.after` |
 | After any move, each round is a new deal, or goes on from the one that was at its piano with nothing taken back. | `Progress.after`, `game.goes_on` |
+| The switch sets the round in hand. A round follows its last use until something sounds, and then keeps its own setting. | `Progress.after` |
+| A round that's begun by ear has step counts or a peek recorded only by its own switch, or by a peek in it. | `Progress.after` |
 | An unfinished round waits unchanged while the player is at another piano, and is given back. Scrambling replaces only the round in hand. | `Progress`, `Progress.sit_at`, `Progress.scramble` |
 
 ## What's checked as it runs
@@ -113,6 +115,8 @@ what it has. A save's medals and recorded help are taken on trust.
   through a fake speaker. whole_rounds.tests plays drawn rounds on the School piano against a plain
   model, and checks that a wiring and its mirror image look alike until the final note.
 - That the page records each hint and peek.
+- The step counts that an earlier save opens with. The round in hand keeps the saved switch, and a
+  waiting round that has sounded has them on only if it has shown one.
 - What the sounds for comparison are, and the keys and the written tune once the round is over.
 - Par is the most pairs that following the hints can take. The test tries every wiring of each piano.
 - A tune leaves out at most one of its piano's strings, so any wrong line is heard to be wrong.

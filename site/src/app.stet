@@ -65,7 +65,7 @@ view Page() {
         <input
           type="checkbox"
           role="switch"
-          checked={saved.progress.shows_steps}
+          checked={saved.shows_steps}
           on.change={session.show_steps(checked)}
         />
         "Show step counts"

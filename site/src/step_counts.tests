@@ -27,6 +27,15 @@ test "walking past a round with the counts on doesn't cost it By ear" {
   expect medals_won(tab) == ["In tune", "On par", "By ear"]
 }
 
+test "a new round follows the last use of the switch, and not the round that it replaces" {
+  tab = open_piano(:school, [7, 0, 10, 3, 5], shows_steps: false)
+  press_pair(tab, "Sun", "Moon")
+  for target in [piano_tab("Toy"), switch, piano_tab("School")] { tab.click(target) }
+  expect not tab.is_checked(switch)
+  for label in ["Start over", "Scramble"] { tab.click(label) }
+  expect tab.is_checked(switch)
+}
+
 // This is from before rounds had settings of their own. The Tavern has had only its final note.
 const earlier_save = """
   \{"round": \{"game": \{"piano": "toy", "wiring": [4, 0, 6, 2], "line": [2, 0, 4, 6],

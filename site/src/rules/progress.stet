@@ -15,7 +15,8 @@ pub table Medal | title: Str | rule: Str {
 
 pub Medal is Json
 
-pub data Round { game: Game, aids: List<Aid> = [] }
+// `shows_steps` is the round's own setting, which it has once something has sounded in it.
+pub data Round { game: Game, aids: List<Aid> = [], shows_steps: Bool? = none }
 pub Round is Json
 
 pub data Award { piano: Piano, medal: Medal }
@@ -29,7 +30,8 @@ pub type Move =
   | flip
   | take_final_note
   | finish
-  | use(Aid)
+  | take_hint
+  | peek
   | show_steps(is_on: Bool)
   | sit_at(Piano)
   | scramble
@@ -38,13 +40,14 @@ pub type Progress {
   pub readonly round: Round,
   pub readonly set_aside: List<Round> = [],
   pub readonly awards: List<Award> = [],
-  pub readonly shows_steps: Bool = false,
+  // How the player last set the step counts switch, at any piano.
+  pub readonly last_switch: Bool = false,
 }
   // Only taking stock touches the medals, and only changing pianos touches the waiting rounds.
   claim every method except [take_stock] { @awards == old @awards }
   claim every method except [sit_at] { @set_aside == old @set_aside }
 
-pub Progress is Json
+pub Progress is Json { last_switch as "shows_steps" }
 
 pub fn Progress.new(game: Game) -> Progress {
   claim result.round == Round { game } and result.set_aside.is_empty() and result.awards.is_empty()
@@ -54,12 +57,23 @@ pub fn Progress.new(game: Game) -> Progress {
 
 // Once the wiring has been revealed, nothing counts as help.
 pub fn Round.use(edit self, aid: Aid) {
-  claim @game == old @game
+  claim @game == old @game and @shows_steps == old @shows_steps
   claim every other: Aid {
     @aids.has(other) == (old @aids.has(other) or (other == aid and @game.stage is not :finished(_)))
   }
 
   if @game.stage is not :finished(_) and not @aids.has(aid) { @aids.push(aid) }
+}
+
+fn Round.has_sounded(self) -> Bool {
+  claim result == (@game.entries.size > 0 or @game.stage != :listening)
+
+  not @game.entries.is_empty() or @game.final_key() is not none
+}
+
+// A round that has sounded keeps its own setting, or takes this one if it has none yet.
+fn Round.with_setting(take self, is_on: Bool) -> Round {
+  Round { ..self, shows_steps: if @has_sounded() { some(@shows_steps else is_on) } else { none } }
 }
 
 pub fn Round.medals(self) -> List<Medal> {
@@ -84,6 +98,36 @@ pub fn Progress.has_won(self, piano: Piano, medal: Medal) -> Bool {
   @awards.has(Award { piano, medal })
 }
 
+// Whether the round in hand has step counts on.
+pub fn Progress.shows_steps(self) -> Bool { @round.shows_steps else @last_switch }
+
+// Earlier saves have only the one switch. The round in hand keeps that, and a waiting round has
+// counts on only if it has shown one.
+pub fn Progress.with_settings(take self) -> Progress {
+  claim has_settings(result)
+  claim if has_settings(self) { result == self }
+
+  Progress {
+    ..self,
+    round: @round.with_setting(@last_switch),
+    set_aside: @set_aside.map(round => round.with_setting(round.aids.has(:step_counts))),
+  }
+}
+
+spec fn has_settings(progress: Progress) -> Bool {
+  has_setting(progress.round) and progress.set_aside.all(round => has_setting(round))
+}
+
+spec fn has_setting(round: Round) -> Bool { (round.shows_steps is not none) == round.has_sounded() }
+
+// Whether a round has been begun by ear, and nothing has forfeited that medal.
+spec fn is_by_ear(round: Round) -> Bool {
+  round.has_sounded()
+    and round.shows_steps == false
+    and not round.aids.has(:step_counts)
+    and not round.aids.has(:peek)
+}
+
 // `seed` deals a new round, if the move needs one.
 pub fn Progress.after(self, move: Move, seed: Int) -> Progress {
   claim may_follow(self, result, seed)
@@ -95,6 +139,30 @@ pub fn Progress.after(self, move: Move, seed: Int) -> Progress {
     result.awards.has(award) == (@awards.has(award) or is_earned)
   }
 
+  // The switch sets the round in hand, and a round follows it until something has sounded.
+  claim if has_settings(self) { has_settings(result) }
+  claim result.last_switch == if move is :show_steps(is_on) { is_on } else { @last_switch }
+  claim if move is :show_steps(_) or not result.round.has_sounded() {
+    result.shows_steps() == result.last_switch
+  }
+
+  claim if has_setting(@round) and move is not :show_steps(_) | :sit_at(_) | :scramble {
+    result.shows_steps() == @shows_steps()
+  }
+
+  // A round that's begun by ear forfeits that only by its own switch, or by a peek in it.
+  claim if is_by_ear(@round) and move is not :show_steps(true) | :peek | :sit_at(_) | :scramble {
+    is_by_ear(result.round)
+  }
+
+  claim if is_by_ear(@round) and move is :sit_at(_) and @round.game.stage is not :finished(_) {
+    result.round == @round or result.set_aside.has(@round)
+  }
+
+  claim every round in @set_aside {
+    if is_by_ear(round) { result.set_aside.has(round) or result.round == round }
+  }
+
   var next = copy self
   match move {
     :press(pair) => next.round.game.press(pair)
@@ -103,8 +171,9 @@ pub fn Progress.after(self, move: Move, seed: Int) -> Progress {
     :flip => next.round.game.flip()
     :take_final_note => next.round.game.take_final_note()
     :finish => next.round.game.finish()
-    :use(aid) => next.round.use(aid)
-    :show_steps(is_on) => next.shows_steps = is_on
+    :take_hint => next.round.use(:hint)
+    :peek => next.round.use(:peek)
+    :show_steps(is_on) => (next.last_switch, next.round.shows_steps) = (is_on, is_on)
     :sit_at(piano) => next.sit_at(piano, seed)
     :scramble => next.scramble(seed)
   }
@@ -134,7 +203,8 @@ spec fn goes_on(was: Round, now: Round) -> Bool {
 
 // Brings the record up to date after a move.
 fn Progress.take_stock(edit self) {
-  claim @round.game == old @round.game and @shows_steps == old @shows_steps
+  claim @round.game == old @round.game and @last_switch == old @last_switch
+  claim @round.shows_steps == if @round.has_sounded() { some(old @shows_steps()) } else { none }
 
   // No medal is taken away. The new ones are just those that this round has won, at this piano.
   claim every award: Award {
@@ -144,7 +214,7 @@ fn Progress.take_stock(edit self) {
 
   // Step counts are help as soon as one is on show. No other help is added or forgotten.
   spec game = old @round.game
-  spec sees_a_count = old @shows_steps and match game.stage {
+  spec sees_a_count = old @shows_steps() and match game.stage {
     :listening => game.entries.size > 0
     :turning(_) => true
     :finished(_) => false
@@ -154,8 +224,8 @@ fn Progress.take_stock(edit self) {
     @round.aids.has(aid) == (old @round.aids.has(aid) or (aid == :step_counts and sees_a_count))
   }
 
-  has_a_count = not @round.game.entries.is_empty() or @round.game.final_key() is not none
-  if @shows_steps and has_a_count { @round.use(:step_counts) }
+  @round = @round.with_setting(@last_switch)
+  if @round.shows_steps == true { @round.use(:step_counts) }
   for medal in @round.medals() {
     award = Award { piano: @round.game.piano, medal }
     if not @awards.has(award) { @awards.push(award) }
@@ -175,7 +245,7 @@ fn Progress.scramble(edit self, seed: Int) {
 // Goes back to the round that was left unfinished at this piano, or else begins one.
 fn Progress.sit_at(edit self, piano: Piano, seed: Int) {
   spec left = old @round
-  claim @round.game.piano == piano and @shows_steps == old @shows_steps
+  claim @round.game.piano == piano and @last_switch == old @last_switch
   claim if left.game.piano == piano { identical(self, old self) }
   claim if left.game.piano != piano {
     if any round in old @set_aside { round.game.piano == piano } {

@@ -26,13 +26,9 @@ test "each medal is given by its own rule" {
 }
 
 test "step counts are help only once there's one to read, and turning them off doesn't undo it" {
-  var progress = Progress { ..begun(), shows_steps: true }
-  progress.take_stock()
+  var progress = begun().after(:show_steps(true), 0)
   expect progress.round.aids == []
-  progress.round.game.press(Pair.of_keys(0, 1))
-  progress.take_stock()
-  progress.shows_steps = false
-  progress.take_stock()
+  progress = progress.after(:press(Pair.of_keys(0, 1)), 0).after(:show_steps(false), 0)
   expect progress.round.aids == [:step_counts]
 }
 
@@ -62,7 +58,7 @@ test "medals are given once, and outlast their round" {
 
 test "scrambling one piano leaves the other rounds, the medals and the switch alone" {
   var progress = Progress { ..begun(), awards: [Award { piano: :parlor, medal: :by_ear }] }
-  progress.shows_steps = true
+  progress.last_switch = true
   progress.round.game.press(Pair.of_keys(0, 1))
   left = progress.round
   progress.sit_at(:school, 1)
@@ -70,5 +66,5 @@ test "scrambling one piano leaves the other rounds, the medals and the switch al
   progress.scramble(2)
   expect progress.round == Round { game: Game(:school, 2) }
   progress.sit_at(:toy, 3)
-  expect progress.round == left and progress.shows_steps and progress.has_won(:parlor, :by_ear)
+  expect progress.round == left and progress.shows_steps() and progress.has_won(:parlor, :by_ear)
 }

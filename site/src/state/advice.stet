@@ -16,11 +16,11 @@ pub var is_peeking = false
 
 pub fn ask_for_hint() {
   if saved.game.stage != :listening or @has_only_twins { return }
-  if saved.change(:use(:hint)) { @asked_after = saved.evidence }
+  if saved.change(:take_hint) { @asked_after = saved.evidence }
 }
 
 pub fn toggle_peek() {
-  if saved.change(:use(:peek)) { @is_peeking = not @is_peeking }
+  if saved.change(:peek) { @is_peeking = not @is_peeking }
 }
 
 pub fn forget() { (@asked_after, @is_peeking) = (none, false) }

@@ -1,4 +1,3 @@
-import json
 import test_tabs { BrowserTab, css, open_tab, role }
 import ../helpers { Listener, open_toy, press_pair }
 import ../rules/evidence { Pair }

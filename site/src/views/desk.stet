@@ -44,7 +44,7 @@ view Heard(interval: Interval) {
     {words.pair_name(interval.pair)}
     <Replay on.press={session.hear(interval.pair)}/>
   </h2>
-  if saved.progress.shows_steps {
+  if saved.shows_steps {
     <p>
       <strong>"{words.steps(interval.steps)} apart"</strong>
       ", {words.interval_name(interval.steps)}"

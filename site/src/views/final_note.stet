@@ -15,7 +15,7 @@ pub view FinalNote(note: SingleNote) {
     "{words.key_name(note.key)}, all alone"
     <Replay on.press={playback.play(:final_note)}/>
   </h2>
-  if saved.progress.shows_steps {
+  if saved.shows_steps {
     <p>
       "That's " <strong>"step {note.pitch}"</strong> ", and your line has it at step {@on_line}."
     </p>

@@ -28,7 +28,7 @@ fn instruction() -> Text {
   }
 
   match saved.game.stage {
-    :listening if ending.is_ready and saved.progress.shows_steps =>
+    :listening if ending.is_ready and saved.shows_steps =>
       "Everything fits, but so does its mirror. Take the final note."
     :listening if ending.is_ready =>
       "It fits your guesses, and so does its mirror. Take the final note."

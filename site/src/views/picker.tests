@@ -1,6 +1,8 @@
 import json
 import test_tabs { BrowserTab, css, open_tab }
-import ../helpers { Listener, line, medals_won, open_toy, piano_tab, press_pair, solve_upside_down, swap, tile }
+import ../helpers {
+  Listener, line, medals_won, open_toy, piano_tab, press_pair, solve_upside_down, swap, tile,
+}
 import ../rules/evidence { Pair }
 import ../rules/game { wired }
 import ../rules/progress { Progress }
