@@ -1,5 +1,6 @@
-import test_tabs { BrowserTab, css }
+import test_tabs { BrowserTab, css, role }
 import ../helpers { Listener, open_piano, open_toy, press_pair, swap }
+import ../rules/scale { Arrangement }
 import ../sound/speaker { Speaker }
 
 with test_tabs, Speaker = Listener {}
@@ -41,6 +42,58 @@ test "by ear, the list has only the player's guesses" {
   press_pair(tab, "Sun", "Drop")
   tab.click("4 steps")
   expect tab.texts(css(".entry")) == ["Moon and Leaf no guess", "Sun and Drop 4 steps?"]
+}
+
+// Sun and Moon are 2, 4 and 6 steps apart on these, which leaves 12, 8 and 4 arrangements.
+const three_toys: List<Arrangement> = [[2, 4, 0, 6], [4, 0, 6, 2], [0, 6, 2, 4]]
+
+fn after_one_pair_by_ear(at: Int) -> BrowserTab {
+  tab = open_piano(:toy, three_toys[at], shows_steps: false, browser: "toy {at}")
+  press_pair(tab, "Sun", "Moon")
+  tab
+}
+
+test "by ear, the page reads alike whatever the first pair's interval is" {
+  set_time_limit(120s)
+  tabs = [0, 1, 2].map(at => after_one_pair_by_ear(at))
+  for label in ["Hear it again", "Final note", "Take it anyway"] {
+    pages = tabs.map(tab => {
+      tab.click(label)
+      (tab.screen(), tab.count(css(".face-down")))
+    })
+
+    expect pages[0] == pages[1] and pages[0] == pages[2]
+  }
+}
+
+test "by ear, a peek shows the count while it's open, and so do the step counts" {
+  (at, count) = each((0, 12), (1, 8), (2, 4))
+  (show, hide) = each(("Peek", "Hide"), ("Show step counts", "Show step counts"))
+  tab = after_one_pair_by_ear(at)
+  tab.click(show)
+  expect alive(tab) == "{count} arrangements are possible They come in {count / 2} mirror pairs."
+  tab.click("Final note")
+  expect tab.has_text(role(:dialog), "{count} arrangements are still possible")
+  tab.click("Keep listening")
+  tab.click(hide)
+  expect alive(tab) == "Which arrangement is it? Mirror images stay alive until the final note."
+  tab.click("Final note")
+  expect tab.has_text(role(:dialog), "Another pair could still tell you more")
+}
+
+test "by ear, the count comes once the round is over" {
+  tab = after_one_pair_by_ear(1)
+  for label in ["Final note", "Take it anyway"] { tab.click(label) }
+  expect alive(tab) == "Which arrangement is it? The final note ruled out the mirror."
+  tab.click("Play the tune")
+  expect alive(tab) == "2 arrangements are possible The final note ruled out the mirror."
+}
+
+test "by ear, the page still says when no other pair can tell more" {
+  tab = after_one_pair_by_ear(2)
+  expect hint(tab) == ""
+  press_pair(tab, "Sun", "Leaf")
+  expect hint(tab) == "No other pair can tell you more."
 }
 
 test "peeking shows each arrangement beside its mirror image" {
