@@ -62,6 +62,7 @@ pub fn appearance(tab: BrowserTab) -> List<Text> {
   parts += tab.texts(css("header, .piano, .bench > :not(.tiles), .notebook, dialog"))
   parts += tab.texts(css(".piano-key.down")) + tab.texts(css(".piano-key.hinted"))
   parts.push("{tab.count(css(".belongs"))} tags, {tab.count(css(".strip .disc"))} keys face up")
+  parts.push("{tab.count(css(".notebook *"))} marks in the notebook")
   for key in 0..tab.count(css(".piano-key")) {
     for wire in ["pin", "upper", "lower"] {
       parts.push(tab.attribute(css("g.key-{key} .{wire}"), "d") else panic("a wire has a path"))

@@ -1,10 +1,12 @@
 // What the page gives away of the wiring. Each test does the same thing to pianos that are wired
 // differently, and compares what comes out.
 import json
+import random
 import test_tabs { BrowserTab, css, open_tab, role }
 import ./helpers { Listener, appearance }
-import ./rules/evidence { Pair }
+import ./rules/evidence { Pair, all_pairs }
 import ./rules/game { wired }
+import ./rules/pianos { Piano }
 import ./rules/progress { Progress }
 import ./rules/scale { Arrangement }
 import ./sound/speaker { Speaker }
@@ -60,4 +62,48 @@ test "nor does any control" {
   }
 
   panic("the Tab key never reached the last control")
+}
+
+// The player's moves are drawn from the seed alone, so they're the same for every wiring. Each
+// guess agrees with the line, which lets the page say that it's time for the final note.
+fn play_by_ear(piano: Piano, wiring: Arrangement, seed: Int) -> Progress {
+  var rng = random.new(seed), played = Progress(wired(piano, wiring))
+  var pairs = all_pairs(wiring.size)
+  rng.shuffle(edit pairs)
+  played = played.after(:swap(pairs[4]), 0)
+  for pair in pairs[..1 + seed % 4] {
+    played = played.after(:press(pair), 0)
+    if seed % 3 != 0 {
+      played = played.after(:pencil_in(pair, pair.gap_in(played.round.game.line)), 0)
+    }
+  }
+
+  played
+}
+
+// `known` is all that the page may go by.
+fn expect_as_before(tab: BrowserTab, edit seen: Map<Text, List<Text>>, known: Str) {
+  page = appearance(tab)
+  expect seen.get_or_insert(known, copy page) == page
+}
+
+test "by ear, the page goes only by whether a pair could tell more, and by the final note's key" {
+  set_time_limit(120s)
+  (piano, stride) = each((Piano.toy, 1), (Piano.school, 7))
+  seed = each(0..4)
+  var seen = Map<Text, List<Text>>()
+  tab = open_tab("/")
+  wirings = piano.scale.arrangements()
+  for at in 0..wirings.size by stride {
+    tab.store(:local, "scrambled-piano", json.encode(play_by_ear(piano, wirings[at], seed)))
+    is_all_told = tab.is_visible("No other pair can tell you more.")
+    expect_as_before(tab, edit seen, "listening, {is_all_told}")
+    tab.click("Final note")
+    if tab.is_visible(role(:dialog)) {
+      expect_as_before(tab, edit seen, "warned, {is_all_told}")
+      tab.click("Take it anyway")
+    }
+
+    expect_as_before(tab, edit seen, "turning, {tab.texts(css(".piano-key.down"))}")
+  }
 }

@@ -85,6 +85,7 @@ type Model {
   saw_counts: Bool = false,
   had_hint: Bool = false,
   peeked: Bool = false,
+  is_peeking: Bool = false,
 }
 
 fn Model.possible(self) -> List<Arrangement> {
@@ -110,9 +111,9 @@ fn Model.make(edit self, move: Move) {
     :swap(one, other) => if is_listening { @line.swap(one, other) }
     :flip => @line = mirrored(@line)
     :hint => if is_listening and @possible().size > 2 { @had_hint = true }
-    :peek => @peeked = true
+    :peek => (@peeked, @is_peeking) = (true, not @is_peeking)
     :switch_counts => @shows_counts = not @shows_counts
-    :reload => {}
+    :reload => @is_peeking = false
   }
 
   if @shows_counts and not (is_listening and @pairs.is_empty()) { @saw_counts = true }
@@ -140,7 +141,13 @@ fn Model.medals(self) -> List<Text> {
 fn expect_to_match(tab: BrowserTab, model: Model) {
   expect Speaker.heard == model.sounds
   expect tiles(tab) == [0, 1, 2, 3, 4].map(key => "{names[key]} at step {model.line[key]}")
-  expect tab.texts(css(".alive strong")) == ["{model.possible().size}"]
+  counts: List<Text> = if model.shows_counts or model.is_peeking {
+    ["{model.possible().size}"]
+  } else {
+    []
+  }
+
+  expect tab.texts(css(".alive strong")) == counts
   expect tab.texts(css(".entry")) == model.pairs.map(((one, other)) => {
     count = if model.shows_counts { "{gap(model.wiring, one, other)} steps" } else { "no guess" }
     "{names[one]} and {names[other]} {count}"
