@@ -4,8 +4,8 @@ A listening puzzle in a web page. A piano's keys are wired to the wrong strings,
 them singly. Two keys together sound only the gap between their notes, from one fixed bass note.
 
 1. **Press pairs of keys.** Judge each gap by ear and pencil in a guess, or turn on step counts.
-2. **Arrange your line.** Swap keys until every pair is the right distance apart. The notebook counts
-   the arrangements that are still possible, and gives a hint if you ask.
+2. **Arrange your line.** Swap keys until every pair is the right distance apart. The notebook gives a
+   hint if you ask. With step counts on, or if you peek, it counts the arrangements that are left.
 3. **Take the final note.** One key sounds alone. Flip your line if it's the wrong way round.
 4. **Play the tune.** The piano uses your line, right or wrong.
 
@@ -114,6 +114,8 @@ what it has. A save's medals and recorded help are taken on trust.
 - **All that the page shows,** and that each control asks for the right thing. These tests hear notes
   through a fake speaker. whole_rounds.tests plays drawn rounds on the School piano against a plain
   model, and checks that a wiring and its mirror image look alike until the final note.
+- That by ear, nothing that's shown depends on the wiring, apart from the two exceptions above.
+  secrets.tests compares every Toy wiring and 18 of the School's.
 - That the page records each hint and peek.
 - The step counts that an earlier save opens with. The round in hand keeps the saved switch, and a
   waiting round that has sounded has them on only if it has shown one.

@@ -4,8 +4,13 @@ import ../rules/hints
 import ../rules/notebook { Notebook }
 import ./saved
 
-pub live notebook = Notebook(saved.piano.scale, saved.evidence)
+live notebook = Notebook(saved.piano.scale, saved.evidence)
 pub live has_only_twins = @notebook.has_only_twins()
+
+// How many arrangements are alive would give the intervals away. So by ear, the views don't get the
+// notebook until the player peeks or the round is over.
+live may_count = saved.shows_steps or @is_peeking or saved.wiring is not none
+pub live shown_notebook: Notebook? = if @may_count { @notebook } else { none }
 
 // The hint itself isn't kept, so it can't go stale. It's worked out from the notebook as it is now,
 // for as long as nothing new has been heard.

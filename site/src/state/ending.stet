@@ -43,7 +43,8 @@ fn doubt() -> Text {
     return "Your line isn't matched to {@unmatched.with_noun("pair", "pairs")} in the notebook."
   }
 
-  count = advice.notebook.alive.size.with_commas()
+  count = advice.shown_notebook?.alive.size.with_commas()
+    else return "Another pair could still tell you more, and one note only settles the direction."
   "{count} arrangements are still possible, and one note only settles the direction."
 }
 

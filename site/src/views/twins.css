@@ -2,6 +2,7 @@
 .alive span { font: 1rem/1.15 var(--font-heading) }
 .alive small { display: block; font: 0.76rem/1.3 var(--font-sans) }
 strong { font: 600 2.1rem/1.1 var(--font-heading); letter-spacing: -0.02em }
+.alive .ear { display: grid; flex: none; place-items: center; width: 2.31rem; height: 2.31rem; border-radius: 50%; font-size: 1.3rem; background: #e2b45c66 }
 small { color: var(--pencil) }
 
 ul { height: 5.25rem; margin: 0; padding: 0; list-style: none; align-content: center }
