@@ -1,4 +1,4 @@
-// Opening a save of which some part can't be read.
+// What becomes of a save of which some part can't be read.
 import test_tabs { BrowserTab, css, open_tab, role, wait }
 import ./helpers { Listener, open_save, piano_tab, press_pair }
 import ./sound/speaker { Speaker }
@@ -9,10 +9,16 @@ const save_key = "scrambled-piano"
 const aside_key = "scrambled-piano.unread"
 
 const round_was_lost = "A round was lost, because its save was damaged. Its piano starts over."
+
+const rounds_were_lost =
+  "2 rounds were lost, because their save was damaged. Their pianos start over."
+
+const medals_were_lost = "Some medals were lost, because their save was damaged."
 const save_was_lost = "Your save couldn't be read, so the page has begun afresh."
 
 fn messages(tab: BrowserTab) -> List<Text> {
-  [round_was_lost, save_was_lost].filter(text => tab.is_visible(text)).map(text => "{text}")
+  all: List<Text> = [round_was_lost, rounds_were_lost, medals_were_lost, save_was_lost]
+  all.filter(text => tab.is_visible(text))
 }
 
 // Sun and Moon have been heard, with step counts on.
@@ -78,4 +84,117 @@ test "the message stays until it's dismissed, or the page is reloaded" {
   }
 
   expect messages(tab).is_empty()
+}
+
+const titles: List<Text> = ["Toy", "School", "Parlor"]
+
+const pairs_heard: List<Text> = [
+  "Sun and Moon 4 steps",
+  "Sun and Moon 7 steps",
+  "Sun and Moon 5 steps",
+]
+
+const rounds: List<Text> = [
+  toy,
+  saved_round("school", [7, 0, 10, 3, 5]),
+  saved_round("parlor", [4, 9, 0, 7, 2, 5]),
+]
+
+const medals: List<Text> = [toy_medal, `{"piano": "grand", "medal": "by_ear"}`]
+
+// Every kind of part that a round has is spoiled in turn, and so is the whole of it.
+fn spoiled(round: Str) -> List<Text> {
+  edits = [
+    (`"game"`, `"gam"`),
+    (`"piano": "`, `"piano": "harp`),
+    (`"wiring": [`, `"wiring": [0, `),
+    (`"line"`, `"line": 7, "was"`),
+    (`"second": 1`, `"second": 8`),
+    (`"entries"`, `"stage": {"turning": 9}, "entries"`),
+    (`"step_counts"`, `"luck"`),
+    (`"aids"`, `"shows_steps": 1, "aids"`),
+  ]
+  edits.map(((was, now)) => round.replace(was, now)) + ["3", "null"]
+}
+
+// Which of `rounds` the page still has.
+fn rounds_kept(tab: BrowserTab) -> List<Bool> {
+  [0, 1, 2].map(at => {
+    tab.click(piano_tab(titles[at]))
+    entries = tab.texts(css(".entry"))
+    expect entries.is_empty() or entries == [pairs_heard[at]]
+    not entries.is_empty()
+  })
+}
+
+test "whatever is wrong with a round, only that round is lost" {
+  set_time_limit(120s)
+  lost = each(0..3)
+  for at, damaged in spoiled(rounds[lost]) {
+    var parts = copy rounds
+    parts[lost] = damaged
+    tab = open_save(save_of(parts[1], [parts[0], parts[2]], medals), browser: "player {at}")
+    expect messages(tab) == [round_was_lost]
+    tab.reload()
+    expect tab.count(css(".dot.won")) == 2 and tab.is_checked("Show step counts")
+    expect rounds_kept(tab) == [0, 1, 2].map(piano => piano != lost)
+    tab.close()
+  }
+}
+
+test "whatever else is wrong, each medal and round that can be read is kept" {
+  sound = save_of(rounds[0], rounds[1..], medals)
+  (was, now, medal_count, kept, said): (Text, Text, Int, List<Bool>, List<Text>) = each(
+    (`"in_tune"`, `"gold"`, 1, [true, true, true], [medals_were_lost]),
+    (`"awards"`, `"awards": 3, "was"`, 0, [true, true, true], [medals_were_lost]),
+    (`"set_aside"`, `"set_aside": 3, "was"`, 2, [true, false, false], [round_was_lost]),
+    (`"round"`, `"was"`, 2, [false, true, true], [round_was_lost]),
+    (`7, `, `1, `, 2, [true, false, false], [rounds_were_lost]),
+    (`true`, `"yes"`, 2, [true, true, true], []),
+  )
+  tab = open_save(sound.replace(was, now))
+  expect messages(tab) == said and tab.count(css(".dot.won")) == medal_count
+  if not tab.is_checked("Show step counts") { tab.click("Show step counts") }
+  expect rounds_kept(tab) == kept
+}
+
+test "a tab that's already open doesn't save over the medals and rounds that can be read" {
+  tab = open_save(save_of(toy, [], []))
+  text = save_of(rounds[2], [toy, damaged_school], medals)
+  tab.click("Peek")
+  tab.store(:local, save_key, text, is_heard: each(true, false))
+  tab.click("Flip")
+  expect messages(tab) == [round_was_lost] and tab.stored(:local, aside_key) == text
+  expect tab.count(css(".piano-key")) == 6 and tab.count(css(".strip .disc")) == 0
+  tab.reload()
+  expect tab.count(css(".dot.won")) == 2 and rounds_kept(tab) == [true, false, true]
+}
+
+test "a tab that's already open has its own copy of what was damaged, and loses nothing" {
+  sound = save_of(rounds[0], rounds[1..], medals)
+  tab = open_save(sound)
+  (was, now) = each(("[4, 0, 6, 2]", "[4]"), ("[7, 0, 10", "[0, 0, 10"), ("in_tune", "gold"))
+  tab.store(:local, save_key, sound.replace(was, now))
+  tab.click("Flip")
+  expect messages(tab).is_empty()
+  tab.reload()
+  expect tab.count(css(".dot.won")) == 2 and rounds_kept(tab) == [true, true, true]
+}
+
+test "when nothing can be saved, play goes on from what was salvaged, and never goes back to it" {
+  text = save_of(toy, [damaged_school], medals)
+  tab = open_tab("/")
+  tab.store(:local, save_key, text)
+  tab.set_storage_full(true)
+  tab.reload()
+  press_pair(tab, "Moon", "Leaf")
+  for label in ["Final note", "Flip"] { tab.click(label) }
+  expect tab.count(css(".entry")) == 2 and not tab.is_visible("Final note")
+  expect tab.count(css(".dot.won")) == 2 and messages(tab) == [round_was_lost]
+  expect tab.stored(:local, save_key) == text
+}
+
+test "a waiting round that's taken up in a damaged one's place is still by ear" {
+  tab = open_save(save_of("3", [toy.replace(`"step_counts"`, "")], []))
+  expect tab.texts(css(".entry")) == ["Sun and Moon no guess"]
 }
