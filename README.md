@@ -53,8 +53,8 @@ and rest on Stet's experimental model of how a page runs.
 - Nothing else can use the speaker or Web Audio.
 - Hearing a new pair, taking the final note and ending the round are each done in one place, so no
   other code can try them on a copy of the game.
-- No control can put an earlier save back. All that's stored is the newest save after one move, and no
-  move takes back a pair, the final note, recorded help or a medal.
+- No control can put an earlier save back. Unless a damaged save is being mended, all that's stored is
+  the newest save after one move. No move takes back a pair, the final note, recorded help or a medal.
 - Only the code that saves can use the browser's storage, or call json's usual readers and writers. So
   a control can't use those to get at the wiring.
 
@@ -66,7 +66,9 @@ These have limits:
   show a key's pitch, or pencil it in as a guess and play that. Only secrets.tests would notice, which
   presses every shortcut and control on a Toy and on its mirror image, with one pair heard or none.
 - **The save can be changed from outside the page.** A player who puts an old copy of it back by hand
-  gets that round back.
+  gets that round back. A tab that has fallen behind does the same for a round that's then damaged,
+  since it fills the gap with the copy that it has.
+- **state/saved.stet is trusted** to read the newest save, and to mend only one that's damaged.
 
 ### Of the rules
 
@@ -97,13 +99,13 @@ with the right values, and shows their answers, is only tested.
 | After any move, each round is a new deal, or goes on from the one that was at its piano with nothing taken back. | `Progress.after`, `game.goes_on` |
 | The switch sets the round in hand. A round follows its last use until something sounds, and then keeps its own setting. | `Progress.after` |
 | A round that's begun by ear has step counts or a peek recorded only by its own switch, or by a peek in it. | `Progress.after` |
+| Mending a damaged save keeps every round and medal that was read from it, and makes up no medal. Reading them is only tested. | `Remains.mend` |
 | An unfinished round waits unchanged while the player is at another piano, and is given back. Scrambling replaces only the round in hand. | `Progress`, `Progress.sit_at`, `Progress.scramble` |
 
 ## What's checked as it runs
 
 A saved round is checked against `Game`'s claims about its wiring, line, pairs and final note as it's
-read. If a save fails that as the page opens, the page begins afresh. A tab that's already open keeps
-what it has. A save's medals and recorded help are taken on trust.
+read, and is dropped if it fails. A save's medals, recorded help and step counts are taken on trust.
 
 ## What's only tested
 
@@ -123,6 +125,8 @@ what it has. A save's medals and recorded help are taken on trust.
 - Par is the most pairs that following the hints can take. The test tries every wiring of each piano.
 - A tune leaves out at most one of its piano's strings, so any wrong line is heard to be wrong.
 - That deals vary, and that dealing, hinting and playing a tune never panic.
+- Which parts of a damaged save can be read, what the page says of the rest, and that the old text is
+  kept aside.
 - Saving, and playing in two tabs. Every control and shortcut is tried from a tab that has fallen behind.
 - Pressing keys with several fingers, and holding a shortcut down.
 
@@ -144,6 +148,12 @@ Nothing checks that the tunes are written down correctly.
 - **Once the round is over,** the wiring is shown and the keys play singly.
 - **Tabs share one save.** In a tab that has fallen behind, such as one that was frozen, a control
   that would change the save only brings the tab up to date.
+- **A damaged save is mended as the page opens,** and its old text is kept under
+  `scrambled-piano.unread`. A medal that can't be read is dropped alone, as a round is. If the round in
+  hand doesn't even name its piano, the page opens at the Toy. If nothing can be read, as when the text
+  isn't JSON, the page begins afresh. The message stays until it's dismissed or the page is reloaded.
+- **A tab that's already open** mends a damaged save at its next move, and fills the gaps from what it
+  has. So it speaks only of a round that it never had.
 - The wiring is in the browser's storage, where a determined player can read it.
 - If the browser can't save, the page says so and play goes on. A reload then goes back to the last save.
 
@@ -154,7 +164,7 @@ page remembers, and views/ is what it draws. A control gets a sound by passing a
 `playback.play`, and changes the save by passing a `Move` to `saved.change`. saved/ records the
 layout of what's kept in the browser.
 
-The page uses Stet's look, icons, tabs, dialog, shortcuts and extra/sortable/dragging. It leaves out
+The page uses Stet's look, icons, tabs, dialog, toasts, shortcuts and extra/sortable/dragging. It leaves out
 extra/sortable's list, which shifts every row between two places, because here two keys swap and the
 rest must stay on their unevenly spaced strings. It leaves out extra/data_table, because the
 notebook's pairs are a short list of buttons in the order that they were heard.

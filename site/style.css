@@ -42,6 +42,11 @@ p { margin: 0 }
   background: linear-gradient(170deg, #fbf5e6, var(--paper) 60%, #efe4c9);
 }
 
+/* A message stays until it's dismissed, so it keeps clear of the notebook's Hint button. */
+@media (width >= 62rem) {
+  .toasts { --toasts-inset: auto 1.75rem 5.5rem auto }
+}
+
 @media (prefers-reduced-motion: reduce) {
   *, ::before, ::after { animation: none !important; transition: none !important }
 }

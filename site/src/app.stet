@@ -4,6 +4,7 @@ import icons { Icon }
 import widgets/dialog
 import widgets/shortcuts
 import widgets/tabs
+import widgets/toasts
 import ./rules/game { Game }
 import ./rules/progress { Progress }
 import ./rules/requests
@@ -46,7 +47,8 @@ claim before saved.store(now) {
   }
 }
 
-claim never uses Storage.set except [saved.store]
+// `saved.mend` takes nothing from its caller, and acts only on a save that can't be read.
+claim never uses Storage.set except [saved.store, saved.mend]
 
 view Page() {
   var listener = shortcuts.Listener()
@@ -91,5 +93,6 @@ view Page() {
     </main>
     if help.is_open { <help.Help/> }
     <dialog.ConfirmDialog/>
+    <toasts.ToastList/>
   </div>
 }

@@ -181,6 +181,13 @@ test "a tab that's already open has its own copy of what was damaged, and loses 
   expect tab.count(css(".dot.won")) == 2 and rounds_kept(tab) == [true, true, true]
 }
 
+test "nor does it bring back a round that another tab has finished and left" {
+  tab = open_save(save_of(toy, [], []))
+  tab.store(:local, save_key, save_of(rounds[2], [damaged_school], medals), is_heard: false)
+  tab.click("Flip")
+  expect rounds_kept(tab) == [false, false, true]
+}
+
 test "when nothing can be saved, play goes on from what was salvaged, and never goes back to it" {
   text = save_of(toy, [damaged_school], medals)
   tab = open_tab("/")

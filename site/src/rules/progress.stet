@@ -55,6 +55,30 @@ pub fn Progress.new(game: Game) -> Progress {
   Progress { round: Round { game } }
 }
 
+// The first of these rounds that's at `piano` is in hand, or else a new one is. The rest wait.
+pub fn Progress.of_parts(
+  piano: Piano,
+  take rounds: List<Round>,
+  take awards: List<Award>,
+  last_switch: Bool,
+  seed: Int,
+) -> Progress {
+  claim result.awards == awards and result.round.game.piano == piano
+  claim every round in rounds { result.has_round(round) }
+  claim every round in result.set_aside { rounds.has(round) }
+  claim rounds.has(result.round) or result.round == Round { game: Game(piano, seed) }
+
+  var set_aside = take rounds
+  round = take_up(edit set_aside, piano, seed)
+  Progress { round, set_aside, awards, last_switch }
+}
+
+pub fn Progress.rounds(self) -> List<Round> { [@round] + @set_aside }
+
+pub spec fn Progress.has_round(self, round: Round) -> Bool {
+  @round == round or @set_aside.has(round)
+}
+
 // Once the wiring has been revealed, nothing counts as help.
 pub fn Round.use(edit self, aid: Aid) {
   claim @game == old @game and @shows_steps == old @shows_steps
@@ -72,9 +96,12 @@ fn Round.has_sounded(self) -> Bool {
 }
 
 // A round that has sounded keeps its own setting, or takes this one if it has none yet.
-fn Round.with_setting(take self, is_on: Bool) -> Round {
+pub fn Round.with_setting(take self, is_on: Bool) -> Round {
   Round { ..self, shows_steps: if @has_sounded() { some(@shows_steps else is_on) } else { none } }
 }
+
+// A round that waited in an earlier save has counts on only if it has shown one.
+pub fn Round.with_waiting_setting(self) -> Round { @with_setting(@aids.has(:step_counts)) }
 
 pub fn Round.medals(self) -> List<Medal> {
   claim result.has(:in_tune) == (@game.revealed_wiring() == @game.line)
@@ -101,8 +128,7 @@ pub fn Progress.has_won(self, piano: Piano, medal: Medal) -> Bool {
 // Whether the round in hand has step counts on.
 pub fn Progress.shows_steps(self) -> Bool { @round.shows_steps else @last_switch }
 
-// Earlier saves have only the one switch. The round in hand keeps that, and a waiting round has
-// counts on only if it has shown one.
+// Earlier saves have only the one switch, which the round in hand keeps.
 pub fn Progress.with_settings(take self) -> Progress {
   claim has_settings(result)
   claim if has_settings(self) { result == self }
@@ -110,7 +136,7 @@ pub fn Progress.with_settings(take self) -> Progress {
   Progress {
     ..self,
     round: @round.with_setting(@last_switch),
-    set_aside: @set_aside.map(round => round.with_setting(round.aids.has(:step_counts))),
+    set_aside: @set_aside.map(round => round.with_waiting_setting()),
   }
 }
 
@@ -156,11 +182,11 @@ pub fn Progress.after(self, move: Move, seed: Int) -> Progress {
   }
 
   claim if is_by_ear(@round) and move is :sit_at(_) and @round.game.stage is not :finished(_) {
-    result.round == @round or result.set_aside.has(@round)
+    result.has_round(@round)
   }
 
   claim every round in @set_aside {
-    if is_by_ear(round) { result.set_aside.has(round) or result.round == round }
+    if is_by_ear(round) { result.has_round(round) }
   }
 
   var next = copy self
@@ -266,12 +292,12 @@ fn Progress.sit_at(edit self, piano: Piano, seed: Int) {
 
   if piano == @round.game.piano { return }
   if @round.game.stage is not :finished(_) { @set_aside.push(@round) }
-  waiting = @set_aside.find_where(round => round.game.piano == piano)
-  @round = if waiting is some(at) {
-    @set_aside.remove(at)
-  } else {
-    Round { game: Game(piano, seed) }
-  }
+  @round = take_up(edit @set_aside, piano, seed)
+}
+
+fn take_up(edit waiting: List<Round>, piano: Piano, seed: Int) -> Round {
+  found = waiting.find_where(round => round.game.piano == piano)
+  if found is some(at) { waiting.remove(at) } else { Round { game: Game(piano, seed) } }
 }
 
 // So no round can hide another that's waiting at the same piano.

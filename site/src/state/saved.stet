@@ -1,16 +1,20 @@
 // The player's progress, which the browser keeps, and all that follows from it.
 import json
 import storage
+import widgets/toasts
 import ../rules/game { Game }
 import ../rules/progress { Move, Progress }
 import ../rules/readings { of_game }
+import ../rules/salvage { Loss }
 import ./rounds
+
+const storage_key = "scrambled-piano"
 
 // This stands in for the save while there's none that can be read.
 var fresh_start = deal_first_round()
 
 live slot =
-  storage.slot("scrambled-piano", @fresh_start, from_text: read_save, on.outside_change: catch_up())
+  storage.slot(storage_key, @fresh_start, from_text: read_save, on.outside_change: catch_up())
 
 pub live progress = @slot.value
 pub live game = @progress.round.game
@@ -49,7 +53,36 @@ pub fn change(move: Move) -> ignorable Bool {
 // A claim in app.stet compares what these two read and store.
 fn read_newest() -> Progress {
   @slot.read_again()
+  mend()
   @slot.value
 }
 
 fn store(next: Progress) { @slot.set(next) }
+
+task mend_on_opening { mend() }
+
+// If the mended save can't be stored, this text stays there, and mustn't undo the moves made since.
+var last_mended: Text? = none
+
+// Saves all that can be read of a damaged save, and the slot keeps the old text aside. Saving at
+// once is what stops a reload from dealing again, and from repeating the message.
+fn mend() {
+  if not @slot.is_unreadable { return }
+  text = Storage.get(:local, storage_key) else return
+  if text == @last_mended { return }
+  @last_mended = text
+  (held, remains) = (copy @slot.found, salvage.remains_of(text))
+  @slot.set(remains.mend(held, new_seed()))
+  if @slot.found != held { catch_up() }
+  for loss in remains.losses(held) { toasts.show(describe(loss), kind: :warning, duration: 0s) }
+}
+
+fn describe(loss: Loss) -> Text {
+  match loss {
+    :everything => "Your save couldn't be read, so the page has begun afresh."
+    :rounds(1) => "A round was lost, because its save was damaged. Its piano starts over."
+    :rounds(count) =>
+      "{count} rounds were lost, because their save was damaged. Their pianos start over."
+    :medals => "Some medals were lost, because their save was damaged."
+  }
+}

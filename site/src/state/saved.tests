@@ -38,7 +38,7 @@ fn expect_no_change_from_behind(tab: BrowserTab, phase: Phase, keys: [Text]) {
   newer = toy_save(phase, [2, 6, 0, 4])
   tab.store(:local, save_key, newer, is_heard: false)
   for key in keys { tab.press(key) }
-  if tab.is_visible(role(:dialog)) { tab.click(css("dialog button:last-child")) }
+  if tab.is_visible(role(:dialog)) { tab.click(css("dialog button:last-of-type")) }
   expect tab.stored(:local, save_key) == newer
 }
 
