@@ -48,7 +48,7 @@ These cover every control, including one that's added later. They're in app.stet
 and rest on Stet's experimental model of how a page runs.
 
 - Until the final note, the speaker is given only intervals from the bass, and each is that of a pair in
-  the notebook, or a guess that's pencilled beside one. So nothing sounds until a pair is pressed. From
+  the notebook, or a guess that's pencilled beside one. With no pair heard, it's given nothing. From
   the final note until the tune, it may also be given one key's note, and the two end strings.
 - Nothing else can use the speaker or Web Audio.
 - Hearing a new pair, taking the final note and ending the round are each done in one place, so no
@@ -58,7 +58,7 @@ and rest on Stet's experimental model of how a page runs.
 - Only the code that saves can use the browser's storage, or call json's usual readers and writers. So
   a control can't use those to get at the wiring.
 
-These have limits:
+Here is where they stop:
 
 - **A game can still be turned into JSON,** since it has to be saved. package.stet lists the functions
   that do that by name, so one that it doesn't list, such as another library's, would get past it. So
@@ -97,7 +97,7 @@ with the right values, and shows their answers, is only tested.
 | A finished round wins each medal exactly when that medal's rule is met, going by the help that was recorded. | `Round.medals` |
 | The medals that are added are just those that the round won, at its own piano. No move takes one away. | `Progress.after` |
 | After any move, each round is a new deal, or goes on from the one that was at its piano with nothing taken back. | `Progress.after`, `game.goes_on` |
-| The switch sets the round in hand. A round follows its last use until something sounds, and then keeps its own setting. | `Progress.after` |
+| The switch sets the round in hand. A round follows its last use until something sounds, and then keeps its own setting. That each saved round opens with one is only tested. | `Progress.after` |
 | A round that's begun by ear has step counts or a peek recorded only by its own switch, or by a peek in it. | `Progress.after` |
 | Mending a damaged save keeps every round and medal that was read from it, and makes up no medal. Reading them is only tested. | `Remains.mend` |
 | An unfinished round waits unchanged while the player is at another piano, and is given back. Scrambling replaces only the round in hand. | `Progress`, `Progress.sit_at`, `Progress.scramble` |
@@ -164,7 +164,7 @@ page remembers, and views/ is what it draws. A control gets a sound by passing a
 `playback.play`, and changes the save by passing a `Move` to `saved.change`. saved/ records the
 layout of what's kept in the browser.
 
-The page uses Stet's look, icons, tabs, dialog, toasts, shortcuts and extra/sortable/dragging. It leaves out
-extra/sortable's list, which shifts every row between two places, because here two keys swap and the
-rest must stay on their unevenly spaced strings. It leaves out extra/data_table, because the
+The page uses Stet's look, icons, tabs, dialog, toasts, shortcuts and extra/sortable/dragging. It
+leaves out extra/sortable's list, which shifts every row between two places, because here two keys swap
+and the rest must stay on their unevenly spaced strings. It leaves out extra/data_table, because the
 notebook's pairs are a short list of buttons in the order that they were heard.

@@ -146,6 +146,11 @@ spec fn has_settings(progress: Progress) -> Bool {
 
 spec fn has_setting(round: Round) -> Bool { (round.shows_steps is not none) == round.has_sounded() }
 
+spec fn keeps_setting(now: Progress, round: Round) -> Bool {
+  now.set_aside.has(round)
+    or (now.round.game == round.game and now.round.shows_steps == round.shows_steps)
+}
+
 // Whether a round has been begun by ear, and nothing has forfeited that medal.
 spec fn is_by_ear(round: Round) -> Bool {
   round.has_sounded()
@@ -174,6 +179,12 @@ pub fn Progress.after(self, move: Move, seed: Int) -> Progress {
 
   claim if has_setting(@round) and move is not :show_steps(_) | :sit_at(_) | :scramble {
     result.shows_steps() == @shows_steps()
+  }
+
+  // Changing pianos loses no unfinished round, and changes no round's setting.
+  claim if has_settings(self) and move is :sit_at(_) {
+    (@round.game.stage is :finished(_) or keeps_setting(result, @round))
+      and every round in @set_aside { keeps_setting(result, round) }
   }
 
   // A round that's begun by ear forfeits that only by its own switch, or by a peek in it.
