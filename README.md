@@ -24,8 +24,8 @@ It's written in Stet, whose pages are experimental. It has been tried only in Ch
 
 1. **A piano never starts solved,** or solved in the mirror. An interval is "determined" when the ruler
    and what was heard determine it, so the notebook and the hints don't use how a piano is dealt.
-2. **By ear, the notebook gives no count** of the arrangements until the round is over, since that would
-   give the intervals away. Peek shows it while it's open, and costs On par and By ear.
+2. **By ear, the notebook gives no true count** of the arrangements until the round is over, since that
+   would give the intervals away. Peek shows it while it's open, and costs On par and By ear.
 3. **The choice of final note may reveal that the low key is the middle string.**
 4. **Each round has its own step counts setting,** once a pair or the final note has sounded in it. The
    switch shows and changes the setting of the round in hand. A round in which nothing has sounded
@@ -39,6 +39,32 @@ These must always hold:
 - By ear, without a hint or a peek, nothing that's shown before the round is over depends on the wiring,
   except whether another pair could tell the player more, and which key gives the final note.
 - A medal that has been won stays won for as long as the saved medals can be read.
+- The count by ear is exactly the arrangements that fit the guesses, and includes each one's mirror
+  image. If every guess has its true number, the page never says that they clash.
+- If the guesses clash and just one is misheard, that pair is marked.
+- That count, the marks and the sound of a tried number never depend on the wiring. With no pair heard,
+  nothing sounds before the final note.
+
+## Playing by ear
+
+- **Trying and pencilling are separate.** For a pair that's been heard, any gap that the piano has can
+  be tried. It sounds from the bass, and changes nothing. Pencilling is silent.
+- **A guess may have several numbers,** and a line agrees with it if its gap is any of them. One or all
+  can be rubbed out. Guesses are saved with their round, and can't change after the final note.
+- **The notebook counts the arrangements that fit the guesses,** face down, while step counts are off
+  and the round isn't over. A pair with no guess rules nothing out, and nor does the final note.
+- **If none fits, the guesses clash,** and the notebook and the music desk say so. A pair is marked if
+  rubbing out its whole guess, alone, would let some arrangement fit. If there's no such pair, the page
+  says that at least two guesses are wrong.
+- **The final note's warning** gives the first of these that applies: the guesses clash; another pair
+  could tell more; more than two arrangements fit the guesses; the line isn't matched to every pair.
+  The page invites the note only when there's no warning. With step counts on, guesses play no part.
+- **None of this is help.** It costs no medal, and hints and Peek still go by the true intervals.
+- **Once the round is over,** each guess is shown with its pair's true count, and each can be heard. It's
+  *right* if it's the true number alone, *unsure* if it has that among others, and *misheard* if it lacks
+  it. The three totals are given, unless no guess was made.
+- **Up to par, no arc's label covers another.** Beyond par, at least the current pair's can be read.
+- **On a 1280 by 800 screen,** Hint and the count stay in view however many pairs there are.
 
 ## The rules, and what's proved
 
