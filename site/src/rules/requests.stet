@@ -7,7 +7,7 @@ import ./recital
 import ./scale { Arrangement }
 
 // `example` and the two end strings are for comparison, and come from no key. An example has to be
-// a guess that the player has pencilled in.
+// a gap that the piano has, and waits until there's a pair to compare it with.
 pub type Request =
   | silence
   | pair(Pair)
@@ -23,8 +23,8 @@ pub type Request =
 pub data Phrase { strikes: List<Strike> = [], keys: List<Size> = [], tune_keys: List<Size> = [] }
 
 // The brief's first rule. Until the final note there are only intervals from the bass, and each is
-// a pair's in the notebook, or the player's guess at one. Then one key sounds alone, and so do the
-// two end strings, whose pitches are no secret.
+// a pair's in the notebook, or one of the piano's gaps to compare with such a pair. Then one key
+// sounds alone, and so do the two end strings, whose pitches are no secret.
 pub spec fn may_sound(game: Game, strikes: [Strike]) -> Bool {
   notes = strikes.map(strike => strike.note)
   lowest = game.piano.lowest_note
@@ -32,7 +32,7 @@ pub spec fn may_sound(game: Game, strikes: [Strike]) -> Bool {
     and notes == [bass_note, notes[1], bass_note, notes[1]]
     and any entry in game.entries {
       gap = (game.true_pitch(entry.pair.first) - game.true_pitch(entry.pair.second)).abs()
-      notes[1] == bass_note + gap or (entry.guess is some(guess) and notes[1] == bass_note + guess)
+      notes[1] == bass_note + gap or game.piano.scale.has_gap(notes[1] - bass_note)
     }
 
   notes.size == 0 or is_interval or match game.stage {
@@ -50,7 +50,7 @@ pub fn answer(game: Game, request: Request) -> Phrase? {
   claim if result is some(phrase) { may_sound(game, phrase.strikes) }
   claim (result is not none) == match request {
     :silence => true
-    :example(steps) => any entry in game.entries { entry.guess == steps }
+    :example(steps) => game.entries.size > 0 and game.piano.scale.has_gap(steps)
     :pair(pair) => game.has_heard(pair)
     :final_note | :lowest_string | :highest_string => game.stage != :listening
     :key(key) => game.stage is :finished(_) and key < game.line.size
@@ -64,6 +64,11 @@ pub fn answer(game: Game, request: Request) -> Phrase? {
     phrase.strikes.map(strike => strike.note) == [bass_note, above, bass_note, above]
       and phrase.keys == [pair.first, pair.second]
       and phrase.tune_keys.is_empty()
+  }
+
+  // A tried number sounds that far above the bass, on no key, however the piano is wired.
+  claim if request is :example(steps) and result is some(phrase) {
+    phrase == Phrase { strikes: phrases.interval(steps) }
   }
 
   claim if request is :final_note and game.final_key() is some(key) and result is some(phrase) {
@@ -90,7 +95,7 @@ pub fn answer(game: Game, request: Request) -> Phrase? {
       heard = try game.evidence().intervals.first_where(interval => interval.pair == pair)
       Phrase { strikes: phrases.interval(heard.steps), keys: [pair.first, pair.second] }
     }
-    :example(steps) if not game.entries.any(entry => entry.guess == steps) => none
+    :example(steps) if game.entries.is_empty() or not piano.scale.gaps().has(steps) => none
     :example(steps) => Phrase { strikes: phrases.interval(steps) }
     :final_note => {
       note = try game.evidence().final_note

@@ -9,11 +9,10 @@ test "the piano answers more as the round goes on" {
   // The School piano's lowest note is 69.
   var game = wired(:school, [7, 0, 10, 3, 5])
   expect notes_for(game, :pair(Pair.of_keys(0, 3))) is none
+  expect notes_for(game, :example(7)) is none
   game.press(Pair.of_keys(0, 3))
   expect notes_for(game, :pair(Pair.of_keys(0, 3))) == [55, 59, 55, 59]
-  expect notes_for(game, :example(7)) is none
-  game.pencil_in(Pair.of_keys(0, 3), 7)
-  expect notes_for(game, :example(7)) == [55, 62, 55, 62] and notes_for(game, :example(5)) is none
+  expect notes_for(game, :example(7)) == [55, 62, 55, 62] and notes_for(game, :example(6)) is none
   expect notes_for(game, :final_note) is none and notes_for(game, :key(0)) is none
   expect notes_for(game, :lowest_string) is none and notes_for(game, :tune) is none
 

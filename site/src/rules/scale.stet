@@ -32,8 +32,16 @@ pub fn Scale.size(self) -> Size { @strings.size }
 
 pub fn Scale.top(self) -> Pitch { @strings[@strings.size - 1] }
 
+pub spec fn Scale.has_gap(self, steps: Int) -> Bool {
+  steps > 0 and any low in @strings {
+    any high in @strings { high - low == steps }
+  }
+}
+
 // Every distance that there is between two strings, from the narrowest.
 pub fn Scale.gaps(self) -> List<Int> {
+  claim every steps: Int { result.has(steps) == @has_gap(steps) }
+
   var gaps = List<Int>()
   for steps in 1..=@top() {
     if @strings.any(low => @strings.any(high => high - low == steps)) { gaps.push(steps) }

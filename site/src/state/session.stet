@@ -42,8 +42,6 @@ pub fn hear(pair: Pair) {
   playback.play(:pair(pair))
 }
 
-pub fn guess(pair: Pair, steps: Int) {
-  if saved.change(:pencil_in(pair, steps)) { playback.play(:example(steps)) }
-}
+pub fn pencil_in(pair: Pair, steps: Int) { saved.change(:pencil_in(pair, steps)) }
 
 pub fn show_steps(is_on: Bool) { saved.change(:show_steps(is_on)) }

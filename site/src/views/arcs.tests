@@ -1,4 +1,4 @@
-import test_tabs { BrowserTab, css, role }
+import test_tabs { BrowserTab, css }
 import ../helpers { Listener, open_piano, open_toy, press_pair, swap, tile }
 import ../sound/speaker { Speaker }
 
@@ -35,11 +35,11 @@ test "by ear, the arcs go by the player's guesses and give nothing away" {
   expect arcs(tab) == ["?"] and tab.texts(css(".guesses button")) == ["2", "4", "6"]
 
   // The true interval is 4, and the line has 2.
-  tab.click(role(:button, "6 steps"))
+  tab.click("Pencil in 6 steps")
   expect arcs(tab) == ["needs 6"]
-  tab.click(role(:button, "2 steps"))
+  tab.click("Pencil in 2 steps")
   expect arcs(tab) == ["2 ✓"] and tab.texts(css(".guesses [aria-pressed=true]")) == ["2"]
-  expect Speaker.heard.map(notes => notes[1]) == [59, 61, 57]
+  expect Speaker.heard.map(notes => notes[1]) == [59]
 
   tab.click("Show step counts")
   expect arcs(tab) == ["needs 4"]

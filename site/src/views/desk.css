@@ -7,7 +7,7 @@
   justify-content: center;
   gap: 0.5rem;
   width: clamp(min(100%, 30rem), 80%, 40rem);
-  min-height: 9.25rem;
+  min-height: 10.25rem;
   margin-inline: auto;
   padding: 0.6rem 1.25rem;
   border-radius: 4px 4px 0 0;
@@ -30,17 +30,14 @@
 .desk :global(p) { max-width: 34rem; color: var(--pencil); line-height: 1.35; text-wrap: balance }
 .desk :global(strong) { color: var(--ink); font: 600 1.55rem var(--font-heading) }
 
-.guesses, .desk :global(.choices) { display: flex; flex-wrap: wrap; justify-content: center; gap: 5px }
-.guesses button { width: 2.6rem; padding: 0; font: 600 1.15rem var(--font-heading) }
-.guesses [aria-pressed="true"] { color: var(--ivory); background: var(--ink) }
+.desk :global(.choices) { display: flex; flex-wrap: wrap; justify-content: center; gap: 5px }
 
 @media (height < 48rem) {
-  .desk { gap: 0.3rem; min-height: 7.75rem; padding-block: 0.25rem }
+  .desk { gap: 0.3rem; min-height: 9.25rem; padding-block: 0.25rem }
 }
 
 @media (width < 40rem) {
-  .desk { --disc: 1.5rem; gap: 0.35rem; min-height: 10.5rem; padding: 0.4rem 0.5rem }
+  .desk { --disc: 1.5rem; gap: 0.35rem; min-height: 11.5rem; padding: 0.4rem 0.5rem }
   .desk :global(:is(h2, strong)) { column-gap: 0.4rem; font-size: 1.15rem }
   .desk :global(p) { font-size: 0.82rem }
-  .guesses button { width: 2.9rem; height: 2.1rem; min-height: 0 }
 }

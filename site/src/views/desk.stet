@@ -1,10 +1,11 @@
 // The sheet on the music desk, which says what has just happened and what to do next.
-import ../rules/evidence { Interval, Pair }
+import ../rules/evidence { Interval }
 import ../state/ending
 import ../state/saved
 import ../state/session
 import ./badge { Badge, PairBadges }
 import ./final_note { FinalNote }
+import ./guesses { Guesses }
 import ./replay { Replay }
 import ./verdict { Outcome }
 import ./words
@@ -52,23 +53,4 @@ view Heard(interval: Interval) {
   } else {
     <Guesses pair={interval.pair}/>
   }
-}
-
-view Guesses(pair: Pair) {
-  live guess = saved.game.entries.first_where(entry => entry.pair == pair)?.guess
-
-  <div class="guesses" role="group" aria-label="Your guess">
-    for steps in saved.piano.scale.gaps() {
-      <button
-        aria-label={words.steps(steps)}
-        aria-pressed={@guess == steps}
-        on.click={session.guess(pair, steps)}
-      >
-        "{steps}"
-      </button>
-    }
-  </div>
-  <p>
-    "How many steps was that? Try a number to hear it and pencil it in, or turn on the step counts."
-  </p>
 }

@@ -68,12 +68,12 @@ test "taking it too early asks first, and says why" {
 test "by ear, it asks first until every pair has a guess that the line agrees with" {
   tab = open_toy(shows_steps: false)
   solve_upside_down(tab)
-  tab.click("4 steps")
+  tab.click("Pencil in 4 steps")
   tab.click("Final note")
   expect tab.has_text(role(:dialog), "Your line isn't matched to 1 pair in the notebook.")
   tab.click("Keep listening")
   tab.click(css(".entry", showing: "Moon and Leaf"))
-  tab.click("6 steps")
+  tab.click("Pencil in 6 steps")
   tab.click("Final note")
   expect not tab.is_visible(role(:dialog)) and Speaker.heard.last() == [66]
 }

@@ -40,7 +40,7 @@ test "by ear, the list has only the player's guesses" {
   tab = open_toy(shows_steps: false)
   press_pair(tab, "Leaf", "Moon")
   press_pair(tab, "Sun", "Drop")
-  tab.click("4 steps")
+  tab.click("Pencil in 4 steps")
   expect tab.texts(css(".entry")) == ["Moon and Leaf no guess", "Sun and Drop 4 steps?"]
 }
 

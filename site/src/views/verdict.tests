@@ -89,14 +89,14 @@ test "afterward a key plays alone, and cuts the tune short" {
 test "a lost round shows the true counts, plays the same mistakes again, and leads nowhere" {
   tab = open_toy(shows_steps: false)
   press_pair(tab, "Moon", "Leaf")
-  tab.click("2 steps")
+  tab.click("Pencil in 2 steps")
   play_wrong_tune(tab)
   tab.click("Stop")
   expect tab.texts(css(".entry")) == ["Moon and Leaf 6 steps"]
   expect tab.name_of(css("li:first-child .strip:first-child")) == "Moon, Sun, Drop, Leaf"
   expect tab.count(css(".medal.won")) == 0 and not tab.is_visible("Next piano")
   tab.click("Play it again")
-  expect Speaker.heard.size == 5 and Speaker.heard.last() == buns(64, 66, 60)
+  expect Speaker.heard.size == 4 and Speaker.heard.last() == buns(64, 66, 60)
 }
 
 test "scrambling again asks nothing, and deals a wiring at random" {

@@ -1,6 +1,6 @@
 .inside {
   position: relative;
-  height: 6.25rem;
+  height: 5.25rem;
   background: radial-gradient(60% 120% at 50% 50%, #2b1c12, #0e0907);
   box-shadow: inset 0 6px 14px #000;
 }
@@ -28,5 +28,5 @@ ellipse { fill: none; stroke: color-mix(in srgb, var(--key) 70%, #6b4d22); strok
 }
 
 @media (width < 40rem), (height < 48rem) {
-  .inside { height: 3.75rem }
+  .inside { height: 2.75rem }
 }

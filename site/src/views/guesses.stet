@@ -1,0 +1,35 @@
+// The piano's gaps, on the music desk. Each has a button that sounds it, over one that pencils it
+// in.
+import icons { Icon }
+import ../rules/evidence { Pair }
+import ../state/playback
+import ../state/saved
+import ../state/session
+import ./words
+
+pub view Guesses(pair: Pair) {
+  live gaps = saved.piano.scale.gaps()
+  live guess = saved.game.entries.first_where(entry => entry.pair == pair)?.guess
+
+  <div class="gaps">
+    <div class="tries" role="group" aria-label="Try a number">
+      for steps in @gaps {
+        <button aria-label="Try {words.steps(steps)}" on.click={playback.play(:example(steps))}>
+          <Icon name={icons.volume_2}/>
+        </button>
+      }
+    </div>
+    <div class="guesses" role="group" aria-label="Your guess">
+      for steps in @gaps {
+        <button
+          aria-label="Pencil in {words.steps(steps)}"
+          aria-pressed={@guess == steps}
+          on.click={session.pencil_in(pair, steps)}
+        >
+          "{steps}"
+        </button>
+      }
+    </div>
+  </div>
+  <p>"How many steps was that? Press a speaker to try a number, or the number to pencil it in."</p>
+}
