@@ -38,6 +38,13 @@ pub fn open_toy(shows_steps: Bool = true) -> BrowserTab {
   open_piano(:toy, [4, 0, 6, 2], shows_steps: shows_steps)
 }
 
+// That round as the page saved it when a guess was one number, with Sun and Moon guessed to be 2.
+pub const one_number_save = """
+  \{"round":\{"game":\{"piano":"toy","wiring":[4,0,6,2],"line":[0,2,4,6],
+  "entries":[\{"pair":\{"first":0,"second":1},"guess":2}],"stage":"listening"},
+  "aids":[],"shows_steps":false},"set_aside":[],"awards":[],"shows_steps":false}
+  """
+
 pub fn press_pair(tab: BrowserTab, one: Str, other: Str) {
   tab.click(one)
   tab.click(other)

@@ -74,7 +74,7 @@ fn play_by_ear(piano: Piano, wiring: Arrangement, seed: Int) -> Progress {
   for pair in pairs[..1 + seed % 4] {
     played = played.after(:press(pair), 0)
     if seed % 3 != 0 {
-      played = played.after(:pencil_in(pair, pair.gap_in(played.round.game.line)), 0)
+      played = played.after(:pencil_in(pair, [pair.gap_in(played.round.game.line)]), 0)
     }
   }
 

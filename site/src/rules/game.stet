@@ -2,13 +2,27 @@
 import json { Json }
 import random
 import ./evidence { Evidence, Interval, Pair, SingleNote }
+import ./guess { Guess }
 import ./notebook
 import ./pianos { Piano }
 import ./scale { Arrangement }
 
-// A pair that has been pressed, and the player's own guess at its interval.
-pub data Entry { pair: Pair, guess: Int? = none }
-pub Entry is Json
+// A pair that has been pressed, and the player's own guess at its interval. The guess's first
+// number is saved where its only one used to be. So earlier saves open, and a tab that still has
+// the earlier page doesn't take a newer round for a damaged one, and put its own copy back.
+pub data Entry { pair: Pair, first_number: Int? = none, other_numbers: List<Int> = [] }
+pub Entry is Json { first_number as "guess" }
+
+fn Entry.of(pair: Pair, guess: Guess) -> Entry {
+  claim result.pair == pair and result.guess() == guess
+
+  first_number = guess.first() else return Entry { pair }
+  Entry { pair, first_number, other_numbers: guess[1..] }
+}
+
+pub fn Entry.guess(self) -> Guess {
+  if @first_number is some(first) { [first] + @other_numbers } else { @other_numbers }
+}
 
 // After the final note, the line can only be turned round. The key is the one that sounded.
 pub type Stage = listening | turning(key: Size) | finished(key: Size)
@@ -39,9 +53,9 @@ pub type Game {
   claim every method {
     @piano == old @piano and @wiring == old @wiring and keeps_pairs(old @entries, @entries)
   }
-  // Once a key has sounded alone, no other can take its place, and there are no new pairs.
+  // Once a key has sounded alone, no other can take its place, and no pair or guess changes.
   claim every method {
-    if old @final_key() is some(key) { @final_key() == key and @entries.size == old @entries.size }
+    if old @final_key() is some(key) { @final_key() == key and @entries == old @entries }
   }
   // From then on, the line can only be turned round.
   claim every method {
@@ -65,10 +79,9 @@ pub spec fn goes_on(was: Game, now: Game) -> Bool {
   is_same_round and keeps_pairs(was.entries, now.entries) and match was.stage {
     :listening => true
     :turning(key) => now.final_key() == key
-      and now.entries.size == was.entries.size
+      and now.entries == was.entries
       and (now.line == was.line or now.line == was.piano.scale.mirror(was.line))
-    :finished(_) =>
-      now.stage == was.stage and now.entries.size == was.entries.size and now.line == was.line
+    :finished(_) => now.stage == was.stage and now.entries == was.entries and now.line == was.line
   }
 }
 
@@ -147,16 +160,22 @@ pub fn Game.press(edit self, pair: Pair) {
   }
 }
 
-// A guess goes beside its own pair, if that has been heard, and nothing else changes.
-pub fn Game.pencil_in(edit self, pair: Pair, guess: Int) {
+// Until the final note, a guess replaces its own pair's, if that has been heard. Nothing else
+// changes.
+pub fn Game.pencil_in(edit self, pair: Pair, guess: Guess) {
   claim identical(self, Game { ..old self, entries: @entries })
   claim @entries.size == old @entries.size
   claim every at, was in old @entries {
-    @entries[at] == if was.pair == pair { Entry { pair, guess } } else { was }
+    if was.pair == pair and @stage == :listening {
+      @entries[at].guess() == guess
+    } else {
+      @entries[at] == was
+    }
   }
 
+  if @stage != :listening { return }
   at = @entries.find_where(entry => entry.pair == pair) else return
-  @entries[at].guess = guess
+  @entries[at] = Entry.of(pair, guess)
 }
 
 // Two keys change places on the line.

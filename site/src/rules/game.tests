@@ -23,10 +23,10 @@ test "a pair is written down once, with its exact interval" {
   var game = wired(:school, [7, 0, 10, 3, 5])
   game.press(Pair.of_keys(3, 0))
   game.press(Pair.of_keys(1, 2))
-  game.pencil_in(Pair.of_keys(1, 2), 7)
+  game.pencil_in(Pair.of_keys(1, 2), [7])
   game.press(Pair.of_keys(0, 3))
   expect game.evidence().intervals.map(interval => interval.steps) == [4, 10]
-  expect game.entries.map(entry => entry.guess) == [none, 7]
+  expect game.entries.map(entry => entry.guess()) == [[], [7]]
 }
 
 test "after the final note, the line can only be flipped" {
@@ -45,6 +45,18 @@ test "after the final note, the line can only be flipped" {
   game.finish()
   game.flip()
   expect game.line == [4, 6, 2, 0] and game.revealed_wiring() == [4, 0, 6, 2]
+}
+
+test "a guess can't change after the final note" {
+  var game = wired(:toy, [4, 0, 6, 2])
+  pair = Pair.of_keys(0, 1)
+  game.press(pair)
+  game.pencil_in(pair, [2, 4])
+  game.take_final_note()
+  game.pencil_in(pair, [4])
+  game.finish()
+  game.pencil_in(pair, [])
+  expect game.entries.map(entry => entry.guess()) == [[2, 4]]
 }
 
 test "the final note is never the middle string" {

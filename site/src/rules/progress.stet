@@ -2,6 +2,7 @@
 import json { Json }
 import ./evidence { Pair }
 import ./game { Game }
+import ./guess { Guess }
 import ./pianos { Piano }
 
 pub type Aid = step_counts | hint | peek
@@ -25,7 +26,7 @@ pub Award is Json
 // All that a control can do to the save.
 pub type Move =
   | press(Pair)
-  | pencil_in(Pair, guess: Int)
+  | pencil_in(Pair, guess: Guess)
   | swap(Pair)
   | flip
   | take_final_note

@@ -2,14 +2,17 @@
 import ./evidence { Pair }
 import ./game { Game }
 
-// `steps` is the true count if that's shown, and otherwise the player's guess, if they've made one.
-pub data Reading { pair: Pair, steps: Int?, is_guess: Bool, on_line: Int }
+// `steps` has just the true count if that's shown, and otherwise the numbers in the player's guess.
+pub data Reading { pair: Pair, steps: List<Int>, is_guess: Bool, on_line: Int }
 
 pub type Match = unknown | agrees | clashes
 
 pub fn Reading.match_with_line(self) -> Match {
-  steps = @steps else return :unknown
-  if steps == @on_line { :agrees } else { :clashes }
+  claim (result == :agrees) == any steps in @steps { steps == @on_line }
+  claim (result == :unknown) == @steps.is_empty()
+
+  if @steps.is_empty() { return :unknown }
+  if @steps.has(@on_line) { :agrees } else { :clashes }
 }
 
 pub fn of_game(game: Game, shows_steps: Bool) -> List<Reading> {
@@ -18,11 +21,7 @@ pub fn of_game(game: Game, shows_steps: Bool) -> List<Reading> {
   // Someone who plays by ear gets back only their own guesses, and never a true count.
   claim every at, reading in result {
     reading.steps
-      == if shows_steps {
-        some(game.evidence().intervals[at].steps)
-      } else {
-        game.entries[at].guess
-      }
+      == if shows_steps { [game.evidence().intervals[at].steps] } else { game.entries[at].guess() }
   }
 
   claim every at, reading in result {
@@ -35,7 +34,7 @@ pub fn of_game(game: Game, shows_steps: Bool) -> List<Reading> {
   heard = game.evidence().intervals
   List.filled_by(heard.size, at => Reading {
     pair: heard[at].pair,
-    steps: if shows_steps { some(heard[at].steps) } else { game.entries[at].guess },
+    steps: if shows_steps { [heard[at].steps] } else { game.entries[at].guess() },
     is_guess: not shows_steps,
     on_line: heard[at].pair.gap_in(game.line),
   })

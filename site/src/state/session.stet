@@ -1,5 +1,6 @@
 // What the player is in the middle of, and the things that they can do.
 import ../rules/evidence { Interval, Pair }
+import ../rules/guess { Guess }
 import ./playback
 import ./saved
 
@@ -42,6 +43,6 @@ pub fn hear(pair: Pair) {
   playback.play(:pair(pair))
 }
 
-pub fn pencil_in(pair: Pair, steps: Int) { saved.change(:pencil_in(pair, steps)) }
+pub fn pencil_in(pair: Pair, guess: Guess) { saved.change(:pencil_in(pair, guess)) }
 
 pub fn show_steps(is_on: Bool) { saved.change(:show_steps(is_on)) }

@@ -26,12 +26,18 @@ view Arc(reading: Reading) {
     style.width="{F64(reading.on_line) * ruler.step_width(scale)}%"
     style.height="{16 + 72 * reading.on_line / scale.top()}%"
   >
-    <span>
-      match reading.steps {
-        none => "?"
-        some(steps) if fit == :agrees => "{steps} ✓"
-        some(steps) => "needs {steps}"
-      }
-    </span>
+    <span>{label(reading)}</span>
   </div>
+}
+
+// There's room for only two of a guess's numbers.
+fn label(reading: Reading) -> Text {
+  agrees = reading.match_with_line() == :agrees
+  sign = if agrees { "✓" } else { "✗" }
+  match reading.steps {
+    [] => "?"
+    [only] => if agrees { "{only} ✓" } else { "needs {only}" }
+    [one, other] => "{one}/{other} {sign}"
+    [first, ..] => "{if agrees { reading.on_line } else { first }}/… {sign}"
+  }
 }

@@ -37,6 +37,7 @@ test "by ear, the arcs go by the player's guesses and give nothing away" {
   // The true interval is 4, and the line has 2.
   tab.click("Pencil in 6 steps")
   expect arcs(tab) == ["needs 6"]
+  tab.click("Rub out all")
   tab.click("Pencil in 2 steps")
   expect arcs(tab) == ["2 ✓"] and tab.texts(css(".guesses [aria-pressed=true]")) == ["2"]
   expect Speaker.heard.map(notes => notes[1]) == [59]

@@ -5,9 +5,12 @@
 .tries button:active { background: var(--brass) }
 .guesses button { border-radius: 0 0 var(--radius) var(--radius); font: 600 1.15rem var(--font-heading) }
 .guesses [aria-pressed="true"] { color: var(--ivory); background: var(--ink) }
-p { font-size: 0.82rem }
+
+.foot { display: flex; align-items: center; gap: 0.5rem; width: min(100%, 25rem) }
+.foot p { flex: 1; font-size: 0.82rem; text-align: left }
 
 @media (width < 40rem) {
   .tries, .guesses { gap: 2px }
   .gaps button { height: 2.2rem }
+  .foot button :global(svg) { display: none }
 }

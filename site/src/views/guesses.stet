@@ -2,6 +2,7 @@
 // in.
 import icons { Icon }
 import ../rules/evidence { Pair }
+import ../rules/guess { toggled }
 import ../state/playback
 import ../state/saved
 import ../state/session
@@ -9,7 +10,7 @@ import ./words
 
 pub view Guesses(pair: Pair) {
   live gaps = saved.piano.scale.gaps()
-  live guess = saved.game.entries.first_where(entry => entry.pair == pair)?.guess
+  live guess = saved.game.entries.first_where(entry => entry.pair == pair)?.guess() else []
 
   <div class="gaps">
     <div class="tries" role="group" aria-label="Try a number">
@@ -23,13 +24,18 @@ pub view Guesses(pair: Pair) {
       for steps in @gaps {
         <button
           aria-label="Pencil in {words.steps(steps)}"
-          aria-pressed={@guess == steps}
-          on.click={session.pencil_in(pair, steps)}
+          aria-pressed={@guess.has(steps)}
+          on.click={session.pencil_in(pair, toggled(@guess, steps))}
         >
           "{steps}"
         </button>
       }
     </div>
   </div>
-  <p>"How many steps was that? Press a speaker to try a number, or the number to pencil it in."</p>
+  <div class="foot">
+    <p>"How many steps? A speaker tries a number. Press numbers to pencil them in."</p>
+    <button class="small" aria-disabled={@guess.is_empty()} on.click={session.pencil_in(pair, [])}>
+      <Icon name={icons.eraser}/>"Rub out all"
+    </button>
+  </div>
 }

@@ -1,5 +1,7 @@
 import test_tabs { BrowserTab, css }
-import ../helpers { Listener, open_piano, open_toy, press_pair }
+import ../helpers {
+  Listener, one_number_save, open_piano, open_save, open_toy, piano_tab, press_pair,
+}
 import ../sound/speaker { Speaker }
 
 with test_tabs, Speaker = Listener {}
@@ -36,5 +38,56 @@ test "trying sounds and pencilling is silent, by touch and by keyboard" {
   expect pencilled(tab).is_empty()
   operate(tab, way, "Pencil in 2 steps")
   expect pencilled(tab) == ["2"]
+  for steps in [6, 4, 2] { operate(tab, way, "Pencil in {steps} steps") }
+  expect pencilled(tab) == ["4", "6"]
+  operate(tab, way, "Rub out all")
+  expect pencilled(tab).is_empty()
   expect Speaker.heard == [[55, 59, 55, 59], [55, 61, 55, 61]]
+}
+
+test "a line agrees with a guess if its gap is any of the numbers" {
+  // The line has Sun and Leaf 4 steps apart.
+  tab = open_toy(shows_steps: false)
+  press_pair(tab, "Sun", "Leaf")
+  for (steps, entry, arc, agreeing) in [
+    (6, "6 steps?", "needs 6", 0),
+    (2, "2 or 6 steps?", "2/6 ✗", 0),
+    (4, "2, 4 or 6 steps?", "4/… ✓", 1),
+    (6, "2 or 4 steps?", "2/4 ✓", 1),
+  ] {
+    tab.click("Pencil in {steps} steps")
+    expect tab.texts(css(".entry .count")) == [entry] and tab.texts(css(".arc")) == [arc]
+    expect tab.count(css(".verdict.agrees")) == agreeing
+  }
+}
+
+test "guesses stay with their own pair and round, through a reload" {
+  tab = open_toy(shows_steps: false)
+  press_pair(tab, "Sun", "Moon")
+  for steps in [6, 4] { tab.click("Pencil in {steps} steps") }
+  press_pair(tab, "Sun", "Leaf")
+  for target in ["Pencil in 2 steps", "Rub out all", piano_tab("School")] { tab.click(target) }
+  press_pair(tab, "Sun", "Moon")
+  expect pencilled(tab).is_empty()
+  tab.reload()
+  tab.click(piano_tab("Toy"))
+  expect tab.texts(css(".entry")) == ["Sun and Moon 4 or 6 steps?", "Sun and Leaf no guess"]
+}
+
+test "a guess from when they had one number carries over, even if the save has to be mended" {
+  tab = open_save(
+    one_number_save.replace(`"set_aside":[]`, each(`"set_aside":[]`, `"set_aside":[3]`))
+  )
+  expect pencilled(tab) == ["2"]
+  tab.click("Pencil in 4 steps")
+  tab.reload()
+  expect pencilled(tab) == ["2", "4"]
+}
+
+test "mending a save keeps every number of a guess" {
+  tab = open_save(one_number_save)
+  tab.click("Pencil in 4 steps")
+  text = tab.stored(:local, "scrambled-piano") else panic("a move is saved")
+  mended = open_save(text.replace(`"set_aside":[]`, `"set_aside":[3]`), browser: "other")
+  expect mended.has_text(css(".toast"), "A round was lost") and pencilled(mended) == ["2", "4"]
 }

@@ -23,15 +23,19 @@ h3 { font-size: 1.05rem }
 
 .par, .none-yet, .guess, .unknown, .hint p { color: var(--pencil) }
 .none-yet { font: italic 1rem/2.125rem var(--font-heading) }
-li { margin: 0 }
+li { margin: 0; box-shadow: inset 0 -1px #2e241b1f }
 
 ol {
+  display: flex;
   flex: 1;
+  flex-direction: column;
   margin: 0;
   padding: 0;
-  background: linear-gradient(to top, #2e241b1f 1px, #0000 0) top / 100% 2.125rem;
   list-style: none;
 }
+
+/* The rest of the page is ruled too. */
+ol::after { content: ""; flex: 1; background: linear-gradient(to top, #2e241b1f 1px, #0000 0) top / 100% 2.125rem }
 
 .entry {
   --disc: 1.4rem;
@@ -39,8 +43,8 @@ ol {
   align-items: center;
   gap: 0.45rem;
   width: 100%;
-  height: 2.125rem;
-  min-height: 0;
+  height: auto;
+  min-height: 2.125rem;
   padding: 0 0.25rem;
   border-radius: 0;
   font: 0.95rem var(--font-heading);
@@ -51,7 +55,7 @@ ol {
 .entry:hover, .current { background: #e2b45c38 }
 .pair { flex: 1; text-align: left }
 .count { font-weight: 600 }
-.guess { font-style: italic; font-weight: 400 }
+.guess { font-style: italic; font-weight: 400; line-height: 1.05; text-align: right; white-space: normal }
 .verdict { display: flex }
 .agrees { color: var(--right) }
 .clashes { color: var(--wrong) }

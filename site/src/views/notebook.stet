@@ -45,10 +45,8 @@ view Entry(reading: Reading) {
     <PairBadges pair={reading.pair}/>
     <span class="pair">{words.pair_name(reading.pair)}</span>
     <span class="count" class.guess={reading.is_guess}>
-      match reading.steps {
-        none => "no guess"
-        some(steps) => "{words.steps(steps)}{if reading.is_guess { "?" } else { "" }}"
-      }
+      {words.any_of_steps(reading.steps)}
+      if reading.is_guess and not reading.steps.is_empty() { "?" }
     </span>
     <span class="verdict {reading.match_with_line().name}">
       match reading.match_with_line() {

@@ -10,6 +10,13 @@ pub fn pair_name(pair: Pair) -> Text { "{key_name(pair.first)} and {key_name(pai
 
 pub fn steps(count: Int) -> Text { count.with_noun("step", "steps") }
 
+// Such as "2, 4 or 5 steps".
+pub fn any_of_steps(counts: [Int]) -> Text {
+  last = counts.last() else return "no guess"
+  if counts.size == 1 { return steps(last) }
+  "{counts[..counts.size - 1].map(count => "{count}").join(", ")} or {last} steps"
+}
+
 pub table interval_name(count: Int) -> Str {
   1    => "a minor second"
   2    => "a major second"
