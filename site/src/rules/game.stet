@@ -2,7 +2,7 @@
 import json { Json }
 import random
 import ./evidence { Evidence, Interval, Pair, SingleNote }
-import ./guess { Guess }
+import ./guess { Guess, PairGuess }
 import ./notebook
 import ./pianos { Piano }
 import ./scale { Arrangement }
@@ -140,6 +140,16 @@ pub fn Game.evidence(self) -> Evidence {
     }),
     final_note: @final_key().map(key => SingleNote { key, pitch: @wiring[key] }),
   }
+}
+
+// All that the player has made of it. This has nothing of the wiring.
+pub fn Game.guesses(self) -> List<PairGuess> {
+  claim result.size == @entries.size
+  claim every at, entry in @entries {
+    result[at].pair == entry.pair and result[at].guess == entry.guess()
+  }
+
+  @entries.map(entry => PairGuess { pair: entry.pair, guess: entry.guess() })
 }
 
 pub fn Game.has_heard(self, pair: Pair) -> Bool {
