@@ -50,6 +50,30 @@ pub fn press_pair(tab: BrowserTab, one: Str, other: Str) {
   tab.click(other)
 }
 
+pub fn pencil_in(tab: BrowserTab, numbers: [Int]) {
+  for steps in numbers { tab.click("Pencil in {steps.with_noun("step", "steps")}") }
+}
+
+pub fn guess_pair(tab: BrowserTab, one: Str, other: Str, numbers: [Int]) {
+  press_pair(tab, one, other)
+  pencil_in(tab, numbers)
+}
+
+// By ear, with Moon heard against each other key. Moon and Heart are really 5 steps apart.
+pub fn open_misheard_parlor() -> BrowserTab {
+  tab = open_piano(:parlor, [7, 0, 9, 2, 5, 4], shows_steps: false)
+  for (name, steps) in [("Sun", 7), ("Leaf", 9), ("Drop", 2), ("Heart", 4), ("Bell", 4)] {
+    guess_pair(tab, "Moon", name, [steps])
+  }
+
+  tab
+}
+
+// How many arrangements the notebook says fit the guesses.
+pub fn fitting(tab: BrowserTab) -> Text { tab.texts(css(".fitting strong")).join("") }
+
+pub fn marked(tab: BrowserTab) -> List<Text> { tab.texts(css(".entry:has(.mark) .pair")) }
+
 pub fn piano_tab(title: Str) -> Text { css("[role=tab]", showing: title) }
 
 pub fn medals_won(tab: BrowserTab) -> List<Text> { tab.texts(css("li:has(.medal.won) strong")) }

@@ -20,6 +20,7 @@ pub live progress = @slot.value
 pub live game = @progress.round.game
 pub live piano = @game.piano
 pub live evidence = @game.evidence()
+pub live guesses = @game.guesses()
 pub live wiring = @game.revealed_wiring()
 pub live shows_steps = @progress.shows_steps()
 pub live readings = of_game(@game, @shows_steps or @wiring is not none)

@@ -1,9 +1,11 @@
 // The sheet on the music desk, which says what has just happened and what to do next.
 import ../rules/evidence { Interval }
 import ../state/ending
+import ../state/guessing
 import ../state/saved
 import ../state/session
 import ./badge { Badge, PairBadges }
+import ./clash { DeskClash }
 import ./final_note { FinalNote }
 import ./guesses { Guesses }
 import ./replay { Replay }
@@ -16,6 +18,7 @@ pub view Desk() {
       <Outcome verdict={verdict}/>
     } else if saved.evidence.final_note is some(note) {
       <FinalNote note={note}/>
+      if guessing.has_clash { <DeskClash/> }
     } else if session.held_key is some(key) {
       <Waiting held={key}/>
     } else if session.current is some(interval) {
@@ -37,6 +40,7 @@ view Welcome() {
 view Waiting(held: Size) {
   <h2><Badge of={held}/>"{words.key_name(held)} won't play alone"</h2>
   <p>"Press a second key to hear how far apart they are."</p>
+  if guessing.has_clash { <DeskClash/> }
 }
 
 view Heard(interval: Interval) {

@@ -6,8 +6,8 @@
 .guesses button { border-radius: 0 0 var(--radius) var(--radius); font: 600 1.15rem var(--font-heading) }
 .guesses [aria-pressed="true"] { color: var(--ivory); background: var(--ink) }
 
-.foot { display: flex; align-items: center; gap: 0.5rem; width: min(100%, 25rem) }
-.foot p { flex: 1; font-size: 0.82rem; text-align: left }
+.foot { display: flex; align-items: center; gap: 0.5rem; width: min(100%, 25rem); min-height: 2.25rem }
+.foot :global(p) { flex: 1; font-size: 0.82rem; text-align: left }
 
 @media (width < 40rem) {
   .tries, .guesses { gap: 2px }

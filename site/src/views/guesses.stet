@@ -3,9 +3,11 @@
 import icons { Icon }
 import ../rules/evidence { Pair }
 import ../rules/guess { toggled }
+import ../state/guessing
 import ../state/playback
 import ../state/saved
 import ../state/session
+import ./clash { DeskClash }
 import ./words
 
 pub view Guesses(pair: Pair) {
@@ -33,7 +35,11 @@ pub view Guesses(pair: Pair) {
     </div>
   </div>
   <div class="foot">
-    <p>"How many steps? A speaker tries a number. Press numbers to pencil them in."</p>
+    if guessing.has_clash {
+      <DeskClash shown={pair}/>
+    } else {
+      <p>"How many steps? A speaker tries a number. Press numbers to pencil them in."</p>
+    }
     <button class="small" aria-disabled={@guess.is_empty()} on.click={session.pencil_in(pair, [])}>
       <Icon name={icons.eraser}/>"Rub out all"
     </button>

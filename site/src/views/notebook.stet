@@ -2,10 +2,12 @@
 import icons { Icon }
 import ../rules/readings { Reading }
 import ../state/advice
+import ../state/guessing
 import ../state/rounds
 import ../state/saved
 import ../state/session
 import ./badge { PairBadges }
+import ./clash { Mark }
 import ./medals { MedalList }
 import ./twins { Twins }
 import ./words
@@ -44,6 +46,7 @@ view Entry(reading: Reading) {
   >
     <PairBadges pair={reading.pair}/>
     <span class="pair">{words.pair_name(reading.pair)}</span>
+    if guessing.marked.has(reading.pair) { <Mark/> }
     <span class="count" class.guess={reading.is_guess}>
       {words.any_of_steps(reading.steps)}
       if reading.is_guess and not reading.steps.is_empty() { "?" }

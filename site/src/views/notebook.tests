@@ -1,5 +1,5 @@
 import test_tabs { BrowserTab, css, role }
-import ../helpers { Listener, open_piano, open_toy, press_pair, swap }
+import ../helpers { Listener, fitting, open_piano, open_toy, press_pair, swap }
 import ../rules/scale { Arrangement }
 import ../sound/speaker { Speaker }
 
@@ -76,7 +76,7 @@ test "by ear, a peek shows the count while it's open, and so do the step counts"
   expect tab.has_text(role(:dialog), "{count} arrangements are still possible")
   tab.click("Keep listening")
   tab.click(hide)
-  expect alive(tab) == "Which arrangement is it? Mirror images stay alive until the final note."
+  expect alive(tab) == "" and fitting(tab) == "24"
   tab.click("Final note")
   expect tab.has_text(role(:dialog), "Another pair could still tell you more")
 }
@@ -84,7 +84,7 @@ test "by ear, a peek shows the count while it's open, and so do the step counts"
 test "by ear, the count comes once the round is over" {
   tab = after_one_pair_by_ear(1)
   for label in ["Final note", "Take it anyway"] { tab.click(label) }
-  expect alive(tab) == "Which arrangement is it? The final note ruled out the mirror."
+  expect alive(tab) == "" and fitting(tab) == "24"
   tab.click("Play the tune")
   expect alive(tab) == "2 arrangements are possible The final note ruled out the mirror."
 }

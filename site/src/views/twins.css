@@ -1,11 +1,11 @@
-.alive { display: flex; align-items: center; gap: 0.6rem; margin-block: 0.4rem 0.6rem; line-height: 1.2 }
-.alive span { font: 1rem/1.15 var(--font-heading) }
-.alive small { display: block; font: 0.76rem/1.3 var(--font-sans) }
+.alive, .fitting { display: flex; align-items: center; gap: 0.6rem; margin-block: 0.4rem 0.6rem; line-height: 1.2 }
+p span { font: 1rem/1.15 var(--font-heading) }
+p small { display: block; font: 0.76rem/1.3 var(--font-sans) }
 strong { font: 600 2.1rem/1.1 var(--font-heading); letter-spacing: -0.02em }
-.alive .ear { display: grid; flex: none; place-items: center; width: 2.31rem; height: 2.31rem; border-radius: 50%; font-size: 1.3rem; background: #e2b45c66 }
+.fitting strong { color: var(--pencil); font-style: italic; font-weight: 400 }
 small { color: var(--pencil) }
 
-ul { height: 5.25rem; margin: 0; padding: 0; list-style: none; align-content: center }
+ul, .no-rows { min-height: 5.25rem; margin: 0; padding: 0; list-style: none; align-content: center }
 li { display: grid; grid-template-columns: minmax(0, 1fr) auto minmax(0, 1fr); align-items: center; gap: 5px; height: 1.75rem; margin: 0 }
 .glass { align-self: stretch; border-left: 1px dashed var(--pencil) }
 
@@ -26,3 +26,4 @@ li { display: grid; grid-template-columns: minmax(0, 1fr) auto minmax(0, 1fr); a
 .ruled-out::after { content: ""; position: absolute; inset: 50% 0 auto; border-top: 2px solid var(--wrong) }
 
 .more { display: flex; align-items: center; justify-content: space-between; min-height: 1.75rem }
+.more small { line-height: 1.15 }

@@ -1,10 +1,12 @@
 // How many arrangements are alive, with the first few beside their mirror images. They're face down
-// until the player peeks, or the round is over. By ear, so is the count.
+// until the player peeks, or the round is over. By ear, the count goes by the player's guesses.
 import icons { Icon }
 import ../rules/scale { Arrangement }
 import ../state/advice
+import ../state/guessing
 import ../state/saved
 import ./badge { Badge }
+import ./clash { NotebookClash }
 import ./words
 
 const most_shown = 3
@@ -12,20 +14,19 @@ const most_shown = 3
 live is_face_up = advice.is_peeking or saved.wiring is not none
 live is_settled = saved.evidence.final_note is not none
 
-const ruled_out = "The final note ruled out the mirror."
-
 pub view Twins() {
   live twins = advice.shown_notebook?.one_of_each_twin()
 
   if advice.shown_notebook is some(notebook) and @twins is some(twins) {
     <Counted count={notebook.alive.size} twins={twins}/>
-  } else {
-    <Uncounted/>
+    if guessing.has_clash { <NotebookClash/> }
+  } else if guessing.count is some(count) {
+    <Guessed count={count}/>
   }
   <div class="more">
     <small>
       match @twins?.size {
-        none => "A count would give it away."
+        none => "The final note is yours to judge, so it leaves this count alone."
         some(size) => if size > most_shown { "and {(size - most_shown).with_commas()} more" }
       }
     </small>
@@ -40,7 +41,7 @@ view Counted(count: Int, twins: List<Arrangement>) {
       if count == 1 { "arrangement is possible" } else { "arrangements are possible" }
       <small>
         if @is_settled {
-          {ruled_out}
+          "The final note ruled out the mirror."
         } else if count == 2 {
           "Each is the other's mirror image."
         } else {
@@ -51,33 +52,42 @@ view Counted(count: Int, twins: List<Arrangement>) {
   </p>
   <ul aria-hidden={not @is_face_up}>
     for at, pitches in twins.first_items(most_shown) key at {
-      <Row pitches={if @is_face_up { some(copy pitches) } else { none }}/>
+      <Row
+        pitches={if @is_face_up { some(copy pitches) } else { none }}
+        has_lost_mirror={@is_settled}
+      />
     }
   </ul>
 }
 
-// This always has the same rows, so that they can't be counted either.
-view Uncounted() {
-  <p class="alive">
-    <span class="ear"><Icon name={icons.ear}/></span>
+view Guessed(count: Int) {
+  <p class="fitting">
+    <strong>{count.with_commas()}</strong>
     <span>
-      "Which arrangement is it?"
-      <small>
-        if @is_settled { {ruled_out} } else { "Mirror images stay alive until the final note." }
-      </small>
+      "arrangements fit your guesses"
+      <small>"This goes by your ear alone."</small>
     </span>
   </p>
-  <ul aria-hidden="true">
-    for at in 0..most_shown key at { <Row pitches={none}/> }
-  </ul>
+  if guessing.has_clash {
+    <div class="no-rows"><NotebookClash/></div>
+  } else {
+    <ul aria-hidden="true">
+      for at in 0..min(count / 2, most_shown) key at {
+        <Row pitches={none} has_lost_mirror={false}/>
+      }
+    </ul>
+  }
 }
 
 // An arrangement beside its mirror image. With none, they're face down.
-view Row(pitches: Arrangement?) {
+view Row(pitches: Arrangement?, has_lost_mirror: Bool) {
   <li>
     <Strip pitches={pitches} is_ruled_out={false}/>
     <span class="glass"></span>
-    <Strip pitches={pitches.map(it => saved.piano.scale.mirror(it))} is_ruled_out={@is_settled}/>
+    <Strip
+      pitches={pitches.map(it => saved.piano.scale.mirror(it))}
+      is_ruled_out={has_lost_mirror}
+    />
   </li>
 }
 

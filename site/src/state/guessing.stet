@@ -1,0 +1,18 @@
+// What the notebook makes of the player's guesses. None of it counts as help.
+import ../rules/evidence { Evidence, Pair }
+import ../rules/notebook { Notebook }
+import ../rules/reasoning { Reasoning }
+import ./saved
+
+live blank = Notebook(saved.piano.scale, Evidence {})
+
+// This is none with step counts on, and once the round is over.
+live reasoning: Reasoning? = if saved.shows_steps or saved.wiring is not none {
+  none
+} else {
+  Reasoning(@blank, saved.guesses)
+}
+
+pub live count: Size? = @reasoning?.fitting.size
+pub live has_clash = @reasoning?.has_clash() else false
+pub live marked: List<Pair> = @reasoning?.marked else []
