@@ -69,6 +69,13 @@ pub fn open_misheard_parlor() -> BrowserTab {
   tab
 }
 
+// Puts that Parlor's line in the order of its wiring.
+pub fn solve_parlor(tab: BrowserTab) {
+  for name in ["Sun", "Heart", "Moon", "Heart", "Leaf", "Bell", "Drop", "Heart"] {
+    tab.press_in(tile(name), "enter")
+  }
+}
+
 // How many arrangements the notebook says fit the guesses.
 pub fn fitting(tab: BrowserTab) -> Text { tab.texts(css(".fitting strong")).join("") }
 

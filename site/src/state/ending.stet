@@ -3,12 +3,13 @@ import widgets/dialog
 import ../rules/recital
 import ./advice
 import ./arranging
+import ./guessing
 import ./playback
 import ./saved
 import ./session
 
-// There's nothing more to hear, and the line agrees with all that the player has written down.
-pub live is_ready = advice.has_only_twins and @unmatched == 0
+// The page invites the final note only when it would give no warning.
+pub live is_ready = doubt() is none
 live unmatched = saved.readings.count(reading => reading.match_with_line() != :agrees)
 
 // These two are none until the wiring has been revealed.
@@ -19,10 +20,10 @@ pub action take_final_note() {
   skip if running
 
   asked_about = saved.game
-  if not @is_ready {
+  if doubt() is some(warning) {
     is_sure = await dialog.confirm(
       "Take the final note now?",
-      detail: "{doubt()} After the final note, you can only flip your line.",
+      detail: "{warning} After the final note, you can only flip your line.",
       accept: "Take it anyway",
       decline: "Keep listening",
     )
@@ -38,14 +39,21 @@ pub action take_final_note() {
   Window.focus("flip")
 }
 
-fn doubt() -> Text {
-  if advice.has_only_twins {
-    return "Your line isn't matched to {@unmatched.with_noun("pair", "pairs")} in the notebook."
+// The first reason to keep listening, if there is one.
+fn doubt() -> Text? {
+  if guessing.has_clash { return "Your guesses clash, so no line can fit them all." }
+  if not advice.has_only_twins {
+    count = advice.shown_notebook?.alive.size.with_commas()
+      else return "Another pair could still tell you more, and one note only settles the direction."
+    return "{count} arrangements are still possible, and one note only settles the direction."
   }
 
-  count = advice.shown_notebook?.alive.size.with_commas()
-    else return "Another pair could still tell you more, and one note only settles the direction."
-  "{count} arrangements are still possible, and one note only settles the direction."
+  if guessing.count is some(count) and count > 2 {
+    return "{count.with_commas()} arrangements fit your guesses, and one note only settles the direction."
+  }
+
+  if @unmatched == 0 { return none }
+  "Your line isn't matched to {@unmatched.with_noun("pair", "pairs")} in the notebook."
 }
 
 pub fn finish() {

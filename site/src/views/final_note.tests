@@ -1,6 +1,7 @@
-import test_tabs { css, role }
+import test_tabs { BrowserTab, css, role }
 import ../helpers {
-  Listener, line, open_piano, open_toy, press_pair, solve_upside_down, swap, tile,
+  Listener, fitting, guess_pair, line, marked, open_misheard_parlor, open_piano, open_toy,
+  pencil_in, press_pair, solve_parlor, solve_upside_down, swap, tile,
 }
 import ../sound/speaker { Speaker }
 
@@ -65,15 +66,73 @@ test "taking it too early asks first, and says why" {
   expect Speaker.heard.size == 2 and tab.is_enabled("Sun")
 }
 
+fn is_invited(tab: BrowserTab) -> Bool {
+  is_urged = tab.has_text(css(".bench"), "Take the final note")
+  expect is_urged == (tab.count(css(".bench .primary")) == 1)
+  is_urged
+}
+
+fn expect_warning(tab: BrowserTab, words: Str) {
+  expect not is_invited(tab)
+  tab.click("Final note")
+  expect tab.has_text(role(:dialog), words)
+  tab.click("Keep listening")
+}
+
+test "by ear, the warning gives the first reason that applies" {
+  tab = open_toy(shows_steps: false)
+  for name in ["Leaf", "Drop"] { guess_pair(tab, "Sun", name, [6]) }
+  expect tab.is_enabled("Hint")
+  expect_warning(tab, "Your guesses clash")
+  pencil_in(tab, [2, 4])
+  expect fitting(tab) == "4"
+  expect_warning(tab, "Another pair could still tell you more")
+  press_pair(tab, "Sun", "Moon")
+  press_pair(tab, "Moon", "Leaf")
+  expect_warning(tab, "4 arrangements fit your guesses")
+  pencil_in(tab, [2])
+  expect_warning(tab, "Your line isn't matched to 2 pairs")
+}
+
+test "a line that agrees with unsure guesses isn't ready until only two arrangements fit" {
+  tab = open_misheard_parlor()
+  expect_warning(tab, "Your guesses clash")
+  guess_pair(tab, "Moon", "Heart", [5])
+  expect marked(tab).is_empty() and fitting(tab) == "2"
+  guess_pair(tab, "Moon", "Bell", [5])
+  expect fitting(tab) == "4"
+  solve_parlor(tab)
+  expect tab.count(css(".verdict.agrees")) == 5
+  expect_warning(tab, "4 arrangements fit your guesses")
+  guess_pair(tab, "Moon", "Heart", [4])
+  expect fitting(tab) == "2" and is_invited(tab)
+  tab.click("Final note")
+  expect not tab.is_visible(role(:dialog)) and Speaker.heard.last() == [60]
+  tab.click(css(".entry", showing: "Moon and Bell"))
+  expect fitting(tab) == "2"
+    and tab.count(css(".guesses")) == 0
+    and not tab.is_visible("Rub out all")
+}
+
+test "with step counts on, guesses that clash bring no warning" {
+  tab = open_misheard_parlor()
+  solve_parlor(tab)
+  tab.click("Show step counts")
+  expect is_invited(tab)
+  tab.click("Final note")
+  expect not tab.is_visible(role(:dialog)) and Speaker.heard.last() == [60]
+}
+
 test "by ear, it asks first until every pair has a guess that the line agrees with" {
   tab = open_toy(shows_steps: false)
   solve_upside_down(tab)
   tab.click("Pencil in 4 steps")
-  tab.click("Final note")
-  expect tab.has_text(role(:dialog), "Your line isn't matched to 1 pair in the notebook.")
-  tab.click("Keep listening")
+  expect_warning(tab, "8 arrangements fit your guesses")
   tab.click(css(".entry", showing: "Moon and Leaf"))
   tab.click("Pencil in 6 steps")
+  press_pair(tab, "Sun", "Drop")
+  expect_warning(tab, "Your line isn't matched to 1 pair in the notebook.")
+  tab.click("Pencil in 2 steps")
   tab.click("Final note")
   expect not tab.is_visible(role(:dialog)) and Speaker.heard.last() == [66]
 }
