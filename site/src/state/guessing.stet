@@ -1,5 +1,6 @@
 // What the notebook makes of the player's guesses. None of it counts as help.
 import ../rules/evidence { Evidence, Pair }
+import ../rules/hindsight
 import ../rules/notebook { Notebook }
 import ../rules/reasoning { Reasoning }
 import ./saved
@@ -16,3 +17,5 @@ live reasoning: Reasoning? = if saved.shows_steps or saved.wiring is not none {
 pub live count: Size? = @reasoning?.fitting.size
 pub live has_clash = @reasoning?.has_clash() else false
 pub live marked: List<Pair> = @reasoning?.marked else []
+
+pub live grades = hindsight.grades(saved.game)

@@ -8,6 +8,7 @@ import ../state/saved
 import ../state/session
 import ./badge { PairBadges }
 import ./clash { Mark }
+import ./hindsight { GradedGuess, Totals }
 import ./medals { MedalList }
 import ./twins { Twins }
 import ./words
@@ -27,11 +28,19 @@ pub view NotebookPage() {
       <h3>"{saved.readings.size.with_noun("pair", "pairs")} heard"</h3>
       <span class="par">"Par is {saved.piano.par}"</span>
     </div>
+    <Totals/>
     <ol>
       if saved.readings.is_empty() {
         <li class="none-yet">"Hearing a pair again is always free."</li>
       }
-      for reading in saved.readings key reading.pair { <li><Entry reading={reading}/></li> }
+      for at, reading in saved.readings key reading.pair {
+        <li>
+          <Entry reading={reading}/>
+          if guessing.grades[at] is some(grade) {
+            <GradedGuess guess={saved.guesses[at].guess} grade={grade}/>
+          }
+        </li>
+      }
     </ol>
     if saved.game.stage == :listening { <Hint/> }
     if saved.wiring is not none { <MedalList won={saved.progress.round.medals()}/> }
@@ -51,6 +60,7 @@ view Entry(reading: Reading) {
       {words.any_of_steps(reading.steps)}
       if reading.is_guess and not reading.steps.is_empty() { "?" }
     </span>
+    if saved.wiring is not none { <Icon name={icons.volume_2}/> }
     <span class="verdict {reading.match_with_line().name}">
       match reading.match_with_line() {
         :unknown => <Icon name={icons.volume_2}/>
