@@ -1,5 +1,6 @@
 import json
 import test_tabs { BrowserTab, css, open_blank_tab }
+import ./rules/evidence { Pair }
 import ./rules/game { wired }
 import ./rules/phrases { Strike }
 import ./rules/pianos { Piano }
@@ -24,6 +25,21 @@ pub fn open_piano(
 ) -> BrowserTab {
   saved = Progress(wired(piano, wiring)).after(:show_steps(shows_steps), 0)
   open_save(json.encode(saved), browser: browser)
+}
+
+// A round by ear, in which these pairs have been heard and guessed.
+pub fn open_guessed(
+  piano: Piano,
+  wiring: Arrangement,
+  pairs: [Pair],
+  guess: fn(Pair) -> List<Int>,
+) -> BrowserTab {
+  var played = Progress(wired(piano, wiring))
+  for pair in pairs {
+    played = played.after(:press(pair), 0).after(:pencil_in(pair, guess(pair)), 0)
+  }
+
+  open_save(json.encode(played))
 }
 
 pub fn open_save(text: Str, browser: Str = "tab") -> BrowserTab {

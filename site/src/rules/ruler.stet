@@ -5,7 +5,9 @@ import ./scale { Pitch, Scale }
 // The width that each key may take without touching a neighbor.
 pub fn slot_width(scale: Scale) -> F64 { step_width(scale) * F64(narrowest_gap(scale)) }
 
-pub fn step_width(scale: Scale) -> F64 { 100.0 / F64(scale.top() + narrowest_gap(scale)) }
+pub fn step_width(scale: Scale) -> F64 { 100.0 / F64(width_in_steps(scale)) }
+
+pub fn width_in_steps(scale: Scale) -> Int { scale.top() + narrowest_gap(scale) }
 
 pub fn position(scale: Scale, pitch: Int) -> F64 {
   slot_width(scale) / 2.0 + F64(pitch) * step_width(scale)

@@ -1,5 +1,7 @@
 import test_tabs { BrowserTab, css }
-import ../helpers { Listener, open_piano, open_toy, press_pair, swap, tile }
+import ../helpers { Listener, open_guessed, open_piano, open_toy, press_pair, swap, tile }
+import ../rules/evidence { all_pairs }
+import ../rules/pianos { Piano }
 import ../sound/speaker { Speaker }
 
 with test_tabs, Speaker = Listener {}
@@ -59,4 +61,41 @@ test "pointing at a key, or picking it up, fades the other keys' arcs" {
   expect tab.texts(css(".arc.faint")) == ["needs 4"]
   tab.click(tile("Sun"))
   expect tab.count(css(".arc.faint")) == 0
+}
+
+test "up to par, no label covers another, even with long ones crowded round the middle" {
+  set_time_limit(120s)
+  piano = each(Piano.all)
+  (strings, top) = (piano.scale.strings, piano.scale.top())
+  pairs = all_pairs(strings.size).sorted_by(pair => {
+    ((strings[pair.first] + strings[pair.second] - top).abs(), pair.gap_in(strings))
+  })
+
+  tab = open_guessed(piano, strings, pairs[..piano.par], _ => [top])
+  for (width, height) in [(360, 740), (1280, 800), (1280, 660)] {
+    tab.resize(width, height)
+    boxes = tab.bounding_boxes(css(".arc:not(.crowded) span"))
+    expect boxes.size == piano.par
+    for at, one in boxes {
+      for other in boxes[..at] {
+        expect one.x >= other.x + other.width
+          or other.x >= one.x + one.width
+          or one.y >= other.y + other.height
+          or other.y >= one.y + one.height
+      }
+    }
+  }
+}
+
+test "beyond par, a label with no room is shown when its pair is current or its key is picked up" {
+  set_time_limit(120s)
+  tab = open_guessed(:grand, [3, 7, 0, 5, 1, 6, 2, 4], all_pairs(8), _ => [7])
+  expect tab.count(css(".arc.crowded")) > 0
+  for row in 1..=28 {
+    tab.click(css("li:nth-child({row}) .entry"))
+    expect tab.is_visible(css(".arc.current span"))
+  }
+
+  tab.press_in(tile("Drop"), "enter")
+  expect tab.count(css(".arc:not(.faint, .crowded)")) == 7
 }
