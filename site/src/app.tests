@@ -1,5 +1,5 @@
 import test_tabs { BrowserTab, css, open_tab, wait }
-import ./helpers { Listener, open_piano, open_toy, press_pair }
+import ./helpers { Listener, guess_pair, open_piano, open_toy, press_pair }
 
 with test_tabs, Speaker = Listener {}
 
@@ -54,6 +54,13 @@ test "the largest piano fits the screen, and its keys stay put whatever the desk
   top = keyboard_top(tab)
   press_pair(tab, "Heart", "Crown")
   expect keyboard_top(tab) == top and not tab.overflows_horizontally(css("html"))
+  tab.click("Pencil in 12 steps")
+  guess_pair(tab, "Moon", "Crown", [12])
+  expect tab.is_visible(css(".desk .clash")) and keyboard_top(tab) == top
+  tab.click("Heart")
+  expect keyboard_top(tab) == top
+  for label in ["Moon", "Pencil in 12 steps"] { tab.click(label) }
+  expect tab.has_text(css(".desk"), "At least two") and keyboard_top(tab) == top
   tab.click("Final note")
   tab.click("Take it anyway")
   expect keyboard_top(tab) == top

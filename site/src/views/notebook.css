@@ -25,6 +25,11 @@ h3 { font-size: 1.05rem }
 .none-yet { font: italic 1rem/2.125rem var(--font-heading) }
 li { margin: 0; box-shadow: inset 0 -1px #2e241b1f }
 
+.pairs { display: flex; flex: 1; flex-direction: column }
+
+/* A reversed column scrolls from its end, which keeps the newest pair in view. */
+.growing { flex-direction: column-reverse }
+
 ol {
   display: flex;
   flex: 1;
@@ -62,3 +67,21 @@ ol::after { content: ""; flex: 1; background: linear-gradient(to top, #2e241b1f 
 
 .hint { display: flex; align-items: center; gap: 0.7rem; padding-top: 0.9rem; line-height: 1.25 }
 .hint strong { color: var(--ink) }
+
+/* Beside the piano, only the pairs scroll, so the count and Hint stay on the screen. */
+@media screen and (width >= 62rem) {
+  .notebook { max-height: max(100dvh - 5rem, 36rem) }
+  .entry { outline-offset: -2px }
+
+  /* Each edge has a shadow, which is covered when there's no more to scroll to. */
+  .pairs {
+    min-height: 0;
+    overflow-y: auto;
+    scrollbar-width: thin;
+    background:
+      linear-gradient(var(--paper) 50%, #0000) top / 100% 20px no-repeat local,
+      linear-gradient(#0000, #f2e8d0 50%) bottom / 100% 20px no-repeat local,
+      linear-gradient(#0004, #0000) top / 100% 10px no-repeat,
+      linear-gradient(#0000, #0004) bottom / 100% 10px no-repeat;
+  }
+}

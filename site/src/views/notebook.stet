@@ -29,19 +29,21 @@ pub view NotebookPage() {
       <span class="par">"Par is {saved.piano.par}"</span>
     </div>
     <Totals/>
-    <ol>
-      if saved.readings.is_empty() {
-        <li class="none-yet">"Hearing a pair again is always free."</li>
-      }
-      for at, reading in saved.readings key reading.pair {
-        <li>
-          <Entry reading={reading}/>
-          if guessing.grades[at] is some(grade) {
-            <GradedGuess guess={saved.guesses[at].guess} grade={grade}/>
-          }
-        </li>
-      }
-    </ol>
+    <div class="pairs" class.growing={saved.wiring is none}>
+      <ol>
+        if saved.readings.is_empty() {
+          <li class="none-yet">"Hearing a pair again is always free."</li>
+        }
+        for at, reading in saved.readings key reading.pair {
+          <li>
+            <Entry reading={reading}/>
+            if guessing.grades[at] is some(grade) {
+              <GradedGuess guess={saved.guesses[at].guess} grade={grade}/>
+            }
+          </li>
+        }
+      </ol>
+    </div>
     if saved.game.stage == :listening { <Hint/> }
     if saved.wiring is not none { <MedalList won={saved.progress.round.medals()}/> }
   </aside>

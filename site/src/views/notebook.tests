@@ -1,5 +1,8 @@
 import test_tabs { BrowserTab, css, role }
-import ../helpers { Listener, fitting, open_piano, open_toy, press_pair, swap }
+import ../helpers {
+  Listener, fitting, marked, open_guessed, open_piano, open_toy, pencil_in, press_pair, swap,
+}
+import ../rules/evidence { all_pairs }
 import ../rules/scale { Arrangement }
 import ../sound/speaker { Speaker }
 
@@ -137,4 +140,30 @@ test "following the hints narrows the largest notebook to two, within par" {
   }
 
   expect tab.texts(css(".alive strong")) == ["2"]
+}
+
+fn is_in_view(tab: BrowserTab, target: Str) -> Bool {
+  box = tab.bounding_box(target)
+  top = box.y - tab.bounding_box(css(".room")).y
+  top >= 0.0 and top + box.height <= 800.0
+}
+
+test "with all the Grand's pairs guessed, one slip is marked, and Hint and the clash stay in view" {
+  set_time_limit(120s)
+  wiring: Arrangement = [3, 7, 0, 5, 1, 6, 2, 4]
+  tab = open_guessed(:grand, wiring, all_pairs(8)[..27], pair => [pair.gap_in(wiring)])
+  tab.resize(1280, 800)
+  press_pair(tab, "Fish", "Crown")
+  pencil_in(tab, [2])
+  expect tab.is_visible("28 pairs heard") and fitting(tab) == "2"
+  pencil_in(tab, [2, 3])
+  expect marked(tab) == ["Fish and Crown"]
+  for target in [
+    "Hint", css(".fitting"), css(".notebook .clash"), css(".desk .clash"), css(".entry .mark"),
+  ] {
+    expect is_in_view(tab, target)
+  }
+
+  tab.click("Show step counts")
+  expect is_in_view(tab, "Hint") and is_in_view(tab, css(".alive"))
 }
