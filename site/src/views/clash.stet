@@ -16,12 +16,12 @@ pub view NotebookClash() {
       "At least two guesses are wrong, so rubbing out just one won't be enough."
     } else {
       if guessing.marked.size == 1 {
-        "Rub out the one marked "
+        "Without the one marked "
       } else {
-        "Rub out any of the {guessing.marked.size} marked "
+        "Without any one of the {guessing.marked.size} marked "
       }
       <span aria-hidden="true"><Mark/></span>
-      " and some arrangement will fit."
+      " the rest would fit."
     }
   </p>
 }

@@ -52,7 +52,8 @@ test "if no one pair could end a clash, the page says that at least two guesses 
   tab = open_toy(shows_steps: false)
   for name in ["Moon", "Leaf", "Drop"] { guess_pair(tab, "Sun", name, [6]) }
   expect marked(tab).is_empty()
-  expect places_that_say(tab, "Your guesses clash. At least two guesses are wrong") == 2
+  expect places_that_say(tab, "Your guesses clash") == 2
+  expect places_that_say(tab, "At least two guesses are wrong") == 2
   tab.click("Rub out all")
   expect marked(tab) == ["Sun and Moon", "Sun and Leaf"]
   expect places_that_say(tab, "Your guesses clash") == 2 and places_that_say(tab, "At least") == 0

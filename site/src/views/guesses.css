@@ -8,6 +8,7 @@
 
 .foot { display: flex; align-items: center; gap: 0.5rem; width: min(100%, 25rem); min-height: 2.25rem }
 .foot :global(p) { flex: 1; font-size: 0.82rem; text-align: left }
+.foot :global(b) { display: block }
 
 @media (width < 40rem) {
   .tries, .guesses { gap: 2px }

@@ -1,7 +1,7 @@
-.help { width: min(36rem, 100vw - 1.5rem); max-width: none }
+.help { width: min(42rem, 100vw - 1.5rem); max-width: none }
 h2 { font-size: 1.6rem; outline: none }
 h3 { font-size: 1.15rem }
-ol { display: grid; gap: 0.4rem; margin-block: 0.75rem 1rem; padding-left: 1.25rem }
+ol, ul { display: grid; gap: 0.4rem; margin-block: 0.75rem 1rem; padding-left: 1.25rem }
 li { margin: 0 }
 p { color: var(--pencil) }
 details { margin-block: 1rem }

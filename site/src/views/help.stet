@@ -6,6 +6,7 @@ import ../state/arranging
 import ../state/playback
 import ../state/saved
 import ../state/session
+import ./clash { Mark }
 import ./medals { MedalList }
 import ./words
 
@@ -74,12 +75,37 @@ pub view Help() {
         "The piano uses your line, right or wrong."
       </li>
     </ol>
+    <h3>"By ear"</h3>
+    <ul>
+      <li>
+        <strong>"Try a number "</strong>
+        "with the speaker above it. It sounds from the same bass, and changes nothing."
+      </li>
+      <li>
+        <strong>"Pencil it in "</strong>
+        "by pressing the number, or several if you're unsure. Press one again to rub it out, or press "
+        "Rub out all. Guesses can't change after the final note."
+      </li>
+      <li>
+        <strong>"The notebook counts "</strong>
+        "the arrangements that fit your guesses, which costs nothing. If none fits, they clash, and "
+        <span aria-hidden="true"><Mark/></span>
+        <span class="sr-only">"an eraser"</span>
+        " marks each pair whose guess you could rub out to end the clash."
+      </li>
+      <li>
+        <strong>"After the tune, "</strong>
+        "it shows which guesses were right, unsure or misheard. Press a pair to hear its true gap, "
+        "or a number to hear your guess."
+      </li>
+    </ul>
     <h3>"Medals"</h3>
     <p>"Par is the most pairs that you could need by following the hints from the start."</p>
     <MedalList won={none}/>
     <details>
       <summary>"Keyboard"</summary>
       <p>"The left and right arrows move a key on the line that has the focus."</p>
+      <p>"Tab reaches each speaker and number, and Space presses it."</p>
       <shortcuts.Sheet commands={@commands}/>
     </details>
     <button class="primary" on.click={@is_open = false}>"Back to the piano"</button>

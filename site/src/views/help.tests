@@ -8,6 +8,10 @@ test "the help opens and closes, and keys pressed in it don't play" {
   tab = open_toy()
   tab.click("How to play")
   expect tab.has_text(role(:dialog), "Take the final note.")
+  for control in ["Try a number", "Pencil it in", "Rub out all"] {
+    expect tab.has_text(role(:dialog), control)
+  }
+
   tab.press("1")
   tab.click("Back to the piano")
   expect not tab.is_visible(role(:dialog)) and tab.is_visible("Press any two keys")
