@@ -65,7 +65,8 @@ test "nor does any control" {
 }
 
 // The player's moves are drawn from the seed alone, so they're the same for every wiring. Each
-// guess agrees with the line, which lets the page say that it's time for the final note.
+// guess agrees with the line, which lets the page say that it's time for the final note. But from
+// seed 4 on, too many are the widest gap, so they clash.
 fn play_by_ear(piano: Piano, wiring: Arrangement, seed: Int) -> Progress {
   var rng = random.new(seed), played = Progress(wired(piano, wiring))
   var pairs = all_pairs(wiring.size)
@@ -73,7 +74,9 @@ fn play_by_ear(piano: Piano, wiring: Arrangement, seed: Int) -> Progress {
   played = played.after(:swap(pairs[4]), 0)
   for pair in pairs[..1 + seed % 4] {
     played = played.after(:press(pair), 0)
-    if seed % 3 != 0 {
+    if seed >= 4 {
+      played = played.after(:pencil_in(pair, [piano.scale.top()]), 0)
+    } else if seed % 3 != 0 {
       played = played.after(:pencil_in(pair, [pair.gap_in(played.round.game.line)]), 0)
     }
   }
@@ -90,7 +93,7 @@ fn expect_as_before(tab: BrowserTab, edit seen: Map<Text, List<Text>>, known: St
 test "by ear, the page goes only by whether a pair could tell more, and by the final note's key" {
   set_time_limit(120s)
   (piano, stride) = each((Piano.toy, 1), (Piano.school, 7))
-  seed = each(0..4)
+  seed = each(0, 1, 2, 3, 5)
   var seen = Map<Text, List<Text>>()
   tab = open_tab("/")
   wirings = piano.scale.arrangements()

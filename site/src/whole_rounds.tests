@@ -2,7 +2,7 @@
 // them the right values, shows their answers, and shows nothing else of the wiring.
 import random
 import test_tabs { BrowserTab, css }
-import ./helpers { Listener, appearance, open_piano, tile, tiles }
+import ./helpers { Listener, appearance, fitting, marked, open_piano, tile, tiles }
 import ./sound/speaker { Speaker }
 import ./rules/scale { Arrangement }
 
@@ -13,7 +13,17 @@ const strings: Arrangement = [0, 3, 5, 7, 10]
 const names: List<Text> = ["Sun", "Moon", "Leaf", "Drop", "Heart"]
 const lowest_note = 69
 
-type Move = pair(Int, Int) | swap(Int, Int) | flip | hint | peek | switch_counts | reload
+type Move =
+  | pair(Int, Int)
+  | swap(Int, Int)
+  | flip
+  | hint
+  | peek
+  | switch_counts
+  | reload
+  | try_out(Int)
+  | pencil(Int)
+  | rub_out_all
 
 // A round takes a second or two, so the tests play a few from fixed seeds, and not hundreds. Help
 // is drawn seldom enough that some rounds go without it.
@@ -30,6 +40,30 @@ fn draw_moves(seed: Int, count: Int) -> List<Move> {
       6 | 7 => :swap(one, other)
       else => :pair(one, other)
     })
+  }
+
+  moves
+}
+
+const gaps: List<Int> = [2, 3, 4, 5, 7, 10]
+
+// A player who hears some pairs, and is mostly right about them.
+fn draw_guesses(seed: Int, wiring: Arrangement) -> List<Move> {
+  var rng = random.new(seed), moves = List<Move>()
+  for _ in 0..6 {
+    one = rng.below(5)
+    other = (one + 1 + rng.below(4)) % 5
+    moves.push(:pair(one, other))
+    moves.push(
+      :pencil(if rng.below(3) == 0 { gaps[rng.below(6)] } else { gap(wiring, one, other) })
+    )
+    match rng.below(8) {
+      0 => moves.push(:rub_out_all)
+      1 => moves.push(:try_out(gaps[rng.below(6)]))
+      2 => moves.extend([:switch_counts, :reload, :switch_counts])
+      3 | 4 => moves.push(:pencil(gaps[rng.below(6)]))
+      else => {}
+    }
   }
 
   moves
@@ -66,6 +100,9 @@ fn make(tab: BrowserTab, move: Move) {
     :peek => tab.click(css(".more button"))
     :switch_counts => tab.click("Show step counts")
     :reload => tab.reload()
+    :try_out(steps) => tab.click("Try {steps} steps")
+    :pencil(steps) => tab.click("Pencil in {steps} steps")
+    :rub_out_all => tab.click("Rub out all")
   }
 }
 
@@ -79,6 +116,8 @@ type Model {
   wiring: Arrangement,
   line: Arrangement = strings,
   pairs: List<(Int, Int)> = [],
+  on_desk: (Int, Int) = (0, 0),
+  pencilled: List<((Int, Int), Int)> = [],
   final_key: Int? = none,
   sounds: List<List<Int>> = [],
   shows_counts: Bool = false,
@@ -95,6 +134,33 @@ fn Model.possible(self) -> List<Arrangement> {
   })
 }
 
+fn Model.guess(self, pair: (Int, Int)) -> List<Int> {
+  gaps.filter(steps => @pencilled.has((pair, steps)))
+}
+
+fn Model.fitting(self, rubbed_out: (Int, Int)? = none) -> Int {
+  guessed = @pairs.filter(pair => pair != rubbed_out and not @guess(pair).is_empty())
+  every_wiring()
+    .count(line => guessed.all(pair => @pencilled.has((pair, gap(line, pair.0, pair.1)))))
+}
+
+fn Model.totals(self) -> List<Text> {
+  if @pencilled.is_empty() { return [] }
+  var right = 0, unsure = 0, misheard = 0
+  for pair in @pairs {
+    (guess, truth) = (@guess(pair), gap(@wiring, pair.0, pair.1))
+    if guess == [truth] {
+      right += 1
+    } else if guess.has(truth) {
+      unsure += 1
+    } else if not guess.is_empty() {
+      misheard += 1
+    }
+  }
+
+  ["{right} right, {unsure} unsure, {misheard} misheard"]
+}
+
 fn Model.is_open(self, one: Int, other: Int) -> Bool {
   @possible().any(guess => gap(guess, one, other) != gap(@wiring, one, other))
 }
@@ -105,6 +171,7 @@ fn Model.make(edit self, move: Move) {
     :pair(one, other) => if is_listening and one != other {
       pair = (min(one, other), max(one, other))
       if not @pairs.has(pair) { @pairs.push(pair) }
+      @on_desk = pair
       above = 55 + gap(@wiring, one, other)
       @sounds.push([55, above, 55, above])
     }
@@ -114,6 +181,11 @@ fn Model.make(edit self, move: Move) {
     :peek => (@peeked, @is_peeking) = (true, not @is_peeking)
     :switch_counts => @shows_counts = not @shows_counts
     :reload => @is_peeking = false
+    :try_out(steps) => @sounds.push([55, 55 + steps, 55, 55 + steps])
+    :pencil(steps) if @pencilled.has((@on_desk, steps)) =>
+      @pencilled.retain(mark => mark != (@on_desk, steps))
+    :pencil(steps) => @pencilled.push((@on_desk, steps))
+    :rub_out_all => @pencilled.retain(mark => mark.0 != @on_desk)
   }
 
   if @shows_counts and not (is_listening and @pairs.is_empty()) { @saw_counts = true }
@@ -138,6 +210,27 @@ fn Model.medals(self) -> List<Text> {
   medals
 }
 
+fn in_words(guess: [Int]) -> Text {
+  match guess {
+    [] => "no guess"
+    [only] => "{only} steps?"
+    [one, other] => "{one} or {other} steps?"
+    [first, ..] => "{first}, {in_words(guess[1..])}"
+  }
+}
+
+fn expect_same_reasoning(tab: BrowserTab, model: Model) {
+  expect fitting(tab)
+    == if model.shows_counts or model.is_peeking { "" } else { "{model.fitting()}" }
+  has_clash = not model.shows_counts and model.fitting() == 0
+  cures = model.pairs.filter(pair => has_clash and model.fitting(rubbed_out: pair) > 0)
+  expect marked(tab) == cures.map(((one, other)) => "{names[one]} and {names[other]}")
+  for said in tab.texts(css(".desk, .notebook")) {
+    expect said.contains("Your guesses clash") == has_clash
+    expect said.contains("At least two guesses are wrong") == (has_clash and cures.is_empty())
+  }
+}
+
 fn expect_to_match(tab: BrowserTab, model: Model) {
   expect Speaker.heard == model.sounds
   expect tiles(tab) == [0, 1, 2, 3, 4].map(key => "{names[key]} at step {model.line[key]}")
@@ -149,10 +242,16 @@ fn expect_to_match(tab: BrowserTab, model: Model) {
 
   expect tab.texts(css(".alive strong")) == counts
   expect tab.texts(css(".entry")) == model.pairs.map(((one, other)) => {
-    count = if model.shows_counts { "{gap(model.wiring, one, other)} steps" } else { "no guess" }
+    count = if model.shows_counts {
+      "{gap(model.wiring, one, other)} steps"
+    } else {
+      in_words(model.guess((one, other)))
+    }
+
     "{names[one]} and {names[other]} {count}"
   })
 
+  expect_same_reasoning(tab, model)
   hinted = tab.texts(css(".hinted")).filter_map(name => names.find(name))
   if hinted is [one, other] { expect model.is_open(one, other) } else { expect hinted.is_empty() }
 }
@@ -188,6 +287,20 @@ test "the page agrees with a plain model of a round" {
   expect tab.count(css(".dot.won")) == model.medals().size
   expect Speaker.heard.last()?.first_items(3)
     == [7, 5, 3].map(pitch => lowest_note + model.wiring[model.key_at(pitch)])
+}
+
+test "the page reasons from guesses, and grades them, as the model does" {
+  set_time_limit(120s)
+  seed = each(0..12)
+  var model = Model { wiring: every_wiring()[seed * 9 + 4] }
+  tab = open_piano(:school, model.wiring, shows_steps: false)
+  play(tab, edit model, draw_guesses(seed, model.wiring))
+  take_final_note(tab)
+  model.take_final_note()
+  expect_to_match(tab, model)
+  play(tab, edit model, draw_moves(300 + seed, 3))
+  tab.click("Play the tune")
+  expect tab.texts(css(".totals b")) == model.totals()
 }
 
 test "a wiring and its mirror image look and sound alike until the final note" {
