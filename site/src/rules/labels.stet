@@ -23,17 +23,13 @@ pub data Spot { across: Int, row: Int, eighth: Int, arc_height: Int }
 pub data Label { spot: Spot, has_room: Bool }
 
 pub fn lay_out(scale: Scale, spans: [Span]) -> Map<Span, Label> {
-  claim every span, one in result {
-    every other_span, other in result {
-      if span != other_span and one.has_room and other.has_room {
-        one.spot.row != other.spot.row
-          or (one.spot.across - other.spot.across).abs() >= clearance(scale)
-      }
-    }
-  }
+  claim are_apart(result, clearance(scale))
 
   var labels = Map<Span, Label>(), taken = List<Spot>()
   for span in narrowest_first(spans) {
+    invariant every _, label in labels { not label.has_room or taken.has(label.spot) }
+    invariant are_apart(labels, clearance(scale))
+
     spots = spots_for(scale, span)
     free = first_free(spots, taken, clearance(scale))
     if free is some(spot) { taken.push(spot) }
@@ -41,6 +37,16 @@ pub fn lay_out(scale: Scale, spans: [Span]) -> Map<Span, Label> {
   }
 
   labels
+}
+
+spec fn are_apart(labels: Map<Span, Label>, width: Int) -> Bool {
+  every span, one in labels {
+    every other_span, other in labels {
+      if span != other_span and one.has_room and other.has_room {
+        one.spot.row != other.spot.row or (one.spot.across - other.spot.across).abs() >= width
+      }
+    }
+  }
 }
 
 // A narrow arc's label can hardly move along it, so it gets the first choice.

@@ -201,6 +201,13 @@ pub fn Progress.after(self, move: Move, seed: Int) -> Progress {
     if is_by_ear(round) { result.has_round(round) }
   }
 
+  // A guess is neither a hint nor a peek, and doesn't count against par.
+  claim if move is :pencil_in(_, _) {
+    result.round.game.entries.size == @round.game.entries.size
+      and result.round.aids.has(:hint) == @round.aids.has(:hint)
+      and result.round.aids.has(:peek) == @round.aids.has(:peek)
+  }
+
   var next = copy self
   match move {
     :press(pair) => next.round.game.press(pair)

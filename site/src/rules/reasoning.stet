@@ -66,6 +66,16 @@ fn rules_out(guessed: PairGuess, pitches: [Pitch]) -> Bool {
 
 // The pairs whose guess is the only one to rule out some arrangement.
 fn lone_objectors(arrangements: [Arrangement], guesses: [PairGuess]) -> List<Pair> {
+  claim every pair in result {
+    any pitches in arrangements { fits_without(pitches, guesses, pair) }
+  }
+
+  claim every pitches in arrangements {
+    every pair: Pair {
+      if fits_without(pitches, guesses, pair) and not fits(pitches, guesses) { result.has(pair) }
+    }
+  }
+
   var pairs = List<Pair>()
   for pitches in arrangements {
     if lone_objector(pitches, guesses) is some(pair) and not pairs.has(pair) { pairs.push(pair) }
