@@ -5,7 +5,8 @@ them singly. Two keys together sound only the gap between their notes, from one 
 
 1. **Press pairs of keys.** Judge each gap by ear and pencil in a guess, or turn on step counts.
 2. **Arrange your line.** Swap keys until every pair is the right distance apart. The notebook gives a
-   hint if you ask. With step counts on, or if you peek, it counts the arrangements that are left.
+   hint if you ask. It counts the arrangements that fit your guesses, or with step counts on or in a
+   peek, those that are really left.
 3. **Take the final note.** One key sounds alone. Flip your line if it's the wrong way round.
 4. **Play the tune.** The piano uses your line, right or wrong.
 
@@ -74,13 +75,14 @@ These cover every control, including one that's added later. They're in app.stet
 and rest on Stet's experimental model of how a page runs.
 
 - Until the final note, the speaker is given only intervals from the bass, and each is that of a pair in
-  the notebook, or a guess that's pencilled beside one. With no pair heard, it's given nothing. From
+  the notebook, or another of the piano's gaps. With no pair heard, it's given nothing. From
   the final note until the tune, it may also be given one key's note, and the two end strings.
 - Nothing else can use the speaker or Web Audio.
 - Hearing a new pair, taking the final note and ending the round are each done in one place, so no
   other code can try them on a copy of the game.
 - No control can put an earlier save back. Unless a damaged save is being mended, all that's stored is
-  the newest save after one move. No move takes back a pair, the final note, recorded help or a medal.
+  the newest save after one move. No move takes back a pair, the final note, recorded help or a medal,
+  or changes a guess after the final note.
 - Only the code that saves can use the browser's storage, or call json's usual readers and writers. So
   a control can't use those to get at the wiring.
 
@@ -89,7 +91,7 @@ Here is where they stop:
 - **A game can still be turned into JSON,** since it has to be saved. package.stet lists the functions
   that do that by name, so one that it doesn't list, such as another library's, would get past it. So
   would a change to state/saved.stet or rules/game.stet that handed the wiring out. Such code could
-  show a key's pitch, or pencil it in as a guess and play that. Only secrets.tests would notice, which
+  show a key's pitch, or play it as a tried number. Only secrets.tests would notice, which
   presses every shortcut and control on a Toy and on its mirror image, with one pair heard or none.
 - **The save can be changed from outside the page.** A player who puts an old copy of it back by hand
   gets that round back. A tab that has fallen behind does the same for a round that's then damaged,
@@ -107,16 +109,24 @@ with the right values, and shows their answers, is only tested.
 | A piano never starts solved, or solved in the mirror. | `Game.new` |
 | Every interval is the exact distance between its two keys' pitches. | `Game.evidence` |
 | A pair that has been pressed sounds the bass note and the note that far above it. The final note is its key's real string. Neither is refused. | `requests.answer` |
+| A number can be tried exactly when a pair has been heard and the piano has that gap. It sounds that far above the bass, on no key. | `requests.answer` |
 | Until the round is over, two wirings that gave the same intervals and final note sound the same, and light the same keys, whatever is asked for, if the player's guesses are the same too. | `gives_away_only_the_evidence` |
 | A pair is written down once, and never changed or dropped. A guess changes only its own pair's guess. | `Game`, `Game.pencil_in` |
+| Pencilling a number in, or rubbing it out, leaves the guess's other numbers alone. A line agrees with a guess exactly when its gap is one of them. | `guess.toggled`, `Reading.match_with_line` |
+| A guess records no hint or peek, adds no pair, and doesn't forfeit By ear. | `Progress.after` |
 | The final note is the key at the line's low end, or at its high end if the first is the middle string. | `Game.take_final_note` |
-| After it, no move gives another note or a new pair, and the line can only be flipped. After the tune, it can't even be flipped. | `Game` |
+| After it, no move gives another note or a new pair or changes a guess, and the line can only be flipped. After the tune, it can't even be flipped. | `Game` |
 | The notebook has every arrangement that fits what was heard, once each, and no other. So its count is exact. | `Notebook`, `Evidence.fits` |
 | Until the final note, it has the mirror image of each one too, and half as many mirror pairs as arrangements. | `keeps_both_mirror_images`, `one_of_each_twin` |
 | It always has the true wiring. The final note always rules out that wiring's mirror image. | `final_note_settles_the_direction` |
 | A hint is a pair that could still sound two ways, so its interval is never determined, even by elimination. There's a hint whenever there's such a pair. | `hints.suggest` |
 | Before the final note, the hints run out exactly when only an arrangement and its mirror image are left. The Hint button and the warning go by this function. | `Notebook.has_only_twins`, `hints_last_until_only_twins_are_left` |
-| With step counts off, the number that's kept for a pair is the player's own guess. | `readings.of_game` |
+| With step counts off, the numbers that are kept for a pair are the player's own guess. | `readings.of_game` |
+| The count by ear has every arrangement that fits the guesses, once each, and no other. It has each one's mirror image. | `Reasoning`, `counts_each_mirror_image` |
+| A pair is marked exactly when no arrangement fits, and one would without that pair's guess. So the count and the marks follow from the strings and the guesses alone. | `Reasoning`, `Game.guesses` |
+| If every guess has its true number, there's no clash and no mark. If there's a clash and just one is misheard, that pair is marked. | `true_guesses_never_clash`, `one_misheard_pair_is_marked` |
+| No guess is graded until the round is over. Then each is right, unsure or misheard exactly by its rule. Adding them up is only tested. | `hindsight.grades` |
+| Two arcs' labels that are given room are in different rows, or a set distance apart. That they're given room, and are drawn no wider than that, is only tested. | `labels.lay_out` |
 | Each note of the tune is played on the key that the line has for it, and sounds that key's real string. | `requests.answer` |
 | Each note has its written length, and begins as the last one ends. | `recital.perform`, `phrases.tune` |
 | A round is in tune exactly when the line is the wiring, and upside down exactly when it's the mirror image. Otherwise the misplaced keys are counted exactly. | `recital.judge` |
@@ -131,7 +141,8 @@ with the right values, and shows their answers, is only tested.
 ## What's checked as it runs
 
 A saved round is checked against `Game`'s claims about its wiring, line, pairs and final note as it's
-read, and is dropped if it fails. A save's medals, recorded help and step counts are taken on trust.
+read, and is dropped if it fails. A save's medals, guesses, recorded help and step counts are taken on
+trust.
 
 ## What's only tested
 
@@ -141,9 +152,13 @@ read, and is dropped if it fails. A save's medals, recorded help and step counts
   offline, so it can't tell whether a device lets the page make a sound.
 - **All that the page shows,** and that each control asks for the right thing. These tests hear notes
   through a fake speaker. whole_rounds.tests plays drawn rounds on the School piano against a plain
-  model, and checks that a wiring and its mirror image look alike until the final note.
+  model, guesses included, and checks that a wiring and its mirror image look alike until the final
+  note.
 - That by ear, nothing that's shown depends on the wiring, apart from the two exceptions above.
   secrets.tests compares every Toy wiring and 18 of the School's.
+- That up to par every arc's label has room, for every choice of arcs on every piano. Chromium measures
+  one crowded choice for each piano, at widths of 360 and 1280, and that Hint and the count stay in view.
+- The order of the final note's warnings, and that a guess in an earlier save carries over.
 - That the page records each hint and peek.
 - The step counts that an earlier save opens with. The round in hand keeps the saved switch, and a
   waiting round that has sounded has them on only if it has shown one.
@@ -170,6 +185,13 @@ Nothing checks that the tunes are written down correctly.
   never dealt, until an interval rules them out.
 - **A pair's keys can be pressed in turn, or with two fingers at once.** Those sound as one finger
   lifts, so a pinch spends no pair. Three fingers sound nothing.
+- **Numbers are tried on the music desk,** so only with step counts off and before the final note.
+- **An open peek shows the true count in place of the guesses' count.** A clash and its marks stay.
+- **An arc shows at most two of a guess's numbers,** as in "4/5 ✓" or "4/… ✗", and the notebook has them
+  all. Beyond par, a label with no room is shown only while its pair is current, or one of its keys is
+  pointed at or picked up.
+- **A tab that still has the page from before guesses had several numbers** can read the save, but sees
+  only each guess's lowest number, and drops the others if it saves.
 - **A pair counts against par once,** however often it's heard.
 - **Once the round is over,** the wiring is shown and the keys play singly.
 - **Tabs share one save.** In a tab that has fallen behind, such as one that was frozen, a control
