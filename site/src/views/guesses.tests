@@ -1,4 +1,4 @@
-import test_tabs { BrowserTab, css }
+import test_tabs { BrowserTab, css, open_tab }
 import ../helpers {
   Listener, one_number_save, open_piano, open_save, open_toy, piano_tab, press_pair,
 }
@@ -90,4 +90,13 @@ test "mending a save keeps every number of a guess" {
   text = tab.stored(:local, "scrambled-piano") else panic("a move is saved")
   mended = open_save(text.replace(`"set_aside":[]`, `"set_aside":[3]`), browser: "other")
   expect mended.has_text(css(".toast"), "A round was lost") and pencilled(mended) == ["2", "4"]
+}
+
+test "two tabs add to one guess, and neither loses the other's number" {
+  first = open_save(one_number_save)
+  second = open_tab("/")
+  first.click("Pencil in 6 steps")
+  second.click("Pencil in 4 steps")
+  first.click("Pencil in 2 steps")
+  expect pencilled(first) == ["4", "6"] and pencilled(second) == ["4", "6"]
 }
