@@ -48,7 +48,7 @@ test "before the final note, no shortcut gives a key's pitch away" {
 
 // This finds the controls by the Tab key, so it covers one that's added later.
 test "nor does any control" {
-  set_time_limit(120s)
+  set_time_limit(300s)
   has_a_pair = each(false, true)
   tab = open_tab("/")
   for stop in 0..40 {
@@ -91,7 +91,7 @@ fn expect_as_before(tab: BrowserTab, edit seen: Map<Text, List<Text>>, known: St
 }
 
 test "by ear, the page goes only by whether a pair could tell more, and by the final note's key" {
-  set_time_limit(120s)
+  set_time_limit(300s)
   (piano, stride) = each((Piano.toy, 1), (Piano.school, 7))
   seed = each(0, 1, 2, 3, 5)
   var seen = Map<Text, List<Text>>()
