@@ -45,6 +45,21 @@ These must always hold:
 - If the guesses clash and just one is misheard, that pair is marked.
 - That count, the marks and the sound of a tried number never depend on the wiring. With no pair heard,
   nothing sounds before the final note.
+- A hint never suggests a pair whose interval is already determined, whichever key is held.
+- With no key held, Hint suggests the best pair of all, as it did before it took notice of a held key.
+- A hint for a held key costs just what any hint costs.
+- Asking for a hint sounds nothing, and adds no pair to the notebook.
+
+## Hints
+
+- **With a piano key held,** Hint and its shortcut suggest that key's best partner: the one whose true
+  interval with it should leave the fewest arrangements. A tie goes to the partner that's furthest left.
+  The key stays held. A key that's picked up on the line isn't held.
+- **If all the held key's intervals are determined,** it has no partner to suggest, so the hint is the
+  one for no key held, at the usual cost. Refusing for free would tell a player by ear about the wiring.
+- **While either key of a hinted pair is held,** the music desk names the other.
+- **A hint stays as it was given** until something new is heard, or Hint is pressed again.
+- **Par goes by the hints for no key held.** Following a held key's hints can take more pairs.
 
 ## Playing by ear
 
