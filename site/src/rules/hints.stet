@@ -19,8 +19,9 @@ spec fn could_sound_two_ways(notebook: Notebook, pair: Pair) -> Bool {
   }
 }
 
-// The pair whose interval should rule out the most, or none if every interval is known.
-pub fn suggest(notebook: Notebook) -> Pair? {
+// The pair whose interval should rule out the most, or none if every interval is known. It's one of
+// the held key's pairs, unless all of those are known.
+pub fn suggest(notebook: Notebook, held: Size? = none) -> Pair? {
   claim if result is some(pair) {
     pair.second < notebook.scale.size() and could_sound_two_ways(notebook, pair)
   }
@@ -35,7 +36,11 @@ pub fn suggest(notebook: Notebook) -> Pair? {
   claim every heard in notebook.evidence.intervals { result != heard.pair }
 
   open = evidence.all_pairs(notebook.scale.size()).filter(pair => not is_determined(notebook, pair))
-  open.min_by(pair => doubt_after(notebook, pair))
+  with_held = open.filter(pair => held is some(key) and pair.has(key))
+  choices = if with_held.is_empty() { open } else { with_held }
+
+  // A tie goes to the first, and a key's pairs are listed by its partners, from the left.
+  choices.min_by(pair => doubt_after(notebook, pair))
 }
 
 // A pair's answer sorts the living arrangements into groups, one for each interval. A group is
