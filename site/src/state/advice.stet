@@ -3,6 +3,7 @@ import ../rules/evidence { Evidence, Pair }
 import ../rules/hints
 import ../rules/notebook { Notebook }
 import ./saved
+import ./session
 
 live notebook = Notebook(saved.piano.scale, saved.evidence)
 pub live has_only_twins = @notebook.has_only_twins()
@@ -12,20 +13,27 @@ pub live has_only_twins = @notebook.has_only_twins()
 live may_count = saved.shows_steps or @is_peeking or saved.wiring is not none
 pub live shown_notebook: Notebook? = if @may_count { @notebook } else { none }
 
+// What had been heard when a hint was asked for, and the key that was held then.
+data Question { evidence: Evidence, held: Size? }
+
 // The hint itself isn't kept, so it can't go stale. It's worked out from the notebook as it is now,
 // for as long as nothing new has been heard.
-var asked_after: Evidence? = none
-pub live hint: Pair? = if @asked_after == saved.evidence { hints.suggest(@notebook) } else { none }
+var asked: Question? = none
+pub live hint: Pair? = if @asked is some(asked) and asked.evidence == saved.evidence {
+  hints.suggest(@notebook, held: asked.held)
+} else {
+  none
+}
 
 pub var is_peeking = false
 
 pub fn ask_for_hint() {
   if saved.game.stage != :listening or @has_only_twins { return }
-  if saved.change(:take_hint) { @asked_after = saved.evidence }
+  if saved.change(:take_hint) { @asked = Question { evidence: saved.evidence, held: session.held_key } }
 }
 
 pub fn toggle_peek() {
   if saved.change(:peek) { @is_peeking = not @is_peeking }
 }
 
-pub fn forget() { (@asked_after, @is_peeking) = (none, false) }
+pub fn forget() { (@asked, @is_peeking) = (none, false) }
