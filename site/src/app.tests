@@ -59,6 +59,8 @@ test "the largest piano fits the screen, and its keys stay put whatever the desk
   expect tab.is_visible(css(".desk .clash")) and keyboard_top(tab) == top
   tab.click("Heart")
   expect keyboard_top(tab) == top
+  tab.click("Hint")
+  expect tab.is_visible(css(".desk .partner")) and keyboard_top(tab) == top
   for label in ["Moon", "Pencil in 12 steps"] { tab.click(label) }
   expect tab.has_text(css(".desk"), "At least two") and keyboard_top(tab) == top
   tab.click("Final note")

@@ -11,12 +11,16 @@ fn hint(tab: BrowserTab) -> Text { tab.texts(css(".hint p")).join("") }
 
 fn held(tab: BrowserTab) -> List<Text> { tab.texts(css(".piano-key[aria-pressed=true]")) }
 
+fn desk(tab: BrowserTab) -> Text { tab.texts(css(".desk p")).join("") }
+
+const no_partner = "Press a second key to hear how far apart they are."
+
 test "a hint names the held key's partner in silence, and one more press sounds the pair" {
   tab = open_toy(shows_steps: false)
   tab.click("Drop")
   if each(true, false) { tab.click("Hint") } else { tab.press("h") }
   expect hint(tab) == "Try Sun and Drop." and tab.texts(css(".hinted")) == ["Sun", "Drop"]
-  expect held(tab) == ["Drop"]
+  expect held(tab) == ["Drop"] and desk(tab) == "Try it with Sun"
   expect Speaker.heard.is_empty() and tab.is_visible("0 pairs heard")
 
   tab.click("Sun")
@@ -39,9 +43,9 @@ test "a hint stays as it was given, and asking again goes by the key that's held
   tab.click("Drop")
   expect hint(tab) == "Try Drop and Heart." and held(tab).is_empty()
   tab.click("Bell")
-  expect hint(tab) == "Try Drop and Heart."
+  expect hint(tab) == "Try Drop and Heart." and desk(tab) == no_partner
   tab.press("h")
-  expect hint(tab) == "Try Sun and Bell."
+  expect hint(tab) == "Try Sun and Bell." and desk(tab) == "Try it with Sun"
 
   // This pair is nothing new.
   tab.press("r")
@@ -50,11 +54,15 @@ test "a hint stays as it was given, and asking again goes by the key that's held
   expect hint(tab) == "Try Sun and Heart."
 }
 
-test "a key that's picked up on the line isn't held" {
+test "a key that's picked up on the line isn't held, and the desk goes by either hinted key" {
   tab = open_parlor()
   tab.click(tile("Drop"))
   tab.click("Hint")
-  expect hint(tab) == "Try Sun and Heart."
+  expect hint(tab) == "Try Sun and Heart." and tab.count(css(".partner")) == 0
+  tab.click("Heart")
+  expect desk(tab) == "Try it with Sun" and tab.count(css(".partner .key-0")) == 1
+  press_pair(tab, "Heart", "Sun")
+  expect desk(tab) == "Try it with Heart" and tab.count(css(".partner .key-4")) == 1
 }
 
 test "the partner goes by the true intervals, and by nothing else of the wiring" {
@@ -105,7 +113,7 @@ test "a held key that has nothing left to tell gets the usual hint, at the usual
   press_pair(tab, "Moon", "Drop")
   press_pair(tab, "Sun", "Heart")
   for label in ["Leaf", "Hint"] { tab.click(label) }
-  expect hint(tab) == "Try Sun and Moon." and held(tab) == ["Leaf"]
+  expect hint(tab) == "Try Sun and Moon." and held(tab) == ["Leaf"] and desk(tab) == no_partner
   win_despite_the_warning(tab)
   expect medals_won(tab) == ["In tune", "By ear"]
 }

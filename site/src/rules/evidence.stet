@@ -36,6 +36,14 @@ pub fn all_pairs(key_count: Size) -> List<Pair> {
 
 pub fn Pair.has(self, key: Int) -> Bool { key == @first or key == @second }
 
+// The pair's other key, if this is one of the two.
+pub fn Pair.partner_of(self, key: Size) -> Size? {
+  claim (result is not none) == @has(key)
+  claim if result is some(partner) { partner != key and @has(partner) }
+
+  if key == @first { @second } else if key == @second { @first } else { none }
+}
+
 // How many steps apart an arrangement puts these two keys.
 pub fn Pair.gap_in(self, pitches: [Pitch]) -> Int { (pitches[@first] - pitches[@second]).abs() }
 

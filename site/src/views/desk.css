@@ -15,6 +15,8 @@
   text-align: center;
 }
 
+.partner { display: flex; align-items: center; gap: 0.4rem }
+
 /* These also style the messages that other files put on the desk. */
 .desk :global(h2) {
   display: flex;

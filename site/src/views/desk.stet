@@ -1,5 +1,6 @@
 // The sheet on the music desk, which says what has just happened and what to do next.
 import ../rules/evidence { Interval }
+import ../state/advice
 import ../state/ending
 import ../state/guessing
 import ../state/saved
@@ -39,7 +40,15 @@ view Welcome() {
 
 view Waiting(held: Size) {
   <h2><Badge of={held}/>"{words.key_name(held)} won't play alone"</h2>
-  <p>"Press a second key to hear how far apart they are."</p>
+  if advice.hint?.partner_of(held) is some(partner) {
+    <p class="partner">
+      "Try it with "
+      <Badge of={partner}/>
+      <strong>{words.key_name(partner)}</strong>
+    </p>
+  } else {
+    <p>"Press a second key to hear how far apart they are."</p>
+  }
   if guessing.has_clash { <DeskClash/> }
 }
 
