@@ -4,7 +4,7 @@ import ./scale { Scale }
 import ./tunes { Tune }
 
 // `lowest_note` is a MIDI number, in which middle C is 60. `par` is the most pairs that following
-// the hints can take, however the piano is wired.
+// the hints for no held key can take, however the piano is wired.
 pub table Piano | title: Str | scale: Scale                                  | lowest_note: Int | par: Int | tune: Tune {
   toy           | "Toy"      | Scale { strings: [0, 2, 4, 6] }               | 60               | 4        | :hot_cross_buns
   school        | "School"   | Scale { strings: [0, 3, 5, 7, 10] }           | 69               | 4        | :little_lamb

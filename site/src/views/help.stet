@@ -59,7 +59,9 @@ pub view Help() {
       <li>
         <strong>"Press two keys. "</strong>
         "You hear the gap between their notes, moved onto one fixed bass note. A step is a semitone. "
-        "Judge it by ear, or turn on the step counts."
+        "Judge it by ear, or turn on the step counts. "
+        "Press one key and then Hint to get that key's best partner, or another pair if it has nothing "
+        "left to tell."
       </li>
       <li>
         <strong>"Arrange your line. "</strong>
@@ -100,7 +102,10 @@ pub view Help() {
       </li>
     </ul>
     <h3>"Medals"</h3>
-    <p>"Par is the most pairs that you could need by following the hints from the start."</p>
+    <p>
+      "Par is the most pairs that you could need by following the hints from the start, asking for each "
+      "with no key held."
+    </p>
     <MedalList won={none}/>
     <details>
       <summary>"Keyboard"</summary>

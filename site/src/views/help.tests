@@ -8,6 +8,7 @@ test "the help opens and closes, and keys pressed in it don't play" {
   tab = open_toy()
   tab.click("How to play")
   expect tab.has_text(role(:dialog), "Take the final note.")
+  expect tab.has_text(role(:dialog), "Press one key and then Hint to get that key's best partner")
   for control in ["Try a number", "Pencil it in", "Rub out all"] {
     expect tab.has_text(role(:dialog), control)
   }
