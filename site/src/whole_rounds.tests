@@ -15,6 +15,8 @@ const lowest_note = 69
 
 type Move =
   | pair(Int, Int)
+  | press(Int)
+  | let_go
   | swap(Int, Int)
   | flip
   | hint
@@ -69,6 +71,22 @@ fn draw_guesses(seed: Int, wiring: Arrangement) -> List<Move> {
   moves
 }
 
+// A player who presses single keys, and asks for hints in between.
+fn draw_hints(seed: Int) -> List<Move> {
+  var rng = random.new(seed), moves = List<Move>()
+  for _ in 0..20 {
+    moves.push(match rng.below(16) {
+      0 => :reload
+      1 => :swap(rng.below(5), rng.below(5))
+      2..=4 => :let_go
+      5..=9 => :hint
+      else => :press(rng.below(5))
+    })
+  }
+
+  moves
+}
+
 fn every_wiring() -> List<Arrangement> {
   var wirings: List<Arrangement> = [[]]
   for _ in strings {
@@ -92,6 +110,8 @@ fn make(tab: BrowserTab, move: Move) {
       tab.press("{one + 1}")
       tab.press("{other + 1}")
     }
+    :press(key) => tab.press("{key + 1}")
+    :let_go => tab.press("escape")
     :swap(one, other) => if tab.count(css(".tile:disabled")) == 0 {
       for key in [one, other] { tab.press_in(tile(names[key]), "enter") }
     }
@@ -116,6 +136,8 @@ type Model {
   wiring: Arrangement,
   line: Arrangement = strings,
   pairs: List<(Int, Int)> = [],
+  held: Int? = none,
+  hint: (Int, Int)? = none,
   on_desk: (Int, Int) = (0, 0),
   pencilled: List<((Int, Int), Int)> = [],
   final_key: Int? = none,
@@ -165,22 +187,57 @@ fn Model.is_open(self, one: Int, other: Int) -> Bool {
   @possible().any(guess => gap(guess, one, other) != gap(@wiring, one, other))
 }
 
+// Each possible wiring in turn is taken for the true one, and what it would leave is added up.
+fn Model.left_after(self, one: Int, other: Int) -> Int {
+  answers = @possible().map(guess => gap(guess, one, other))
+  answers.sum(truth => answers.count(answer => answer == truth))
+}
+
+fn Model.best_pair(self) -> (Int, Int)? {
+  keys = [0, 1, 2, 3, 4]
+  if @held is some(held) {
+    partners = keys.filter(key => @is_open(held, key))
+    if partners.min_by(key => (@left_after(held, key), key)) is some(partner) {
+      return (min(held, partner), max(held, partner))
+    }
+  }
+
+  pairs = keys.flat_map(one => keys.map(other => (one, other)))
+  open = pairs.filter(((one, other)) => one < other and @is_open(one, other))
+  open.min_by(((one, other)) => (@left_after(one, other), other, one))
+}
+
+fn Model.press(edit self, key: Int) {
+  if @final_key is not none { return }
+  held = @held.take() else {
+    @held = key
+    return
+  }
+
+  if held == key { return }
+  pair = (min(held, key), max(held, key))
+  if not @pairs.has(pair) {
+    @pairs.push(pair)
+    @hint = none
+  }
+
+  @on_desk = pair
+  above = 55 + gap(@wiring, held, key)
+  @sounds.push([55, above, 55, above])
+}
+
 fn Model.make(edit self, move: Move) {
   is_listening = @final_key is none
   match move {
-    :pair(one, other) => if is_listening and one != other {
-      pair = (min(one, other), max(one, other))
-      if not @pairs.has(pair) { @pairs.push(pair) }
-      @on_desk = pair
-      above = 55 + gap(@wiring, one, other)
-      @sounds.push([55, above, 55, above])
-    }
+    :pair(one, other) => for key in [one, other] { @press(key) }
+    :press(key) => @press(key)
+    :let_go => @held = none
     :swap(one, other) => if is_listening { @line.swap(one, other) }
     :flip => @line = mirrored(@line)
-    :hint => if is_listening and @possible().size > 2 { @had_hint = true }
+    :hint => if is_listening and @possible().size > 2 { (@had_hint, @hint) = (true, @best_pair()) }
     :peek => (@peeked, @is_peeking) = (true, not @is_peeking)
     :switch_counts => @shows_counts = not @shows_counts
-    :reload => @is_peeking = false
+    :reload => (@is_peeking, @held, @hint) = (false, none, none)
     :try_out(steps) => @sounds.push([55, 55 + steps, 55, 55 + steps])
     :pencil(steps) if @pencilled.has((@on_desk, steps)) =>
       @pencilled.retain(mark => mark != (@on_desk, steps))
@@ -197,7 +254,7 @@ fn Model.key_at(self, pitch: Int) -> Int {
 
 fn Model.take_final_note(edit self) {
   key = if @wiring[@key_at(0)] == 5 { @key_at(10) } else { @key_at(0) }
-  @final_key = key
+  (@final_key, @held, @hint) = (key, none, none)
   @sounds.push([lowest_note + @wiring[key]])
   if @shows_counts { @saw_counts = true }
 }
@@ -231,6 +288,17 @@ fn expect_same_reasoning(tab: BrowserTab, model: Model) {
   }
 }
 
+fn expect_same_hint(tab: BrowserTab, model: Model) {
+  expect tab.texts(css(".piano-key[aria-pressed=true]")).first()
+    == model.held.map(key => names[key])
+  hinted: List<Int> = if model.hint is some((one, other)) { [one, other] } else { [] }
+  expect tab.texts(css(".hinted")) == hinted.map(key => names[key])
+  expect tab.texts(css(".hint strong")).join("") == hinted.map(key => names[key]).join(" and ")
+  holds_one = hinted.any(key => key == model.held)
+  partners = hinted.filter(key => holds_one and key != model.held)
+  expect tab.texts(css(".desk .partner strong")) == partners.map(key => names[key])
+}
+
 fn expect_to_match(tab: BrowserTab, model: Model) {
   expect Speaker.heard == model.sounds
   expect tiles(tab) == [0, 1, 2, 3, 4].map(key => "{names[key]} at step {model.line[key]}")
@@ -252,6 +320,7 @@ fn expect_to_match(tab: BrowserTab, model: Model) {
   })
 
   expect_same_reasoning(tab, model)
+  expect_same_hint(tab, model)
   hinted = tab.texts(css(".hinted")).filter_map(name => names.find(name))
   if hinted is [one, other] { expect model.is_open(one, other) } else { expect hinted.is_empty() }
 }
@@ -301,6 +370,17 @@ test "the page reasons from guesses, and grades them, as the model does" {
   play(tab, edit model, draw_moves(300 + seed, 3))
   tab.click("Play the tune")
   expect tab.texts(css(".totals b")) == model.totals()
+}
+
+test "the page gives the model's hints, whichever keys are held and let go" {
+  set_time_limit(120s)
+  seed = each(0..12)
+  var model = Model { wiring: every_wiring()[seed * 10 + 3] }
+  tab = open_piano(:school, model.wiring, shows_steps: false)
+  play(tab, edit model, draw_hints(seed))
+  take_final_note(tab)
+  model.take_final_note()
+  expect_to_match(tab, model)
 }
 
 test "a wiring and its mirror image look and sound alike until the final note" {
