@@ -17,8 +17,18 @@ pub fn Pair.of_keys(one: Size, other: Size) -> Pair {
   Pair { first: min(one, other), second: max(one, other) }
 }
 
+// By their right keys, and then by their left.
+pub spec fn is_in_order(pairs: [Pair]) -> Bool {
+  every later in 0..pairs.size {
+    every earlier in 0..later {
+      (pairs[earlier].second, pairs[earlier].first) < (pairs[later].second, pairs[later].first)
+    }
+  }
+}
+
 pub fn all_pairs(key_count: Size) -> List<Pair> {
   claim every pair: Pair { result.has(pair) == (pair.second < key_count) }
+  claim is_in_order(result)
 
   var pairs = List<Pair>()
   for second in 0..key_count {

@@ -208,6 +208,13 @@ pub fn Progress.after(self, move: Move, seed: Int) -> Progress {
       and result.round.aids.has(:peek) == @round.aids.has(:peek)
   }
 
+  // A hint leaves the game as it was, and is recorded as a hint and never as a peek.
+  claim if move == :take_hint {
+    result.round.game == @round.game
+      and (result.round.aids.has(:hint) or @round.game.stage is :finished(_))
+      and result.round.aids.has(:peek) == @round.aids.has(:peek)
+  }
+
   var next = copy self
   match move {
     :press(pair) => next.round.game.press(pair)

@@ -19,6 +19,7 @@ data Question { evidence: Evidence, held: Size? }
 // The hint itself isn't kept, so it can't go stale. It's worked out from the notebook as it is now,
 // for as long as nothing new has been heard.
 var asked: Question? = none
+
 pub live hint: Pair? = if @asked is some(asked) and asked.evidence == saved.evidence {
   hints.suggest(@notebook, held: asked.held)
 } else {
@@ -29,7 +30,9 @@ pub var is_peeking = false
 
 pub fn ask_for_hint() {
   if saved.game.stage != :listening or @has_only_twins { return }
-  if saved.change(:take_hint) { @asked = Question { evidence: saved.evidence, held: session.held_key } }
+  if saved.change(:take_hint) {
+    @asked = Question { evidence: saved.evidence, held: session.held_key }
+  }
 }
 
 pub fn toggle_peek() {
