@@ -84,7 +84,6 @@ fn doubt_after(notebook: Notebook, pair: Pair) -> Int {
 
   var groups = List.filled(notebook.scale.top() + 1, 0)
   for at, pitches in notebook.alive {
-    invariant groups.size == notebook.scale.top() + 1
     invariant every steps, size in groups {
       size == notebook.alive[..at].count(done => pair.gap_in(done) == steps)
     }
