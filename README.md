@@ -5,8 +5,8 @@ them singly. Two keys together sound only the gap between their notes, from one 
 
 1. **Press pairs of keys.** Judge each gap by ear and pencil in a guess, or turn on step counts.
 2. **Arrange your line.** Swap keys until every pair is the right distance apart. The notebook gives a
-   hint if you ask. It counts the arrangements that fit your guesses, or with step counts on or in a
-   peek, those that are really left.
+   hint if you ask, for the key that you're holding if there is one. It counts the arrangements that fit
+   your guesses, or with step counts on or in a peek, those that are really left.
 3. **Take the final note.** One key sounds alone. Flip your line if it's the wrong way round.
 4. **Play the tune.** The piano uses your line, right or wrong.
 
@@ -58,7 +58,8 @@ These must always hold:
 - **If all the held key's intervals are determined,** it has no partner to suggest, so the hint is the
   one for no key held, at the usual cost. Refusing for free would tell a player by ear about the wiring.
 - **While either key of a hinted pair is held,** the music desk names the other.
-- **A hint stays as it was given** until something new is heard, or Hint is pressed again.
+- **Letting go, or holding another key, doesn't change a hint.** Asking again goes by the key that's held
+  then, and a hint goes once something new is heard.
 - **Par goes by the hints for no key held.** Following a held key's hints can take more pairs.
 
 ## Playing by ear
@@ -134,8 +135,10 @@ with the right values, and shows their answers, is only tested.
 | The notebook has every arrangement that fits what was heard, once each, and no other. So its count is exact. | `Notebook`, `Evidence.fits` |
 | Until the final note, it has the mirror image of each one too, and half as many mirror pairs as arrangements. | `keeps_both_mirror_images`, `one_of_each_twin` |
 | It always has the true wiring. The final note always rules out that wiring's mirror image. | `final_note_settles_the_direction` |
-| A hint is a pair that could still sound two ways, so its interval is never determined, even by elimination. There's a hint whenever there's such a pair. | `hints.suggest` |
-| Before the final note, the hints run out exactly when only an arrangement and its mirror image are left. The Hint button and the warning go by this function. | `Notebook.has_only_twins`, `hints_last_until_only_twins_are_left` |
+| A hint is a pair that could still sound two ways, so its interval is never determined, even by elimination. There's a hint whenever there's such a pair. Both hold whichever key is held. | `hints.suggest` |
+| If a held key has such a pair, the hint is the one of those that should leave the fewest arrangements, with the leftmost partner on a tie. Otherwise it's the best such pair of all, and a tie goes by its right key and then its left, the leftmost first. | `hints.suggest`, `doubt_after` |
+| Taking a hint is one move, which names no key. It leaves the pairs, guesses and line alone, and until the round is over it records a hint, and no peek. | `Progress.after` |
+| Before the final note, the hints run out exactly when only an arrangement and its mirror image are left, whichever key is held. The Hint button and the warning go by this function. | `Notebook.has_only_twins`, `hints_last_until_only_twins_are_left` |
 | With step counts off, the numbers that are kept for a pair are the player's own guess. | `readings.of_game` |
 | The count by ear has every arrangement that fits the guesses, once each, and no other. It has each one's mirror image. | `Reasoning`, `counts_each_mirror_image` |
 | A pair is marked exactly when no arrangement fits, and one would without that pair's guess. So the count and the marks follow from the strings and the guesses alone. | `Reasoning`, `Game.guesses` |
@@ -167,18 +170,21 @@ trust.
   offline, so it can't tell whether a device lets the page make a sound.
 - **All that the page shows,** and that each control asks for the right thing. These tests hear notes
   through a fake speaker. whole_rounds.tests plays drawn rounds on the School piano against a plain
-  model, guesses included, and checks that a wiring and its mirror image look alike until the final
-  note.
+  model, guesses and hints included, and checks that a wiring and its mirror image look alike until the
+  final note.
 - That by ear, nothing that's shown depends on the wiring, apart from the two exceptions above.
   secrets.tests compares every Toy wiring and 18 of the School's.
 - That up to par every arc's label has room, for every choice of arcs on every piano. Chromium measures
   one crowded choice for each piano, at widths of 360 and 1280, and that Hint and the count stay in view.
 - The order of the final note's warnings, and that a guess in an earlier save carries over.
 - That the page records each hint and peek.
+- That Hint goes by the key that was held when it was pressed, leaves that key held and sounds nothing,
+  and that the desk names the partner.
 - The step counts that an earlier save opens with. The round in hand keeps the saved switch, and a
   waiting round that has sounded has them on only if it has shown one.
 - What the sounds for comparison are, and the keys and the written tune once the round is over.
-- Par is the most pairs that following the hints can take. The test tries every wiring of each piano.
+- Par is the most pairs that following the hints can take, with no key held. The test tries every wiring
+  of each piano.
 - A tune leaves out at most one of its piano's strings, so any wrong line is heard to be wrong.
 - That deals vary, and that dealing, hinting and playing a tune never panic.
 - Which parts of a damaged save can be read, what the page says of the rest, and that the old text is
