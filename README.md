@@ -85,25 +85,31 @@ These must always hold:
 
 ## The rules, and what's proved
 
+A *move* is any change to the save, such as hearing a pair, swapping two keys or changing pianos. The
+*wiring* is the string that each key really plays.
+
 ### Of the whole page
 
 These cover every control, including one that's added later. They're in app.stet and package.stet,
 and rest on Stet's experimental model of how a page runs.
 
-- Until the final note, the speaker is given only intervals from the bass, and each is that of a pair in
-  the notebook, or another of the piano's gaps. With no pair heard, it's given nothing. From
-  the final note until the tune, it may also be given one key's note, and the two end strings.
+- Until the final note, only the piano's gaps can sound, always from the bass, and nothing sounds until
+  a pair has been heard. From the final note until the tune, that note and the two end strings can
+  sound too.
 - Nothing else can use the speaker or Web Audio.
 - Hearing a new pair, taking the final note and ending the round are each done in one place, so no
   other code can try them on a copy of the game.
 - No control can put an earlier save back. Unless a damaged save is being mended, all that's stored is
-  the newest save after one move. No move takes back a pair, the final note, recorded help or a medal,
-  or changes a guess after the final note.
+  the newest save after one move.
+- No move takes a medal away. Unless it deals a new round, no move takes back a pair, the final note or
+  recorded help, or changes a guess after the final note.
 - Only the code that saves can use the browser's storage, or call json's usual readers and writers. So
   a control can't use those to get at the wiring.
 
 Here is where they stop:
 
+- **A round could still be thrown away.** The claims allow a new deal after a move such as Flip. Only
+  tests check that a round is dealt anew just when the player asks.
 - **A game can still be turned into JSON,** since it has to be saved. package.stet lists the functions
   that do that by name, so one that it doesn't list, such as another library's, would get past it. So
   would a change to state/saved.stet or rules/game.stet that handed the wiring out. Such code could
@@ -116,43 +122,43 @@ Here is where they stop:
 
 ### Of the rules
 
-These are proved of the functions in site/src/rules, for calls that return. That the page calls them
-with the right values, and shows their answers, is only tested.
+These are proved of the functions in site/src/rules, for calls that return. That each control and move
+calls the right one with the right values, and that the page shows and plays its answer, is only tested.
 
 | Rule | Where |
 |-|-|
-| Each key owns a different whole-number pitch, both in the piano and on the line. No move rewires the piano. | `Game` |
+| Each key owns a different whole-number pitch, both in the piano and on the line. The wiring never changes during a round. | `Game` |
 | A piano never starts solved, or solved in the mirror. | `Game.new` |
 | Every interval is the exact distance between its two keys' pitches. | `Game.evidence` |
-| A pair that has been pressed sounds the bass note and the note that far above it. The final note is its key's real string. Neither is refused. | `requests.answer` |
+| A pair that has been heard sounds the bass, and the note that's its interval above that. The final note is its key's real string. Either can always be heard again. | `requests.answer` |
 | A number can be tried exactly when a pair has been heard and the piano has that gap. It sounds that far above the bass, on no key. | `requests.answer` |
-| Until the round is over, two wirings that gave the same intervals and final note sound the same, and light the same keys, whatever is asked for, if the player's guesses are the same too. | `gives_away_only_the_evidence` |
+| Until the round is over, sounds and lit keys tell nothing of the wiring beyond the intervals heard and the final note. | `gives_away_only_the_evidence` |
 | A pair is written down once, and never changed or dropped. A guess changes only its own pair's guess. | `Game`, `Game.pencil_in` |
 | Pencilling a number in, or rubbing it out, leaves the guess's other numbers alone. A line agrees with a guess exactly when its gap is one of them. | `guess.toggled`, `Reading.match_with_line` |
 | A guess records no hint or peek, adds no pair, and doesn't forfeit By ear. | `Progress.after` |
 | The final note is the key at the line's low end, or at its high end if the first is the middle string. | `Game.take_final_note` |
-| After it, no move gives another note or a new pair or changes a guess, and the line can only be flipped. After the tune, it can't even be flipped. | `Game` |
+| After it, the round has no second final note, no new pair and no change of guess, and the line can only be flipped. After the tune, it can't even be flipped. | `Game` |
 | The notebook has every arrangement that fits what was heard, once each, and no other. So its count is exact. | `Notebook`, `Evidence.fits` |
 | Until the final note, it has the mirror image of each one too, and half as many mirror pairs as arrangements. | `keeps_both_mirror_images`, `one_of_each_twin` |
-| It always has the true wiring. The final note always rules out that wiring's mirror image. | `final_note_settles_the_direction` |
+| The notebook always has the true wiring. The final note always rules out that wiring's mirror image. | `final_note_settles_the_direction` |
 | A hint is a pair that could still sound two ways, so its interval is never determined, even by elimination. There's a hint whenever there's such a pair. Both hold whichever key is held. | `hints.suggest` |
-| If a held key has such a pair, the hint is the one of those that should leave the fewest arrangements, with the leftmost partner on a tie. Otherwise it's the best such pair of all, and a tie goes by its right key and then its left, the leftmost first. | `hints.suggest`, `doubt_after` |
-| Taking a hint is one move, which names no key. It leaves the pairs, guesses and line alone, and until the round is over it records a hint, and no peek. | `Progress.after` |
-| Before the final note, the hints run out exactly when only an arrangement and its mirror image are left, whichever key is held. The Hint button and the warning go by this function. | `Notebook.has_only_twins`, `hints_last_until_only_twins_are_left` |
-| With step counts off, the numbers that are kept for a pair are the player's own guess. | `readings.of_game` |
+| The hint is the pair that should leave the fewest arrangements. It's one of the held key's pairs, unless those are all determined. A tie goes to the leftmost partner, or otherwise to the pair whose right key, and then left key, is furthest left. | `hints.suggest`, `doubt_after` |
+| Taking a hint leaves the pairs, guesses and line alone. Until the round is over it's recorded as a hint, and never as a peek, whichever key is held. | `Progress.after` |
+| Before the final note, the hints run out exactly when only an arrangement and its mirror image are left, whichever key is held. | `Notebook.has_only_twins`, `hints_last_until_only_twins_are_left` |
+| By ear, the numbers beside a pair are the player's own guess, and not its true count. | `readings.of_game` |
 | The count by ear has every arrangement that fits the guesses, once each, and no other. It has each one's mirror image. | `Reasoning`, `counts_each_mirror_image` |
 | A pair is marked exactly when no arrangement fits, and one would without that pair's guess. So the count and the marks follow from the strings and the guesses alone. | `Reasoning`, `Game.guesses` |
 | If every guess has its true number, there's no clash and no mark. If there's a clash and just one is misheard, that pair is marked. | `true_guesses_never_clash`, `one_misheard_pair_is_marked` |
 | No guess is graded until the round is over. Then each is right, unsure or misheard exactly by its rule. Adding them up is only tested. | `hindsight.grades` |
-| Two arcs' labels that are given room are in different rows, or a set distance apart. That they're given room, and are drawn no wider than that, is only tested. | `labels.lay_out` |
+| Arcs' labels that find room are laid out apart. That they all find room up to par, and don't overlap as drawn, is only tested. | `labels.lay_out` |
 | Each note of the tune is played on the key that the line has for it, and sounds that key's real string. | `requests.answer` |
-| Each note has its written length, and begins as the last one ends. | `recital.perform`, `phrases.tune` |
+| As the tune is worked out, each note has its written length, and begins as the last one ends. That it's played with that timing is only tested. | `recital.perform`, `phrases.tune` |
 | A round is in tune exactly when the line is the wiring, and upside down exactly when it's the mirror image. Otherwise the misplaced keys are counted exactly. | `recital.judge` |
-| A finished round wins each medal exactly when that medal's rule is met, going by the help that was recorded. | `Round.medals` |
+| A finished round wins each medal exactly when that medal's rule is met, going by the help that was recorded. That a peek is recorded, and that no hint is recorded unasked, is only tested. | `Round.medals` |
 | The medals that are added are just those that the round won, at its own piano. No move takes one away. | `Progress.after` |
 | After any move, each round is a new deal, or goes on from the one that was at its piano with nothing taken back. | `Progress.after`, `game.goes_on` |
-| The switch sets the round in hand. A round follows its last use until something sounds, and then keeps its own setting. That each saved round opens with one is only tested. | `Progress.after` |
-| A round that's begun by ear has step counts or a peek recorded only by its own switch, or by a peek in it. | `Progress.after` |
+| The step counts switch sets the round in hand. A round follows the switch until something sounds in it, and then keeps its own setting. That this holds for an earlier or a mended save is only tested. | `Progress.after` |
+| A round that's begun by ear forfeits By ear only if its own switch is turned on, or the player peeks in it. | `Progress.after` |
 | Mending a damaged save keeps every round and medal that was read from it, and makes up no medal. Reading them is only tested. | `Remains.mend` |
 | An unfinished round waits unchanged while the player is at another piano, and is given back. Scrambling replaces only the round in hand. | `Progress`, `Progress.sit_at`, `Progress.scramble` |
 
@@ -177,7 +183,7 @@ trust.
 - That up to par every arc's label has room, for every choice of arcs on every piano. Chromium measures
   one crowded choice for each piano, at widths of 360 and 1280, and that Hint and the count stay in view.
 - The order of the final note's warnings, and that a guess in an earlier save carries over.
-- That the page records each hint and peek.
+- That the page records each hint and peek, and that Hint is off just when the hints have run out.
 - That Hint goes by the key that was held when it was pressed, leaves that key held and sounds nothing,
   and that the desk names the partner.
 - The step counts that an earlier save opens with. The round in hand keeps the saved switch, and a
