@@ -1,0 +1,84 @@
+// What Peek asks before it costs a medal.
+import test_tabs { BrowserTab, css, role }
+import ./helpers { Listener, medals_won, open_toy, press_pair, tile }
+import ./sound/speaker { Speaker }
+
+with test_tabs, Speaker = Listener {}
+
+// The medals that the open question names.
+fn named(tab: BrowserTab) -> List<Text> {
+  titles: List<Text> = ["In tune", "On par", "By ear"]
+  titles.filter(title => tab.has_text(role(:dialog), title))
+}
+
+fn is_face_up(tab: BrowserTab) -> Bool { tab.count(css(".strip .disc")) > 0 }
+
+fn pick(tab: BrowserTab, names: [Str]) {
+  for name in names { tab.press_in(tile(name), "enter") }
+}
+
+// By ear and within par, with the line as it's wired.
+fn open_solved_toy() -> BrowserTab {
+  tab = open_toy(shows_steps: false)
+  for name in ["Sun", "Moon", "Moon", "Leaf", "Leaf", "Drop"] { tab.click(name) }
+  pick(tab, ["Sun", "Moon", "Sun", "Drop", "Sun", "Leaf"])
+  tab
+}
+
+fn peek_after_the_final_note(tab: BrowserTab) {
+  for label in ["Final note", "Take it anyway", "Peek"] { tab.click(label) }
+}
+
+test "Peek asks before it takes two medals, and declining costs nothing" {
+  tab = open_solved_toy()
+  peek_after_the_final_note(tab)
+  expect named(tab) == ["On par", "By ear"] and not is_face_up(tab)
+  if each(true, false) { tab.click("Don't peek") } else { tab.press("escape") }
+  expect not is_face_up(tab) and tab.count(css(".alive")) == 0
+  tab.click("Play the tune")
+  expect medals_won(tab) == ["In tune", "On par", "By ear"]
+}
+
+test "accepting shows the arrangements, and costs both" {
+  tab = open_solved_toy()
+  peek_after_the_final_note(tab)
+  tab.click("Peek anyway")
+  expect is_face_up(tab)
+  tab.click("Play the tune")
+  expect medals_won(tab) == ["In tune"]
+}
+
+test "the question is the same when the line is wrong" {
+  tab = open_solved_toy()
+  pick(tab, ["Sun", "Moon"])
+  peek_after_the_final_note(tab)
+  expect named(tab) == ["On par", "By ear"]
+}
+
+test "after a hint only By ear is named, and after a peek there's no question" {
+  tab = open_toy(shows_steps: false)
+  press_pair(tab, "Sun", "Moon")
+  for label in ["Hint", "Peek"] { tab.click(label) }
+  expect named(tab) == ["By ear"]
+  for label in ["Peek anyway", "Hide"] { tab.click(label) }
+  expect not is_face_up(tab) and not tab.is_visible(role(:dialog))
+  tab.reload()
+  tab.click("Peek")
+  expect is_face_up(tab) and not tab.is_visible(role(:dialog))
+}
+
+test "beyond par, only By ear is named" {
+  tab = open_toy(shows_steps: false)
+  for key in "1213142324".chars { tab.press("{key}") }
+  tab.click("Peek")
+  expect tab.count(css(".entry")) == 5 and named(tab) == ["By ear"]
+}
+
+test "with step counts only On par is named, and a hint then leaves nothing to ask about" {
+  tab = open_toy()
+  press_pair(tab, "Sun", "Moon")
+  tab.click("Peek")
+  expect named(tab) == ["On par"]
+  for label in ["Don't peek", "Hint", "Peek"] { tab.click(label) }
+  expect is_face_up(tab) and not tab.is_visible(role(:dialog))
+}
