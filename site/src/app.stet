@@ -9,6 +9,7 @@ import ./rules/game { Game }
 import ./rules/progress { Progress }
 import ./rules/requests
 import ./sound/speaker { Speaker, WebAudio }
+import ./state/advice
 import ./state/ending
 import ./state/playback
 import ./state/saved
@@ -45,6 +46,14 @@ claim before saved.store(now) {
       was == newest and next == now and saved.new_seed() returned seed
     }
   }
+}
+
+// No control can peek while a medal is at stake, unless the player has just agreed to lose it in
+// that very round.
+claim before Progress.after(was, move, _) {
+  move != :peek
+    or was.round.at_stake().is_empty()
+    or advice.agrees_to_forfeit(was.round) returned true
 }
 
 // `saved.mend` takes nothing from its caller, and acts only on a save that can't be read.

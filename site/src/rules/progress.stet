@@ -120,6 +120,27 @@ pub fn Round.medals(self) -> List<Medal> {
   medals
 }
 
+// The medals that a peek would forfeit. This doesn't look at the line, or naming them would tell
+// the player whether it's right.
+pub fn Round.at_stake(self) -> List<Medal> {
+  claim not result.has(:in_tune)
+  claim result.has(:on_par)
+    == (not @aids.has(:peek) and not @aids.has(:hint) and @game.entries.size <= @game.piano.par)
+  claim result.has(:by_ear) == (not @aids.has(:peek) and not @aids.has(:step_counts))
+
+  if @aids.has(:peek) { return [] }
+  var medals = List<Medal>()
+  if @game.entries.size <= @game.piano.par and not @aids.has(:hint) { medals.push(:on_par) }
+  if not @aids.has(:step_counts) { medals.push(:by_ear) }
+  medals
+}
+
+// However a round goes on, a peek now can't be what loses it a medal that wasn't at stake.
+pub proof fn a_peek_costs_only_what_is_at_stake(now: Round, later: Round, medal: Medal) {
+  require goes_on(now, later) and later.medals().has(medal)
+  claim now.at_stake().has(medal) or Round { ..later, aids: [:peek] }.medals().has(medal)
+}
+
 pub fn Progress.has_won(self, piano: Piano, medal: Medal) -> Bool {
   claim result == any award in @awards { award.piano == piano and award.medal == medal }
 
@@ -206,6 +227,11 @@ pub fn Progress.after(self, move: Move, seed: Int) -> Progress {
     result.round.game.entries.size == @round.game.entries.size
       and result.round.aids.has(:hint) == @round.aids.has(:hint)
       and result.round.aids.has(:peek) == @round.aids.has(:peek)
+  }
+
+  // No other move records a peek in the round that's being played.
+  claim if move is not :peek | :sit_at(_) | :scramble {
+    result.round.aids.has(:peek) == @round.aids.has(:peek)
   }
 
   // A hint leaves the game as it was, and is recorded as a hint and never as a peek.

@@ -1,7 +1,9 @@
 // The notebook, and the two kinds of help that it gives.
+import widgets/dialog
 import ../rules/evidence { Evidence, Pair }
 import ../rules/hints
 import ../rules/notebook { Notebook }
+import ../rules/progress { Round }
 import ./saved
 import ./session
 
@@ -37,6 +39,16 @@ pub fn ask_for_hint() {
 
 pub fn toggle_peek() {
   if saved.change(:peek) { @is_peeking = not @is_peeking }
+}
+
+pub fn agrees_to_forfeit(round: Round) -> Bool {
+  medals = round.at_stake().map(medal => "{medal.title}").join(" and ")
+  await dialog.confirm(
+    "Peek at the arrangements?",
+    detail: "This round could then no longer win {medals}.",
+    accept: "Peek anyway",
+    decline: "Don't peek",
+  )
 }
 
 pub fn forget() { (@asked, @is_peeking) = (none, false) }
