@@ -39,6 +39,7 @@ These must always hold:
 - Once a round has been begun by ear, only turning on its own switch, or peeking in it, forfeits By ear.
 - By ear, without a hint or a peek, nothing that's shown before the round is over depends on the wiring,
   except whether another pair could tell the player more, and which key gives the final note.
+- No peek forfeits a medal unless the player has just agreed to lose that medal in that round.
 - A medal that has been won stays won for as long as the saved medals can be read.
 - The count by ear is exactly the arrangements that fit the guesses, and includes each one's mirror
   image. If every guess has its true number, the page never says that they clash.
@@ -61,6 +62,13 @@ These must always hold:
 - **Letting go, or holding another key, doesn't change a hint.** Asking again goes by the key that's held
   then, and a hint goes once something new is heard.
 - **Par goes by the hints for no key held.** Following a held key's hints can take more pairs.
+
+## Peeking
+
+- **Peek asks first if it would forfeit On par or By ear,** and names just those that the round could
+  still win. That goes by the recorded help and the pairs heard against par, and never by the line.
+  Otherwise it opens at once. Hide and Hint never ask.
+- **Declining shows nothing and costs nothing.** The question goes if another tab changes the save.
 
 ## Playing by ear
 

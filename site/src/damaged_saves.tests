@@ -1,6 +1,6 @@
 // What becomes of a save of which some part can't be read.
 import test_tabs { BrowserTab, css, open_tab, role, wait }
-import ./helpers { Listener, open_save, piano_tab, press_pair }
+import ./helpers { Listener, open_save, peek, piano_tab, press_pair }
 import ./sound/speaker { Speaker }
 
 with test_tabs, Speaker = Listener {}
@@ -161,7 +161,7 @@ test "whatever else is wrong, each medal and round that can be read is kept" {
 test "a tab that's already open doesn't save over the medals and rounds that can be read" {
   tab = open_save(save_of(toy, [], []))
   text = save_of(rounds[2], [toy, damaged_school], medals)
-  tab.click("Peek")
+  peek(tab)
   tab.store(:local, save_key, text, is_heard: each(true, false))
   tab.click("Flip")
   expect messages(tab) == [round_was_lost] and tab.stored(:local, aside_key) == text

@@ -66,6 +66,12 @@ pub fn press_pair(tab: BrowserTab, one: Str, other: Str) {
   tab.click(other)
 }
 
+// For a round that has a medal at stake.
+pub fn peek(tab: BrowserTab) {
+  tab.click("Peek")
+  tab.click("Peek anyway")
+}
+
 pub fn pencil_in(tab: BrowserTab, numbers: [Int]) {
   for steps in numbers { tab.click("Pencil in {steps.with_noun("step", "steps")}") }
 }

@@ -1,5 +1,5 @@
 // What Peek asks before it costs a medal.
-import test_tabs { BrowserTab, css, role }
+import test_tabs { BrowserTab, css, open_tab, role }
 import ./helpers { Listener, medals_won, open_toy, press_pair, tile }
 import ./sound/speaker { Speaker }
 
@@ -81,4 +81,28 @@ test "with step counts only On par is named, and a hint then leaves nothing to a
   expect named(tab) == ["On par"]
   for label in ["Don't peek", "Hint", "Peek"] { tab.click(label) }
   expect is_face_up(tab) and not tab.is_visible(role(:dialog))
+}
+
+test "step counts that are on, but have shown nothing yet, leave By ear at stake" {
+  tab = open_toy()
+  tab.click("Peek")
+  expect named(tab) == ["On par", "By ear"]
+}
+
+test "the question goes when another tab moves on, even to a deal that's just the same" {
+  first = open_toy()
+  dealt = first.stored(:local, "scrambled-piano")
+  first.click("Peek")
+  open_tab("/").click("Flip")
+  first.store(:local, "scrambled-piano", dealt)
+  expect not first.is_visible(role(:dialog)) and not is_face_up(first)
+  first.click("Peek")
+  expect named(first) == ["On par", "By ear"]
+}
+
+test "pressing Enter twice on Peek isn't agreeing" {
+  tab = open_toy()
+  tab.press_in("Peek", "enter")
+  tab.press("enter")
+  expect not is_face_up(tab)
 }

@@ -101,6 +101,9 @@ test "by ear, the page goes only by whether a pair could tell more, and by the f
     tab.store(:local, "scrambled-piano", json.encode(play_by_ear(piano, wirings[at], seed)))
     is_all_told = tab.is_visible("No other pair can tell you more.")
     expect_as_before(tab, edit seen, "listening, {is_all_told}")
+    tab.click("Peek")
+    expect_as_before(tab, edit seen, "asked about a peek, {is_all_told}")
+    tab.click("Don't peek")
     tab.click("Final note")
     if tab.is_visible(role(:dialog)) {
       expect_as_before(tab, edit seen, "warned, {is_all_told}")

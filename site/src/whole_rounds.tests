@@ -1,7 +1,7 @@
 // Generated rounds on the page. The proofs stop at the rules, so these check that the page gives
 // them the right values, shows their answers, and shows nothing else of the wiring.
 import random
-import test_tabs { BrowserTab, css }
+import test_tabs { BrowserTab, css, role }
 import ./helpers { Listener, appearance, fitting, marked, open_piano, tile, tiles }
 import ./sound/speaker { Speaker }
 import ./rules/scale { Arrangement }
@@ -21,6 +21,7 @@ type Move =
   | flip
   | hint
   | peek
+  | answer(is_yes: Bool)
   | switch_counts
   | reload
   | try_out(Int)
@@ -42,6 +43,8 @@ fn draw_moves(seed: Int, count: Int) -> List<Move> {
       6 | 7 => :swap(one, other)
       else => :pair(one, other)
     })
+
+    if moves.last() == :peek { moves.push(:answer(true)) }
   }
 
   moves
@@ -118,6 +121,9 @@ fn make(tab: BrowserTab, move: Move) {
     :flip => tab.press("f")
     :hint => tab.press("h")
     :peek => tab.click(css(".more button"))
+    :answer(is_yes) => if tab.is_visible(role(:dialog)) {
+      tab.click(if is_yes { "Peek anyway" } else { "Don't peek" })
+    }
     :switch_counts => tab.click("Show step counts")
     :reload => tab.reload()
     :try_out(steps) => tab.click("Try {steps} steps")
@@ -147,6 +153,7 @@ type Model {
   had_hint: Bool = false,
   peeked: Bool = false,
   is_peeking: Bool = false,
+  is_asking: Bool = false,
 }
 
 fn Model.possible(self) -> List<Arrangement> {
@@ -235,7 +242,10 @@ fn Model.make(edit self, move: Move) {
     :swap(one, other) => if is_listening { @line.swap(one, other) }
     :flip => @line = mirrored(@line)
     :hint => if is_listening and @possible().size > 2 { (@had_hint, @hint) = (true, @best_pair()) }
+    :peek if not @is_peeking and not @left_to_win().is_empty() => @is_asking = true
     :peek => (@peeked, @is_peeking) = (true, not @is_peeking)
+    :answer(true) if @is_asking => (@is_asking, @peeked, @is_peeking) = (false, true, true)
+    :answer(_) => @is_asking = false
     :switch_counts => @shows_counts = not @shows_counts
     :reload => (@is_peeking, @held, @hint) = (false, none, none)
     :try_out(steps) => @sounds.push([55, 55 + steps, 55, 55 + steps])
@@ -261,7 +271,11 @@ fn Model.take_final_note(edit self) {
 
 fn Model.medals(self) -> List<Text> {
   if @line != @wiring { return [] }
-  var medals: List<Text> = ["In tune"]
+  ["In tune"] + @left_to_win()
+}
+
+fn Model.left_to_win(self) -> List<Text> {
+  var medals = List<Text>()
   if @pairs.size <= 4 and not @had_hint and not @peeked { medals.push("On par") }
   if not @saw_counts and not @peeked { medals.push("By ear") }
   medals
@@ -319,6 +333,13 @@ fn expect_to_match(tab: BrowserTab, model: Model) {
     "{names[one]} and {names[other]} {count}"
   })
 
+  questions: List<Text> = if model.is_asking {
+    ["This round could then no longer win {model.left_to_win().join(" and ")}."]
+  } else {
+    []
+  }
+
+  expect tab.texts(css("dialog p")) == questions
   expect_same_reasoning(tab, model)
   expect_same_hint(tab, model)
   hinted = tab.texts(css(".hinted")).filter_map(name => names.find(name))
@@ -381,6 +402,16 @@ test "the page gives the model's hints, whichever keys are held and let go" {
   take_final_note(tab)
   model.take_final_note()
   expect_to_match(tab, model)
+}
+
+test "whenever Peek is pressed, it asks just what the model does, and declining changes nothing" {
+  set_time_limit(120s)
+  seed = each(0..8)
+  var model = Model { wiring: every_wiring()[seed * 15 + 2] }
+  tab = open_piano(:school, model.wiring, shows_steps: false)
+  for move in draw_moves(400 + seed, 10).filter(move => move != :peek) {
+    play(tab, edit model, [move, :peek, :answer(false)])
+  }
 }
 
 test "a wiring and its mirror image look and sound alike until the final note" {

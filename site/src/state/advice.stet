@@ -37,7 +37,18 @@ pub fn ask_for_hint() {
   }
 }
 
-pub fn toggle_peek() {
+// An open peek has been recorded, so Hide has nothing at stake.
+pub action toggle_peek() {
+  skip if running
+
+  asked_about = saved.progress.round
+  if not asked_about.at_stake().is_empty() {
+    is_sure = await agrees_to_forfeit(asked_about)
+
+    // Another tab may have moved on while the question was open.
+    if not is_sure or saved.progress.round != asked_about { return }
+  }
+
   if saved.change(:peek) { @is_peeking = not @is_peeking }
 }
 
@@ -51,4 +62,8 @@ pub fn agrees_to_forfeit(round: Round) -> Bool {
   )
 }
 
-pub fn forget() { (@asked, @is_peeking) = (none, false) }
+pub fn forget() {
+  // A new deal can be just like the round that Peek's question is about, so the question goes too.
+  toggle_peek.stop()
+  (@asked, @is_peeking) = (none, false)
+}

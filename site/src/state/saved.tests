@@ -10,9 +10,14 @@ with test_tabs, Speaker = Listener {}
 const save_key = "scrambled-piano"
 
 test "a tab that missed another's new round doesn't cost it a pair or a medal" {
-  (first_step, last_step) = each(("Peek", "Hide"), ("Flip", "Hint"), ("Sun", "Moon"))
+  (first_steps, last_step): (List<Text>, Text) = each(
+    (["Peek", "Peek anyway"], "Hide"),
+    (["Peek"], "Peek anyway"),
+    (["Flip"], "Hint"),
+    (["Sun"], "Moon"),
+  )
   tab = open_toy()
-  tab.click(first_step)
+  for label in first_steps { tab.click(label) }
   newer = json.encode(Progress(wired(:school, [7, 0, 10, 3, 5])))
   tab.store(:local, save_key, newer, is_heard: false)
 

@@ -1,7 +1,7 @@
 import test_tabs { BrowserTab, css }
 import ../helpers {
   Listener, fitting, guess_pair, marked, one_number_save, open_misheard_parlor, open_piano,
-  open_save, open_toy, pencil_in, press_pair,
+  open_save, open_toy, peek, pencil_in, press_pair,
 }
 import ../rules/scale { Arrangement }
 import ../sound/speaker { Speaker }
@@ -61,7 +61,7 @@ test "if no one pair could end a clash, the page says that at least two guesses 
 
 test "a clash is told of with a key held, in a peek and after the final note, until the round ends" {
   tab = open_misheard_parlor()
-  for label in ["Sun", "Peek", "Hide", "Final note", "Take it anyway"] {
+  for label in ["Sun", "Peek", "Peek anyway", "Hide", "Final note", "Take it anyway"] {
     tab.click(label)
     expect places_that_say(tab, "Your guesses clash") == 2 and marked(tab).size == 2
   }
@@ -81,7 +81,7 @@ test "an earlier save's guess is counted, and a peek still goes by the true inte
   tab = open_save(one_number_save)
   expect tab.texts(css(".entry")) == ["Sun and Moon 2 steps?"]
   expect fitting(tab) == "12" and tab.count(css(".toast")) == 0
-  tab.click("Peek")
+  peek(tab)
   expect tab.texts(css(".alive strong")) == ["8"] and fitting(tab) == ""
   tab.click("Hide")
   expect fitting(tab) == "12"

@@ -1,6 +1,6 @@
 import test_tabs { BrowserTab, css, role }
 import ../helpers {
-  Listener, fitting, guess_pair, line, marked, open_misheard_parlor, open_piano, open_toy,
+  Listener, fitting, guess_pair, line, marked, open_misheard_parlor, open_piano, open_toy, peek,
   pencil_in, press_pair, solve_parlor, solve_upside_down, swap, tile,
 }
 import ../sound/speaker { Speaker }
@@ -18,7 +18,7 @@ test "the final note sounds one key at its true pitch, and rules out the mirror"
     == ["1 arrangement is possible The final note ruled out the mirror."]
   expect tab.is_focused("Flip")
   expect tab.count(css(".strip .disc")) == 0
-  tab.click("Peek")
+  peek(tab)
   expect tab.count(css(".strip .disc")) == 8
   expect tab.name_of(css(".strip.ruled-out")) == "Ruled out: Leaf, Sun, Drop, Moon"
   tab.click("Flip")

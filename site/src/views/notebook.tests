@@ -1,6 +1,6 @@
 import test_tabs { BrowserTab, css, role }
 import ../helpers {
-  Listener, fitting, marked, open_guessed, open_piano, open_toy, pencil_in, press_pair, swap,
+  Listener, fitting, marked, open_guessed, open_piano, open_toy, peek, pencil_in, press_pair, swap,
 }
 import ../rules/evidence { all_pairs }
 import ../rules/scale { Arrangement }
@@ -73,7 +73,7 @@ test "by ear, a peek shows the count while it's open, and so do the step counts"
   (at, count) = each((0, 12), (1, 8), (2, 4))
   (show, hide) = each(("Peek", "Hide"), ("Show step counts", "Show step counts"))
   tab = after_one_pair_by_ear(at)
-  tab.click(show)
+  if show == "Peek" { peek(tab) } else { tab.click(show) }
   expect alive(tab) == "{count} arrangements are possible They come in {count / 2} mirror pairs."
   tab.click("Final note")
   expect tab.has_text(role(:dialog), "{count} arrangements are still possible")
@@ -104,7 +104,7 @@ test "peeking shows each arrangement beside its mirror image" {
   press_pair(tab, "Moon", "Leaf")
   press_pair(tab, "Sun", "Moon")
   expect tab.count(css(".strip .disc")) == 0
-  tab.click("Peek")
+  peek(tab)
   expect tab.count(css(".strip .disc")) == 8
   expect tab.name_of(css(".strip:first-child")) == "Leaf, Sun, Drop, Moon"
   expect tab.name_of(css(".strip:last-child")) == "Moon, Drop, Sun, Leaf"

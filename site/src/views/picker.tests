@@ -1,7 +1,7 @@
 import json
 import test_tabs { BrowserTab, css, open_tab }
 import ../helpers {
-  Listener, line, medals_won, open_toy, piano_tab, press_pair, solve_upside_down, swap, tile,
+  Listener, line, medals_won, open_toy, peek, piano_tab, press_pair, solve_upside_down, swap, tile,
 }
 import ../rules/evidence { Pair }
 import ../rules/game { wired }
@@ -34,7 +34,7 @@ test "nothing that's half done follows the player to another piano" {
   tab = open_toy()
   tab.click(piano_tab("Grand"))
   tab.click("Hint")
-  tab.click("Peek")
+  peek(tab)
   tab.click("Crown")
   tab.click(tile("Crown"))
   tab.click(piano_tab("Toy"))
@@ -64,7 +64,7 @@ test "a hint, a peek and a glance at the counts each cost what the medals say" {
   )
   tab = open_toy(shows_steps: false)
   press_pair(tab, "Moon", "Leaf")
-  tab.click(control)
+  if control == "Peek" { peek(tab) } else { tab.click(control) }
   tab.click(if control == "Peek" { "Hide" } else { control })
   win(tab)
   expect medals_won(tab).join(", ") == expected
@@ -81,7 +81,7 @@ test "asking for a hint when there's none to give costs nothing" {
 
 test "a peek or a hint isn't carried into a new round, where it would be free" {
   tab = open_toy()
-  tab.click("Peek")
+  peek(tab)
   tab.click("Hint")
   expect tab.count(css(".strip .disc")) == 24 and tab.count(css(".hinted")) == 2
   tab.click("Start over")
