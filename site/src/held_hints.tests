@@ -107,15 +107,34 @@ test "a hint for a held key costs On par, and no other medal" {
   expect medals_won(tab) == ["In tune", "By ear"]
 }
 
-test "a held key that has nothing left to tell gets the usual hint, at the usual cost" {
-  // These put Leaf on the middle string, so all its intervals are known without being heard.
+// These put Leaf on the middle string, so all its intervals are known without being heard.
+fn open_school_with_leaf_known() -> BrowserTab {
   tab = open_school()
   press_pair(tab, "Moon", "Drop")
   press_pair(tab, "Sun", "Heart")
+  Speaker.heard = []
+  tab
+}
+
+const leaf_is_left_out = "Leaf has nothing more to tell. Try Sun and Moon."
+
+test "a held key that has nothing left to tell gets the usual hint, at the usual cost" {
+  tab = open_school_with_leaf_known()
   for label in ["Leaf", "Hint"] { tab.click(label) }
-  expect hint(tab) == "Try Sun and Moon." and held(tab) == ["Leaf"] and desk(tab) == no_partner
+  expect tab.texts(css(".hinted")) == ["Sun", "Moon"]
   win_despite_the_warning(tab)
   expect medals_won(tab) == ["In tune", "By ear"]
+}
+
+test "that key is let go, with the reason, so following the hint sounds the hinted pair" {
+  tab = open_school_with_leaf_known()
+  for label in ["Leaf", "Hint"] { tab.click(label) }
+  expect held(tab).is_empty() and hint(tab) == leaf_is_left_out and Speaker.heard.is_empty()
+  tab.click("Sun")
+  expect desk(tab) == "Try it with Moon" and hint(tab) == leaf_is_left_out
+  expect Speaker.heard.is_empty()
+  tab.click("Moon")
+  expect Speaker.heard == [[55, 62, 55, 62]] and tab.is_visible("3 pairs heard") and hint(tab) == ""
 }
 
 test "with no hint left to give, asking with a key held costs nothing" {
