@@ -144,6 +144,7 @@ type Model {
   pairs: List<(Int, Int)> = [],
   held: Int? = none,
   hint: (Int, Int)? = none,
+  left_out: Int? = none,
   on_desk: (Int, Int) = (0, 0),
   pencilled: List<((Int, Int), Int)> = [],
   final_key: Int? = none,
@@ -214,6 +215,12 @@ fn Model.best_pair(self) -> (Int, Int)? {
   open.min_by(((one, other)) => (@left_after(one, other), other, one))
 }
 
+fn Model.take_hint(edit self) {
+  (one, other) = @best_pair() else panic("more than a mirror pair is left")
+  (@had_hint, @hint) = (true, (one, other))
+  @left_out = if @held == one or @held == other { none } else { @held.take() }
+}
+
 fn Model.press(edit self, key: Int) {
   if @final_key is not none { return }
   held = @held.take() else {
@@ -241,7 +248,7 @@ fn Model.make(edit self, move: Move) {
     :let_go => @held = none
     :swap(one, other) => if is_listening { @line.swap(one, other) }
     :flip => @line = mirrored(@line)
-    :hint => if is_listening and @possible().size > 2 { (@had_hint, @hint) = (true, @best_pair()) }
+    :hint => if is_listening and @possible().size > 2 { @take_hint() }
     :peek if not @is_peeking and not @left_to_win().is_empty() => @is_asking = true
     :peek => (@peeked, @is_peeking) = (true, not @is_peeking)
     :answer(true) if @is_asking => (@is_asking, @peeked, @is_peeking) = (false, true, true)
@@ -308,6 +315,13 @@ fn expect_same_hint(tab: BrowserTab, model: Model) {
   hinted: List<Int> = if model.hint is some((one, other)) { [one, other] } else { [] }
   expect tab.texts(css(".hinted")) == hinted.map(key => names[key])
   expect tab.texts(css(".hint strong")).join("") == hinted.map(key => names[key]).join(" and ")
+  if model.hint is some((one, other)) {
+    reason = model.left_out.map(key => "{names[key]} has nothing more to tell. ") else ""
+    expect tab.texts(css(".hint p")) == ["{reason}Try {names[one]} and {names[other]}."]
+  } else {
+    expect tab.count(css(".hint p"), showing: "nothing more") == 0
+  }
+
   holds_one = hinted.any(key => key == model.held)
   partners = hinted.filter(key => holds_one and key != model.held)
   expect tab.texts(css(".desk .partner strong")) == partners.map(key => names[key])
@@ -402,6 +416,31 @@ test "the page gives the model's hints, whichever keys are held and let go" {
   take_final_note(tab)
   model.take_final_note()
   expect_to_match(tab, model)
+}
+
+// Drawn pairs seldom do this.
+test "it does so too from a hint that leaves the held key out" {
+  set_time_limit(120s)
+  seed = each(0..6)
+  var model = Model { wiring: [3, 10, 5, 0, 7] }
+  tab = open_piano(:school, model.wiring, shows_steps: false)
+  play(tab, edit model, [:pair(1, 3), :pair(0, 4), :press(2), :hint])
+  expect model.left_out == 2
+  play(tab, edit model, draw_hints(500 + seed)[..10])
+}
+
+// This goes by what the page shows, as a player would, and not by the model's choice of hint.
+test "whichever key is held, pressing the hinted keys that aren't held sounds just that pair" {
+  set_time_limit(120s)
+  key = each(0..5)
+
+  // After either set of pairs, Leaf has nothing more to tell.
+  heard: List<Move> = each([:pair(1, 3), :pair(0, 4)], [:pair(0, 2), :pair(2, 4), :pair(1, 3)], [])
+  tab = open_piano(:school, [3, 10, 5, 0, 7], shows_steps: false)
+  for move in heard + [:press(key), :hint] { make(tab, move) }
+  hinted = tab.texts(css(".hinted"))
+  for name in tab.texts(css(".hinted[aria-pressed=false]")) { tab.click(name) }
+  expect tab.texts(css(".entry .pair"))[heard.size..] == [hinted.join(" and ")]
 }
 
 test "whenever Peek is pressed, it asks just what the model does, and declining changes nothing" {
