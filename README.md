@@ -48,6 +48,7 @@ These must always hold:
   nothing sounds before the final note.
 - A hint never suggests a pair whose interval is already determined, whichever key is held.
 - With no key held, Hint suggests the best pair of all, as it did before it took notice of a held key.
+- Straight after a hint, no key outside the hinted pair is held.
 - A hint for a held key costs just what any hint costs.
 - Asking for a hint sounds nothing, and adds no pair to the notebook.
 
@@ -58,6 +59,8 @@ These must always hold:
   The key stays held. A key that's picked up on the line isn't held.
 - **If all the held key's intervals are determined,** it has no partner to suggest, so the hint is the
   one for no key held, at the usual cost. Refusing for free would tell a player by ear about the wiring.
+  The key is let go, and the notebook says that it has nothing more to tell, until that hint goes or
+  another is asked for.
 - **While either key of a hinted pair is held,** the music desk names the other.
 - **Letting go, or holding another key, doesn't change a hint.** Asking again goes by the key that's held
   then, and a hint goes once something new is heard.

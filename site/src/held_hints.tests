@@ -134,7 +134,8 @@ test "that key is let go, with the reason, so following the hint sounds the hint
   expect desk(tab) == "Try it with Moon" and hint(tab) == leaf_is_left_out
   expect Speaker.heard.is_empty()
   tab.click("Moon")
-  expect Speaker.heard == [[55, 62, 55, 62]] and tab.is_visible("3 pairs heard") and hint(tab) == ""
+  expect Speaker.heard == [[55, 62, 55, 62]] and tab.is_visible("3 pairs heard")
+  expect hint(tab) == "No other pair can tell you more." and tab.count(css(".hinted")) == 0
 }
 
 test "with no hint left to give, asking with a key held costs nothing" {

@@ -28,13 +28,19 @@ pub live hint: Pair? = if @asked is some(asked) and asked.evidence == saved.evid
   none
 }
 
+// The key that was held for this hint, if it has nothing more to tell.
+pub live left_out: Size? =
+  if @hint is some(pair) and @asked?.held is some(key) and not pair.has(key) { key } else { none }
+
 pub var is_peeking = false
 
 pub fn ask_for_hint() {
   if saved.game.stage != :listening or @has_only_twins { return }
-  if saved.change(:take_hint) {
-    @asked = Question { evidence: saved.evidence, held: session.held_key }
-  }
+  if not saved.change(:take_hint) { return }
+  @asked = Question { evidence: saved.evidence, held: session.held_key }
+
+  // Otherwise the first of the hinted keys would sound with it.
+  if @left_out is not none { session.let_go() }
 }
 
 // An open peek has been recorded, so Hide has nothing at stake.

@@ -81,6 +81,7 @@ view Hint() {
     </button>
     <p role="status">
       if advice.hint is some(pair) {
+        if advice.left_out is some(key) { "{words.key_name(key)} has nothing more to tell. " }
         "Try "
         <strong>{words.pair_name(pair)}</strong>
         "."
