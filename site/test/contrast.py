@@ -1,0 +1,99 @@
+#!/usr/bin/env python3
+"""Looks at the built page's pixels with forced colors on, as in Windows' contrast themes."""
+import json
+import os
+import pathlib
+import statistics
+import sys
+import unittest
+
+sys.dont_write_bytecode = True
+from support import chromium
+
+THEMES = ["dark", "light"]
+
+# The contrast ratios that WCAG asks of text and of a mark.
+READABLE = 4.5
+PLAIN = 3
+
+
+def setUpModule():
+    global tab
+    tab = unittest.enterModuleContext(chromium.open_site(os.environ["SITE"]))
+    tab.run_in_every_page((pathlib.Path(__file__).parent / "support/pixels.js").read_text())
+    tab.load()
+
+
+def open_toy(theme, width=1280, shows_steps=False):
+    """Opens a Toy round whose line is already right."""
+    features = {"forced-colors": "active", "prefers-color-scheme": theme}
+    features["prefers-reduced-motion"] = "reduce"
+    features = [{"name": name, "value": value} for name, value in features.items()]
+    tab.call("Emulation.setEmulatedMedia", features=features)
+    screen = {"width": width, "height": 800, "deviceScaleFactor": 2, "mobile": False}
+    tab.call("Emulation.setDeviceMetricsOverride", **screen)
+
+    wiring = [4, 0, 6, 2]
+    game = {"piano": "toy", "wiring": wiring, "line": wiring, "entries": [], "stage": "listening"}
+    save = {"round": {"game": game, "aids": []}, "set_aside": [], "awards": []}
+    save["shows_steps"] = shows_steps
+    tab.run("localStorage.setItem", "scrambled-piano", json.dumps(save))
+    tab.load()
+
+
+def press(*labels):
+    for label in labels:
+        tab.run("pressControl", label)
+
+
+def win_two_medals(theme, width=1280):
+    open_toy(theme, width, shows_steps=True)
+    press("Final note", "Take it anyway", "Play the tune", "Stop")
+
+
+def look(selector):
+    """The luminances of the pixels of each match that shows."""
+    picture = tab.call("Page.captureScreenshot", optimizeForSpeed=True)["data"]
+    return tab.run("luminances", picture, selector)
+
+
+def contrast(one, other):
+    return (max(one, other) + 0.05) / (min(one, other) + 0.05)
+
+
+def ground(pixels):
+    return statistics.median(pixels)
+
+
+def legibility(pixels):
+    return max(contrast(ground(pixels), pixel) for pixel in [min(pixels), max(pixels)])
+
+
+def piano_tab(number):
+    return f"[role=tab]:nth-child({number + 1})"
+
+
+class HighContrast(unittest.TestCase):
+    def assert_readable(self, selector):
+        self.assertGreaterEqual(min(map(legibility, look(selector))), READABLE, selector)
+
+    def assert_stands_out(self, selector, expected):
+        """The first match is the background for the rest, of which `expected` says which differ."""
+        behind, *marks = map(ground, look(selector))
+        self.assertEqual([contrast(behind, mark) >= PLAIN for mark in marks], expected, selector)
+
+    def test_the_toys_medals_and_the_chosen_tab_can_be_seen_at_the_school_and_the_toy(self):
+        for theme in THEMES:
+            win_two_medals(theme)
+            for chosen, title in [(1, "School"), (0, "Toy")]:
+                press(title)
+                with self.subTest("medals", theme=theme, at=title):
+                    self.assert_stands_out(f"{piano_tab(0)}, {piano_tab(0)} .dot", [True, True, False])
+                with self.subTest("words", theme=theme, at=title):
+                    self.assert_readable(f"{piano_tab(chosen)} :is(.title, .size)")
+                with self.subTest("chosen", theme=theme, at=title):
+                    self.assert_stands_out("header, [role=tab]", [at == chosen for at in range(6)])
+
+
+if __name__ == "__main__":
+    unittest.main()
