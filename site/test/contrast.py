@@ -1,5 +1,6 @@
 #!/usr/bin/env python3
 """Looks at the built page's pixels with forced colors on, as in Windows' contrast themes."""
+import itertools
 import json
 import os
 import pathlib
@@ -11,6 +12,7 @@ sys.dont_write_bytecode = True
 from support import chromium
 
 THEMES = ["dark", "light"]
+TITLES = ["Toy", "School", "Parlor", "Tavern", "Chapel", "Grand"]
 
 # The contrast ratios that WCAG asks of text and of a mark.
 READABLE = 4.5
@@ -93,6 +95,36 @@ class HighContrast(unittest.TestCase):
                     self.assert_readable(f"{piano_tab(chosen)} :is(.title, .size)")
                 with self.subTest("chosen", theme=theme, at=title):
                     self.assert_stands_out("header, [role=tab]", [at == chosen for at in range(6)])
+
+    def test_whichever_piano_is_chosen_every_tab_and_medal_can_be_seen(self):
+        for theme, width in itertools.product(THEMES, [360, 1280]):
+            win_two_medals(theme, width)
+            for chosen, title in enumerate(TITLES):
+                press(title)
+                with self.subTest(theme=theme, width=width, at=title):
+                    self.assert_readable("[role=tab] :is(.title, .size)")
+                    self.assert_stands_out("header, [role=tab]", [at == chosen for at in range(6)])
+                    self.assert_stands_out(f"{piano_tab(0)}, {piano_tab(0)} .dot", [True, True, False])
+
+                    # A medal that isn't won is still a ring.
+                    self.assertGreaterEqual(min(map(legibility, look(".dot:not(.won)"))), PLAIN)
+
+    def test_the_medals_that_a_round_won_stand_out(self):
+        for theme in THEMES:
+            win_two_medals(theme)
+            with self.subTest(theme=theme):
+                self.assert_readable(".medal svg")
+                self.assert_stands_out(".notebook h2, .medal", [True, True, False])
+
+    def test_a_pencilled_number_stands_out_and_whatever_is_pressed_can_be_read(self):
+        for theme in THEMES:
+            open_toy(theme)
+            press("Sun", "Moon", "Pencil in 4")
+            with self.subTest(theme=theme):
+                self.assert_readable("[aria-pressed=true]")
+                self.assert_stands_out("h1, .guesses button", [False, True, False])
+                press("Leaf", "Drop at")
+                self.assert_readable("[aria-pressed=true] .name")
 
 
 if __name__ == "__main__":
