@@ -231,6 +231,8 @@ Nothing checks that the tunes are written down correctly.
 - **A tab that still has the page from before guesses had several numbers** can read the save, but sees
   only each guess's lowest number, and drops the others if it saves.
 - **A pair counts against par once,** however often it's heard.
+- **In high contrast,** the chosen tab and a pencilled number take the theme's highlight, and a won medal
+  is filled in.
 - **Once the round is over,** the wiring is shown and the keys play singly.
 - **Tabs share one save.** In a tab that has fallen behind, such as one that was frozen, a control
   that would change the save only brings the tab up to date.

@@ -29,8 +29,13 @@ pub live hint: Pair? = if @asked is some(asked) and asked.evidence == saved.evid
 }
 
 // The key that was held for this hint, if it has nothing more to tell.
-pub live left_out: Size? =
-  if @hint is some(pair) and @asked?.held is some(key) and not pair.has(key) { key } else { none }
+pub live left_out: Size? = if @hint is some(pair)
+    and @asked?.held is some(key)
+    and not pair.has(key) {
+  key
+} else {
+  none
+}
 
 pub var is_peeking = false
 

@@ -15,3 +15,7 @@
   .gaps button { height: 2.2rem }
   .foot button :global(svg) { display: none }
 }
+
+@media (forced-colors: active) {
+  .guesses [aria-pressed="true"] { color: HighlightText; background: Highlight; outline-color: CanvasText }
+}

@@ -18,3 +18,10 @@ small { display: block; color: var(--pencil) }
 }
 
 .won { border: 1px solid #a87a22; color: #3d2a08; background: linear-gradient(150deg, #fbe39b, #dba636) }
+
+/* The browser would take the gold away, so a medal that's won is filled with the text's color. */
+@media (forced-colors: active) {
+  .dot, .won { forced-color-adjust: none; border-color: currentColor }
+  .dot.won { color: inherit; background: currentColor }
+  .medal.won { color: Canvas; background: CanvasText }
+}

@@ -24,3 +24,16 @@ small { display: flex; align-items: center; gap: 5px; color: inherit; font-size:
   .size { display: none }
   small { height: 0.8rem }
 }
+
+/* The browser doesn't recolor the chosen tab or the medals, so they take the theme's colors here. */
+@media (forced-colors: active) {
+  .picker :global([role="tab"]) { color: ButtonText }
+
+  .picker :global([aria-selected="true"]) {
+    color: HighlightText;
+    background: Highlight;
+    box-shadow: none;
+    outline-color: currentColor;
+    outline-offset: -3px;
+  }
+}
