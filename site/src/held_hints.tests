@@ -154,3 +154,56 @@ test "a key that's held in one tab makes no difference to another's hint" {
   second.click("Hint")
   expect hint(second) == "Try Sun and Moon."
 }
+
+// How a key is kept down, and how the hint is then asked for.
+type Way = mouse_and_shortcut | finger_and_shortcut | two_fingers
+
+fn keep_down(tab: BrowserTab, way: Way, name: Str) {
+  key = css(".piano-key", text: name)
+  if way == :mouse_and_shortcut {
+    tab.hover(key)
+    tab.pointer_down()
+  } else {
+    tab.finger_down(key, 40.0, 90.0)
+  }
+}
+
+fn ask(tab: BrowserTab, way: Way) {
+  if way != :two_fingers { return tab.press("h") }
+  tab.finger_down("Hint", 30.0, 15.0, finger: 2)
+  tab.finger_up(finger: 2)
+}
+
+fn let_up(tab: BrowserTab, way: Way) {
+  if way == :mouse_and_shortcut { tab.pointer_up() } else { tab.finger_up() }
+}
+
+test "Hint goes by the key that's still down, which is held when it comes up" {
+  way = each(Way.all)
+  tab = open_parlor()
+  Speaker.heard = []
+  keep_down(tab, way, "Drop")
+  ask(tab, way)
+  expect hint(tab) == "Try Drop and Heart."
+  let_up(tab, way)
+  expect held(tab) == ["Drop"] and desk(tab) == "Try it with Heart" and Speaker.heard.is_empty()
+}
+
+test "a key that's already held comes first" {
+  way = each(Way.all)
+  tab = open_parlor()
+  tab.click("Bell")
+  keep_down(tab, way, "Drop")
+  ask(tab, way)
+  expect hint(tab) == "Try Sun and Bell." and held(tab) == ["Bell"]
+}
+
+test "a key that's down, and that the hint leaves out, isn't held when it comes up" {
+  way = each(Way.all)
+  tab = open_school_with_leaf_known()
+  keep_down(tab, way, "Leaf")
+  ask(tab, way)
+  expect hint(tab) == leaf_is_left_out
+  let_up(tab, way)
+  expect held(tab).is_empty() and hint(tab) == leaf_is_left_out and Speaker.heard.is_empty()
+}
