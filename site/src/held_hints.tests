@@ -207,3 +207,145 @@ test "a key that's down, and that the hint leaves out, isn't held when it comes 
   let_up(tab, way)
   expect held(tab).is_empty() and hint(tab) == leaf_is_left_out and Speaker.heard.is_empty()
 }
+
+test "whichever key is kept down, and however, all goes on as if it had been clicked first" {
+  set_time_limit(120s)
+  (way, name) = (each(Way.all), each("Sun", "Moon", "Leaf", "Drop", "Heart"))
+  tab = open_school_with_leaf_known()
+  save = tab.stored(:local, "scrambled-piano")
+  outcomes = [false, true].map(is_kept_down => {
+    tab.store(:local, "scrambled-piano", save)
+    tab.reload()
+    Speaker.heard = []
+    if is_kept_down {
+      keep_down(tab, way, name)
+      ask(tab, way)
+      let_up(tab, way)
+    } else {
+      for label in [name, "Hint"] { tab.click(label) }
+    }
+
+    shown = (hint(tab), held(tab), desk(tab), copy Speaker.heard)
+    for label in [name, "Moon"] { tab.tap(label) }
+    (shown, held(tab), tab.stored(:local, "scrambled-piano"))
+  })
+
+  expect outcomes[0] == outcomes[1]
+}
+
+// A finger is known by the label of what it's on.
+type Gesture =
+  | click(Str)
+  | typed(Str)
+  | mouse_down(Str)
+  | mouse_to(Str)
+  | mouse_up
+  | touch(Str)
+  | slide(Str, x: F64)
+  | lift(Str)
+  | interrupt
+
+fn finger_on(label: Str) -> Int {
+  labels: List<Text> = ["Sun", "Moon", "Leaf", "Drop", "Heart", "Hint"]
+  1 + (labels.find(label) else panic("only the keys and Hint are touched"))
+}
+
+fn make(tab: BrowserTab, gestures: [Gesture]) {
+  for gesture in gestures {
+    match gesture {
+      :click(label) => tab.click(label)
+      :typed(key) => tab.press(key)
+      :mouse_down(name) => keep_down(tab, :mouse_and_shortcut, name)
+      :mouse_to(label) => tab.point_at(label, 30.0, 15.0)
+      :mouse_up => tab.pointer_up()
+      :touch(label) => tab.finger_down(label, 30.0, 15.0, finger: finger_on(label))
+      :slide(label, x) => tab.finger_move(label, x, 15.0, finger: finger_on(label))
+      :lift(label) => tab.finger_up(finger: finger_on(label))
+      :interrupt => tab.cancel_touch()
+    }
+  }
+}
+
+const for_no_key = "Try Sun and Moon."
+const for_drop = "Try Sun and Drop."
+
+// Each row has the hint and the held key that are left at the end.
+test "Hint takes a key only if it alone is down, and coming up holds none that it left out" {
+  set_time_limit(120s)
+  (gestures, said, key): (List<Gesture>, Str, Str) = each(
+    ([:mouse_down("Drop"), :typed("h"), :typed("h"), :mouse_up], for_drop, "Drop"),
+    ([:mouse_down("Drop"), :typed("h"), :typed("escape"), :mouse_up], for_drop, ""),
+    ([:mouse_down("Drop"), :typed("h"), :mouse_to("Flip"), :mouse_up], for_drop, "Drop"),
+    (
+      [:mouse_down("Drop"), :typed("h"), :mouse_to("Flip"), :mouse_up, :typed("space")],
+      for_drop,
+      "",
+    ),
+    ([:mouse_down("Drop"), :mouse_to("Heart"), :typed("h"), :mouse_up], for_no_key, ""),
+    (
+      [:mouse_down("Drop"), :mouse_to("Flip"), :mouse_to("Drop"), :typed("h"), :mouse_up],
+      for_drop,
+      "Drop",
+    ),
+    (
+      [:mouse_down("Drop"), :mouse_to("Flip"), :mouse_up, :mouse_to("Drop"), :typed("h")],
+      for_no_key,
+      "",
+    ),
+    ([:mouse_down("Drop"), :touch("Hint"), :lift("Hint"), :mouse_up], for_drop, "Drop"),
+    ([:click("Leaf"), :mouse_down("Leaf"), :typed("h"), :mouse_up], leaf_is_left_out, ""),
+    ([:click("Leaf"), :mouse_down("Drop"), :typed("h"), :mouse_up], leaf_is_left_out, ""),
+    ([:click("Leaf"), :mouse_down("Sun"), :typed("h"), :mouse_up], leaf_is_left_out, "Sun"),
+    ([:touch("Drop"), :click("Hint"), :lift("Drop")], for_drop, "Drop"),
+    ([:touch("Drop"), :interrupt, :typed("h")], for_no_key, ""),
+    ([:touch("Drop"), :touch("Heart"), :typed("h"), :interrupt], for_no_key, ""),
+    ([:touch("Drop"), :touch("Heart"), :touch("Hint"), :lift("Hint"), :interrupt], "", ""),
+    (
+      [:touch("Sun"), :touch("Drop"), :touch("Heart"), :lift("Sun"), :lift("Heart"), :typed("h")],
+      for_drop,
+      "Drop",
+    ),
+    (
+      [:touch("Leaf"), :typed("h"), :touch("Sun"), :lift("Sun"), :lift("Leaf")],
+      leaf_is_left_out,
+      "",
+    ),
+    ([:click("Leaf"), :touch("Hint"), :lift("Hint")], leaf_is_left_out, ""),
+  )
+  tab = open_school_with_leaf_known()
+  make(tab, gestures)
+  expect (hint(tab), held(tab).join("")) == (said, key) and Speaker.heard.is_empty()
+}
+
+test "a key that's down is still pressed with a second, whether or not a hint came between" {
+  (gestures, pair): (List<Gesture>, Str) = each(
+    (
+      [:touch("Drop"), :touch("Hint"), :lift("Hint"), :touch("Sun"), :lift("Sun"), :lift("Drop")],
+      "Sun and Drop",
+    ),
+    ([:mouse_down("Drop"), :typed("h"), :typed("1"), :mouse_up], "Sun and Drop"),
+    ([:click("Heart"), :mouse_down("Drop"), :typed("h"), :mouse_up], "Drop and Heart"),
+  )
+  tab = open_school_with_leaf_known()
+  make(tab, gestures)
+  expect tab.texts(css(".entry .pair"))[2..] == [pair] and held(tab).is_empty()
+}
+
+test "a pinch between a key and Hint asks for no hint, whichever finger moves or lifts first" {
+  set_time_limit(120s)
+  (moved, x) = (each("Drop", "Hint"), each(-60.0, 120.0))
+  (first, last) = each(("Hint", "Drop"), ("Drop", "Hint"))
+  tab = open_school_with_leaf_known()
+  save = tab.stored(:local, "scrambled-piano")
+  make(tab, [:touch("Drop"), :touch("Hint"), :slide(moved, x), :lift(first), :lift(last)])
+  expect hint(tab) == "" and held(tab).is_empty() and tab.stored(:local, "scrambled-piano") == save
+}
+
+test "with no hint left to give, a key that's down is only held as usual" {
+  tab = open_school_with_leaf_known()
+  press_pair(tab, "Sun", "Moon")
+  make(tab, [:mouse_down("Drop"), :typed("h")])
+  expect held(tab).is_empty()
+  tab.pointer_up()
+  expect held(tab) == ["Drop"]
+}
