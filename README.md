@@ -61,6 +61,11 @@ These must always hold:
   one for no key held, at the usual cost. Refusing for free would tell a player by ear about the wiring.
   The key is let go, and the notebook says that it has nothing more to tell, until that hint goes or
   another is asked for.
+- **If no key is held, and just one is down** under the mouse or a finger, Hint takes that key as held,
+  whether it's asked for by the shortcut or by a second finger's tap. A pinch asks for no hint, and a key
+  that the mouse has slid off isn't down.
+- **That key is held when it comes up, unless the hint left it out.** A key that was already held comes
+  first. If it stays held, a click that ends on another key still sounds the two, hinted or not.
 - **While either key of a hinted pair is held,** the music desk names the other.
 - **Letting go, or holding another key, doesn't change a hint.** Asking again goes by the key that's held
   then, and a hint goes once something new is heard.

@@ -4,6 +4,7 @@ import ../rules/evidence { Evidence, Pair }
 import ../rules/hints
 import ../rules/notebook { Notebook }
 import ../rules/progress { Round }
+import ./pressing
 import ./saved
 import ./session
 
@@ -42,10 +43,12 @@ pub var is_peeking = false
 pub fn ask_for_hint() {
   if saved.game.stage != :listening or @has_only_twins { return }
   if not saved.change(:take_hint) { return }
-  @asked = Question { evidence: saved.evidence, held: session.held_key }
+  held = if session.held_key is none { pressing.only_key } else { session.held_key }
+  @asked = Question { evidence: saved.evidence, held }
 
   // Otherwise the first of the hinted keys would sound with it.
   if @left_out is not none { session.let_go() }
+  if @hint is some(pair) { pressing.follow_hint(pair) }
 }
 
 // An open peek has been recorded, so Hide has nothing at stake.

@@ -1,37 +1,31 @@
+import browser
 import ../state/advice
 import ../state/playback
+import ../state/pressing
 import ../state/saved
 import ../state/session
 import ./badge { Badge }
 import ./words
 
 pub view Keyboard() {
-  // A browser sends no click while two fingers are down, so this keeps the key under each finger.
-  var fingers = Map<Int, Size>()
-
-  // A key that has been removed may never hear its finger lift.
-  task forget_fingers {
+  // A key that has been removed is no longer down.
+  task forget_presses {
     restart on saved.piano
 
-    @fingers.clear()
+    pressing.forget()
   }
 
-  // A pair waits for a finger to lift, since until then the two may be the start of a pinch.
-  fn lift(finger: Int) {
-    lifted = @fingers.swap_remove(finger) else return
-    if @fingers.values() is [resting] and resting != lifted {
-      session.press_together(resting, lifted)
-    } else {
-      @fingers.clear()
-    }
+  // The mouse button may come up anywhere.
+  fn hear_lifts() {
+    document.on_pointerup(event => pressing.lift(event.pointer_id))
   }
 
   <div
     class="keyboard"
     role="group"
     aria-label="Piano keys"
-    on.pointerup={lift(event.id)}
-    on.pointercancel={@fingers.clear()}
+    on.mount={hear_lifts()}
+    on.pointercancel={pressing.forget()}
   >
     for key in 0..saved.piano.scale.size() {
       <button
@@ -40,8 +34,10 @@ pub view Keyboard() {
         class.hinted={advice.hint?.has(key) else false}
         aria-pressed={session.held_key == key}
         disabled={saved.game.stage is :turning(_)}
-        on.pointerdown={if event.touch { @fingers[event.id] = key }}
-        on.click={session.press_key(key)}
+        on.pointerdown={if event.button == 0 { pressing.begin(event.id, key, event.touch) }}
+        on.pointerenter={pressing.slide(event.id, Size(key))}
+        on.pointerleave={pressing.slide(event.id, none)}
+        on.click={pressing.click(key, event.click_count > 0)}
       >
         <Badge of={key}/>
         <span class="name">{words.key_name(key)}</span>

@@ -3,6 +3,7 @@ import icons { Icon }
 import ../rules/readings { Reading }
 import ../state/advice
 import ../state/guessing
+import ../state/pressing
 import ../state/rounds
 import ../state/saved
 import ../state/session
@@ -75,7 +76,12 @@ view Entry(reading: Reading) {
 
 view Hint() {
   <div class="hint">
-    <button disabled={advice.has_only_twins} on.click={advice.ask_for_hint()}>
+    // A second finger's tap sends no click. In a pinch, the browser cancels both fingers instead.
+    <button
+      disabled={advice.has_only_twins}
+      on.click={advice.ask_for_hint()}
+      on.pointerup={if event.touch and pressing.has_resting_finger { advice.ask_for_hint() }}
+    >
       <Icon name={icons.lightbulb}/>
       "Hint"
     </button>
