@@ -1,6 +1,10 @@
 // What becomes of a save of which some part can't be read.
+import json
 import test_tabs { BrowserTab, css, open_tab, role, wait }
 import ./helpers { Listener, open_save, peek, piano_tab, press_pair }
+import ./rules/evidence { Pair }
+import ./rules/game { wired }
+import ./rules/progress { Move, Progress }
 import ./sound/speaker { Speaker }
 
 with test_tabs, Speaker = Listener {}
@@ -204,4 +208,54 @@ test "when nothing can be saved, play goes on from what was salvaged, and never 
 test "a waiting round that's taken up in a damaged one's place is still by ear" {
   tab = open_save(save_of("3", [toy.replace(`"step_counts"`, "")], []))
   expect tab.texts(css(".entry")) == ["Sun and Moon no guess"]
+}
+
+// The Toy's three medals have been won. The Parlor waits with a pair heard and guessed, and the
+// School is in hand, with a pair heard and a peek.
+fn played() -> Progress {
+  pair = Pair.of_keys(0, 1)
+  moves: List<Move> = [
+    :swap(pair),
+    :take_final_note,
+    :finish,
+    :sit_at(:parlor),
+    :press(pair),
+    :pencil_in(pair, [2, 4]),
+    :sit_at(:school),
+    :press(pair),
+    :peek,
+  ]
+  var progress = Progress(wired(:toy, [2, 0, 4, 6]))
+  for move in moves { progress = progress.after(move, 0) }
+  progress
+}
+
+fn stored(tab: BrowserTab) -> Progress {
+  json.decode<Progress>(tab.stored(:local, save_key) else panic("there's a save"))
+}
+
+// The School's round comes first in the save, so it's the one whose name is changed.
+fn open_renamed(was: Str, now: Str) -> BrowserTab {
+  (before, some(after)) = json.encode(played()).cut_text("\"{was}\"") else panic("{was} is saved")
+  open_save("{before}\"{now}\"{after}")
+}
+
+test "a save that lacks its medals says so, and keeps both rounds" {
+  tab = open_renamed("awards", "awardr")
+  expect messages(tab) == [medals_were_lost] and tab.count(css(".dot.won")) == 0
+  expect stored(tab).rounds() == played().rounds()
+}
+
+test "a save that lacks its waiting rounds says so, and keeps the rest" {
+  tab = open_renamed("set_aside", "set_asidf")
+  expect messages(tab) == [round_was_lost] and tab.count(css(".dot.won")) == 3
+  expect stored(tab).rounds() == [played().round]
+}
+
+test "a round that lacks its pairs, its stage or its help is dealt anew, and the page says so" {
+  (was, now) = each(("entries", "entrier"), ("stage", "stagf"), ("aids", "aidr"))
+  tab = open_renamed(was, now)
+  expect messages(tab) == [round_was_lost] and tab.count(css(".dot.won")) == 3
+  expect tab.count(css(".piano-key")) == 5 and tab.count(css(".entry")) == 0
+  expect stored(tab).round.aids.is_empty() and stored(tab).set_aside == played().set_aside
 }
