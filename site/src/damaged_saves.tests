@@ -259,3 +259,52 @@ test "a round that lacks its pairs, its stage or its help is dealt anew, and the
   expect tab.count(css(".piano-key")) == 5 and tab.count(css(".entry")) == 0
   expect stored(tab).round.aids.is_empty() and stored(tab).set_aside == played().set_aside
 }
+
+// A good save can lack these, so README.md gives them as the limit of what's noticed.
+const optional_names: List<Text> = ["guess", "other_numbers", "shows_steps"]
+
+// This finds the names in a real save, so it covers a field that's added later.
+test "whichever name in a save is damaged or has lost its value, the page says what it lost" {
+  set_time_limit(120s)
+  damage = each(`x":`, `":null,"was":`)
+  sound = played()
+  pieces = json.encode(sound).split_text(`":`).map(piece => "{piece}")
+  for at in 1..pieces.size {
+    (before, after) = (pieces[..at].join(`":`), pieces[at..].join(`":`))
+    if optional_names.any(name => before.ends_with("\"{name}")) { continue }
+    tab = open_save(before + damage + after, browser: "player {at}")
+    is_in_medals = before.contains(`"awards`)
+    expect messages(tab) == [if is_in_medals { medals_were_lost } else { round_was_lost }]
+
+    kept = stored(tab)
+    expect sound.rounds().count(round => kept.rounds().has(round))
+      == if is_in_medals { 2 } else { 1 }
+    expect kept.awards.size
+      == if before.ends_with(`"awards`) { 0 } else if is_in_medals { 2 } else { 3 }
+    tab.close()
+  }
+}
+
+test "an open tab fills in a part that's lacking from its own copy" {
+  name = each("awards", "set_aside", "entries", "stage", "aids")
+  text = json.encode(played())
+  tab = open_save(text)
+  tab.store(:local, save_key, text.replace(name, "was"), is_heard: each(true, false))
+  tab.click("Peek")
+  expect messages(tab).is_empty() and stored(tab) == played()
+}
+
+// These were taken from the page as it was at 6695447, 5c795d5 and a1176ad, after one pair.
+test "a save that an earlier version really wrote opens whole" {
+  (entry_end, round_end) =
+    each(("", ""), ("", `,"shows_steps":false`), (`,"other_numbers":[]`, `,"shows_steps":false`))
+  text = `{"round":{"game":{"piano":"toy","wiring":[2,4,6,0],"line":[0,2,4,6],"entries":[{"pair":`
+    + `{"first":0,"second":1}`
+    + entry_end
+    + `}],"stage":"listening"},"aids":[]`
+    + round_end
+    + `},"set_aside":[],"awards":[],"shows_steps":false}`
+  tab = open_save(text)
+  expect tab.texts(css(".entry")) == ["Sun and Moon no guess"] and messages(tab).is_empty()
+  expect tab.stored(:local, save_key) == text
+}
