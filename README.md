@@ -32,7 +32,8 @@ It's written in Stet, whose pages are experimental. It has been tried only in Ch
    switch shows and changes the setting of the round in hand. A round in which nothing has sounded
    follows the last use of the switch.
 5. **A damaged round is dropped alone.** The medals and the other rounds are kept, its piano is dealt
-   anew, and the page says so.
+   anew, and the page says so. A save that lacks its medals or its waiting rounds is damaged, and so is
+   a round that lacks its pairs, its stage or its recorded help.
 
 These must always hold:
 
@@ -181,8 +182,19 @@ calls the right one with the right values, and that the page shows and plays its
 ## What's checked as it runs
 
 A saved round is checked against `Game`'s claims about its wiring, line, pairs and final note as it's
-read, and is dropped if it fails. A save's medals, guesses, recorded help and step counts are taken on
-trust.
+read, and is dropped if it fails. The medals, the waiting rounds and each round's pairs, stage and
+recorded help have to be there, since every version has written them.
+
+**Damage that leaves what looks like a good save isn't noticed,** and the page says nothing of it:
+
+- A missing guess reads as no guess, and one that has lost its other numbers reads as a shorter guess.
+- A round that has lost its step counts setting opens as one in an earlier save does. If the switch's
+  last use is missing, it was off.
+- A medal, waiting round, pair or record of help that's cut cleanly out of its list is just gone, and a
+  value that's changed to another possible one is believed.
+
+When a whole list is missing, the page can't tell what was in it. It says that a round, or some medals,
+were lost, even if there were more rounds or none.
 
 ## What's only tested
 
@@ -245,8 +257,8 @@ Nothing checks that the tunes are written down correctly.
   `scrambled-piano.unread`. A medal that can't be read is dropped alone, as a round is. If the round in
   hand doesn't even name its piano, the page opens at the Toy. If nothing can be read, as when the text
   isn't JSON, the page begins afresh. The message stays until it's dismissed or the page is reloaded.
-- **A tab that's already open** mends a damaged save at its next move, and fills the gaps from what it
-  has. So it speaks only of a round that it never had.
+- **A tab that's already open** mends a damaged save at its next move that changes anything, and fills
+  the gaps from what it has. So it speaks only of a round that it never had.
 - The wiring is in the browser's storage, where a determined player can read it.
 - If the browser can't save, the page says so and play goes on. A reload then goes back to the last save.
 

@@ -31,7 +31,7 @@ fn saved_round(piano: Str, wiring: List<Int>) -> Text {
     .replace("PIANO", piano)
     .replace("WIRING", "{wiring}")
     .replace("PAIR", `{"first": 0, "second": 1}`)
-  "\{\"game\": \{{game}}, \"aids\": [\"step_counts\"]}"
+  "\{\"game\": \{{game}, \"stage\": \"listening\"}, \"aids\": [\"step_counts\"]}"
 }
 
 fn save_of(in_hand: Str, waiting: [Text], awards: [Text]) -> Text {
@@ -114,7 +114,7 @@ fn spoiled(round: Str) -> List<Text> {
     (`"wiring": [`, `"wiring": [0, `),
     (`"line"`, `"line": 7, "was"`),
     (`"second": 1`, `"second": 8`),
-    (`"entries"`, `"stage": {"turning": 9}, "entries"`),
+    (`"listening"`, `{"turning": 9}`),
     (`"step_counts"`, `"luck"`),
     (`"aids"`, `"shows_steps": 1, "aids"`),
   ]
@@ -290,8 +290,8 @@ test "an open tab fills in a part that's lacking from its own copy" {
   text = json.encode(played())
   tab = open_save(text)
   tab.store(:local, save_key, text.replace(name, "was"), is_heard: each(true, false))
-  tab.click("Peek")
-  expect messages(tab).is_empty() and stored(tab) == played()
+  tab.click("Flip")
+  expect messages(tab).is_empty() and stored(tab) == played().after(:flip, 0)
 }
 
 // These were taken from the page as it was at 6695447, 5c795d5 and a1176ad, after one pair.

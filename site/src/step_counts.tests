@@ -80,10 +80,14 @@ const titles: List<Text> = ["Toy", "School", "Parlor"]
 
 // Each line is right from the start, so that every round can be won at the end.
 const three_rounds = """
-  \{"round": \{"game": \{"piano": "toy", "wiring": [4, 0, 6, 2], "line": [4, 0, 6, 2]}},
+  \{"round": \{"game": \{"piano": "toy", "wiring": [4, 0, 6, 2], "line": [4, 0, 6, 2],
+    "entries": [], "stage": "listening"}, "aids": []},
   "set_aside": [
-    \{"game": \{"piano": "school", "wiring": [7, 0, 10, 3, 5], "line": [7, 0, 10, 3, 5]}},
-    \{"game": \{"piano": "parlor", "wiring": [5, 9, 0, 7, 2, 4], "line": [5, 9, 0, 7, 2, 4]}}]}
+    \{"game": \{"piano": "school", "wiring": [7, 0, 10, 3, 5], "line": [7, 0, 10, 3, 5],
+      "entries": [], "stage": "listening"}, "aids": []},
+    \{"game": \{"piano": "parlor", "wiring": [5, 9, 0, 7, 2, 4], "line": [5, 9, 0, 7, 2, 4],
+      "entries": [], "stage": "listening"}, "aids": []}],
+  "awards": []}
   """
 
 type Step = sit_at(Int) | flip_switch | pair | final_note | reload

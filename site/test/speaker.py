@@ -41,8 +41,9 @@ def setUpModule():
 def open_piano(piano, stage="listening"):
     """Opens a round whose line is already right."""
     wiring = PIANOS[piano][1]
-    game = {"piano": piano, "wiring": wiring, "line": wiring, "stage": stage}
-    tab.run("localStorage.setItem", "scrambled-piano", json.dumps({"round": {"game": game}}))
+    game = {"piano": piano, "wiring": wiring, "line": wiring, "entries": [], "stage": stage}
+    save = {"round": {"game": game, "aids": []}, "set_aside": [], "awards": []}
+    tab.run("localStorage.setItem", "scrambled-piano", json.dumps(save))
     tab.load()
 
 

@@ -26,12 +26,20 @@ data Parts is Json {
 data RoundLabel is Json { game: GameLabel }
 data GameLabel is Json { piano: Piano }
 
+// Every version has written these fields. The saved types give them defaults, which would hide their
+// loss, and which `stet check` doesn't let a saved type drop.
+data WholeSave is Json { round: WholeRound, set_aside: List<WholeRound>, awards: List<RawJson> }
+data WholeRound is Json { game: WholeGame, aids: List<RawJson> }
+data WholeGame is Json { entries: List<RawJson>, stage: RawJson }
+
+pub fn has_every_part(text: Str) -> Bool { json.try_decode<WholeSave>(text) is not none }
+
 pub fn remains_of(text: Str) -> Remains {
   parts = json.try_decode<Parts>(text) else Parts {}
   last_switch = read<Bool>(parts.shows_steps)
   var rounds = List<Round>(), damaged = List<Piano?>()
   for at, part in [parts.round] + items(parts.set_aside) {
-    match read<Round>(part) {
+    match read_round(part) {
       some(round) if at == 0 => rounds.push(round.with_setting(last_switch else false))
       some(round) => rounds.push(round.with_waiting_setting())
       none => damaged.push(read<RoundLabel>(part)?.game.piano)
@@ -51,9 +59,12 @@ pub fn remains_of(text: Str) -> Remains {
 
 fn read<T: Json + Owned>(part: RawJson?) -> T? { json.try_decode<T>(try part?.text()) }
 
-// A list that isn't one counts as one item that can't be read.
+fn read_round(part: RawJson?) -> Round? {
+  if read<WholeRound>(part) is none { none } else { read<Round>(part) }
+}
+
+// A list that's missing, or isn't one, counts as one item that can't be read.
 fn items(part: RawJson?) -> List<RawJson?> {
-  if part is none { return [] }
   list = read<List<RawJson>>(part) else return [none]
   list.map(item => some(item))
 }

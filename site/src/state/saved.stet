@@ -33,7 +33,10 @@ fn new_seed() -> Int { Random.below(1_000_000_000) }
 
 fn deal_first_round() -> Progress { Progress(Game(:toy, new_seed())) }
 
-fn read_save(text: Str) -> Progress? { json.try_decode<Progress>(text)?.with_settings() }
+fn read_save(text: Str) -> Progress? {
+  if not salvage.has_every_part(text) { return none }
+  json.try_decode<Progress>(text)?.with_settings()
+}
 
 fn catch_up() {
   // The save may have been cleared, and the player may know the wiring that last stood in for it.
