@@ -15,7 +15,7 @@ kept in the browser. All the sound is synthesized by the page.
 
     stet run --watch    # serves it at http://127.0.0.1:8080
     stet test           # needs Chromium for some of the tests
-    stet test --scripts # also measures the real sound, and needs Python 3.11
+    stet test --scripts # also measures the real sound and high contrast, and needs Python 3.11
     stet prove
     stet release        # writes the site to site/dist
 
@@ -120,6 +120,9 @@ and rest on Stet's experimental model of how a page runs.
   the newest save after one move.
 - No move takes a medal away. Unless it deals a new round, no move takes back a pair, the final note or
   recorded help, or changes a guess after the final note.
+- No control can record a peek while On par or By ear is at stake, unless Peek's question has just been
+  answered yes about a round that's identical to the saved one. The question's words, and that nothing
+  is shown without a recorded peek, are only tested.
 - Only the code that saves can use the browser's storage, or call json's usual readers and writers. So
   a control can't use those to get at the wiring.
 
@@ -172,6 +175,7 @@ calls the right one with the right values, and that the page shows and plays its
 | As the tune is worked out, each note has its written length, and begins as the last one ends. That it's played with that timing is only tested. | `recital.perform`, `phrases.tune` |
 | A round is in tune exactly when the line is the wiring, and upside down exactly when it's the mirror image. Otherwise the misplaced keys are counted exactly. | `recital.judge` |
 | A finished round wins each medal exactly when that medal's rule is met, going by the help that was recorded. That a peek is recorded, and that no hint is recorded unasked, is only tested. | `Round.medals` |
+| On par and By ear are each at stake exactly when the recorded help and the pairs heard still allow it. A peek can cost no other medal, however the round goes on. | `Round.at_stake`, `a_peek_costs_only_what_is_at_stake` |
 | The medals that are added are just those that the round won, at its own piano. No move takes one away. | `Progress.after` |
 | After any move, each round is a new deal, or goes on from the one that was at its piano with nothing taken back. | `Progress.after`, `game.goes_on` |
 | The step counts switch sets the round in hand. A round follows the switch until something sounds in it, and then keeps its own setting. That this holds for an earlier or a mended save is only tested. | `Progress.after` |
@@ -212,8 +216,11 @@ were lost, even if there were more rounds or none.
   one crowded choice for each piano, at widths of 360 and 1280, and that Hint and the count stay in view.
 - The order of the final note's warnings, and that a guess in an earlier save carries over.
 - That the page records each hint and peek, and that Hint is off just when the hints have run out.
-- That Hint goes by the key that was held when it was pressed, leaves that key held and sounds nothing,
-  and that the desk names the partner.
+- That Hint goes by the key that was held or down when it was pressed, keeps that key held or lets it go
+  with a reason, and sounds nothing, and that the desk names the partner. Touch is emulated.
+- That Peek asks just when a medal is at stake and names it, and that declining changes nothing.
+- **High contrast.** site/test/contrast.py forces colors in Chromium's dark and light themes, and measures
+  the pixels of the tabs, the medals and what's pressed. It hasn't been tried in Windows itself.
 - The step counts that an earlier save opens with. The round in hand keeps the saved switch, and a
   waiting round that has sounded has them on only if it has shown one.
 - What the sounds for comparison are, and the keys and the written tune once the round is over.
@@ -222,7 +229,7 @@ were lost, even if there were more rounds or none.
 - A tune leaves out at most one of its piano's strings, so any wrong line is heard to be wrong.
 - That deals vary, and that dealing, hinting and playing a tune never panic.
 - Which parts of a damaged save can be read, what the page says of the rest, and that the old text is
-  kept aside.
+  kept aside. Each name in a real save is damaged in turn, but for the three that a good save can lack.
 - Saving, and playing in two tabs. Every control and shortcut is tried from a tab that has fallen behind.
 - Pressing keys with several fingers, and holding a shortcut down.
 

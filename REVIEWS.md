@@ -1,5 +1,8 @@
 # Reviews
 
+The first review's questions 1 and 2, and the second's 1 to 3, have since been settled, and README.md
+has the rules. The owner has said that the rest need no change.
+
 ## 2027-01-09, of 86e39e0
 
 **No bug was found.**
