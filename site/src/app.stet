@@ -53,7 +53,7 @@ claim before saved.store(now) {
 claim before Progress.after(was, move, _) {
   move != :peek
     or was.round.at_stake().is_empty()
-    or advice.agrees_to_forfeit(was.round) returned true
+    or (advice.agrees_to_forfeit(was.round) returned true and dialog.confirm returned true)
 }
 
 // `saved.mend` takes nothing from its caller, and acts only on a save that can't be read.

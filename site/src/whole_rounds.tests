@@ -348,7 +348,7 @@ fn expect_to_match(tab: BrowserTab, model: Model) {
   })
 
   questions: List<Text> = if model.is_asking {
-    ["This round could then no longer win {model.left_to_win().join(" and ")}."]
+    ["Peeking forfeits {model.left_to_win().join(" and ")} for this round."]
   } else {
     []
   }

@@ -26,8 +26,8 @@ data Parts is Json {
 data RoundLabel is Json { game: GameLabel }
 data GameLabel is Json { piano: Piano }
 
-// Every version has written these fields. The saved types give them defaults, which would hide their
-// loss, and which `stet check` doesn't let a saved type drop.
+// Every version has written these fields. The saved types give them defaults, which would hide
+// their loss, and which `stet check` doesn't let a saved type drop.
 data WholeSave is Json { round: WholeRound, set_aside: List<WholeRound>, awards: List<RawJson> }
 data WholeRound is Json { game: WholeGame, aids: List<RawJson> }
 data WholeGame is Json { entries: List<RawJson>, stage: RawJson }

@@ -30,12 +30,9 @@ pub live hint: Pair? = if @asked is some(asked) and asked.evidence == saved.evid
 }
 
 // The key that was held for this hint, if it has nothing more to tell.
-pub live left_out: Size? = if @hint is some(pair)
-    and @asked?.held is some(key)
-    and not pair.has(key) {
-  key
-} else {
-  none
+pub live left_out: Size? = match (@hint, @asked?.held) {
+  (some(pair), some(key)) if not pair.has(key) => key
+  else => none
 }
 
 pub var is_peeking = false
@@ -70,7 +67,7 @@ pub fn agrees_to_forfeit(round: Round) -> Bool {
   medals = round.at_stake().map(medal => "{medal.title}").join(" and ")
   await dialog.confirm(
     "Peek at the arrangements?",
-    detail: "This round could then no longer win {medals}.",
+    detail: "Peeking forfeits {medals} for this round.",
     accept: "Peek anyway",
     decline: "Don't peek",
   )
