@@ -1,5 +1,5 @@
 import test_tabs { BrowserTab, css, open_tab, wait }
-import ./helpers { Listener, guess_pair, open_piano, open_toy, press_pair }
+import ./helpers { Listener, guess_pair, open_piano, open_toy, press_pair, take_final_note_anyway }
 
 with test_tabs, Speaker = Listener {}
 
@@ -63,8 +63,7 @@ test "the largest piano fits the screen, and its keys stay put whatever the desk
   expect tab.is_visible(css(".desk .partner")) and keyboard_top(tab) == top
   for label in ["Moon", "Pencil in 12 steps"] { tab.click(label) }
   expect tab.has_text(css(".desk"), "At least two") and keyboard_top(tab) == top
-  tab.click("Final note")
-  tab.click("Take it anyway")
+  take_final_note_anyway(tab)
   expect keyboard_top(tab) == top
   tab.click("Play the tune")
   tab.click("Stop")

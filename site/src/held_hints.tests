@@ -1,6 +1,9 @@
 // Hints that are asked for while a piano key is held.
 import test_tabs { BrowserTab, css, open_tab }
-import ./helpers { Listener, medals_won, open_guessed, open_piano, open_toy, press_pair, tile }
+import ./helpers {
+  Listener, arrange, finish_anyway, medals_won, open_guessed, open_piano, open_school_by_ear,
+  open_toy, parlor_wiring, press_pair, school_wiring, tile,
+}
 import ./rules/evidence { Pair }
 import ./rules/scale { Arrangement }
 import ./sound/speaker { Speaker }
@@ -29,7 +32,7 @@ test "a hint names the held key's partner in silence, and one more press sounds 
 }
 
 fn open_parlor() -> BrowserTab {
-  tab = open_piano(:parlor, [7, 0, 9, 2, 5, 4], shows_steps: false)
+  tab = open_piano(:parlor, parlor_wiring, shows_steps: false)
   press_pair(tab, "Sun", "Moon")
   press_pair(tab, "Leaf", "Drop")
   tab
@@ -84,32 +87,22 @@ test "the partner goes by the true intervals, and by nothing else of the wiring"
   expect hint(tab) == "Try Heart and Crown."
 }
 
-fn open_school() -> BrowserTab { open_piano(:school, [3, 10, 5, 0, 7], shows_steps: false) }
-
-// Arranges that School's line as it's wired, and plays the tune.
-fn win_despite_the_warning(tab: BrowserTab) {
-  for name in ["Sun", "Moon", "Moon", "Heart", "Drop", "Heart"] {
-    tab.press_in(tile(name), "enter")
-  }
-
-  for label in ["Final note", "Take it anyway", "Play the tune"] { tab.click(label) }
-}
-
 test "a hint for a held key costs On par, and no other medal" {
-  tab = open_school()
+  tab = open_school_by_ear()
   press_pair(tab, "Sun", "Moon")
   press_pair(tab, "Moon", "Leaf")
   for label in ["Heart", "Hint"] { tab.click(label) }
   expect hint(tab) == "Try Sun and Heart."
   tab.click("Sun")
-  win_despite_the_warning(tab)
+  arrange(tab, school_wiring)
+  finish_anyway(tab)
   expect tab.texts(css(".notebook .heading > *")) == ["3 pairs heard", "Par is 4"]
   expect medals_won(tab) == ["In tune", "By ear"]
 }
 
 // These put Leaf on the middle string, so all its intervals are known without being heard.
 fn open_school_with_leaf_known() -> BrowserTab {
-  tab = open_school()
+  tab = open_school_by_ear()
   press_pair(tab, "Moon", "Drop")
   press_pair(tab, "Sun", "Heart")
   Speaker.heard = []
@@ -122,7 +115,8 @@ test "a held key that has nothing left to tell gets the usual hint, at the usual
   tab = open_school_with_leaf_known()
   for label in ["Leaf", "Hint"] { tab.click(label) }
   expect tab.texts(css(".hinted")) == ["Sun", "Moon"]
-  win_despite_the_warning(tab)
+  arrange(tab, school_wiring)
+  finish_anyway(tab)
   expect medals_won(tab) == ["In tune", "By ear"]
 }
 
@@ -139,11 +133,12 @@ test "that key is let go, with the reason, so following the hint sounds the hint
 }
 
 test "with no hint left to give, asking with a key held costs nothing" {
-  tab = open_school()
+  tab = open_school_by_ear()
   for name in ["Moon", "Drop", "Sun", "Heart", "Sun", "Moon", "Leaf"] { tab.click(name) }
   tab.press("h")
   expect hint(tab) == "No other pair can tell you more." and held(tab) == ["Leaf"]
-  win_despite_the_warning(tab)
+  arrange(tab, school_wiring)
+  finish_anyway(tab)
   expect medals_won(tab) == ["In tune", "On par", "By ear"]
 }
 

@@ -50,9 +50,16 @@ pub fn open_save(text: Str, browser: Str = "tab") -> BrowserTab {
 }
 
 // Most tests use this wiring. From low to high, its keys are Moon, Drop, Sun and Leaf.
+pub const toy_wiring: Arrangement = [4, 0, 6, 2]
+
+pub const school_wiring: Arrangement = [3, 10, 5, 0, 7]
+pub const parlor_wiring: Arrangement = [7, 0, 9, 2, 5, 4]
+
 pub fn open_toy(shows_steps: Bool = true) -> BrowserTab {
-  open_piano(:toy, [4, 0, 6, 2], shows_steps: shows_steps)
+  open_piano(:toy, toy_wiring, shows_steps: shows_steps)
 }
+
+pub fn open_school_by_ear() -> BrowserTab { open_piano(:school, school_wiring, shows_steps: false) }
 
 // That round as the page saved it when a guess was one number, with Sun and Moon guessed to be 2.
 pub const one_number_save = """
@@ -83,19 +90,12 @@ pub fn guess_pair(tab: BrowserTab, one: Str, other: Str, numbers: [Int]) {
 
 // By ear, with Moon heard against each other key. Moon and Heart are really 5 steps apart.
 pub fn open_misheard_parlor() -> BrowserTab {
-  tab = open_piano(:parlor, [7, 0, 9, 2, 5, 4], shows_steps: false)
+  tab = open_piano(:parlor, parlor_wiring, shows_steps: false)
   for (name, steps) in [("Sun", 7), ("Leaf", 9), ("Drop", 2), ("Heart", 4), ("Bell", 4)] {
     guess_pair(tab, "Moon", name, [steps])
   }
 
   tab
-}
-
-// Puts that Parlor's line in the order of its wiring.
-pub fn solve_parlor(tab: BrowserTab) {
-  for name in ["Sun", "Heart", "Moon", "Heart", "Leaf", "Bell", "Drop", "Heart"] {
-    tab.press_in(tile(name), "enter")
-  }
 }
 
 // How many arrangements the notebook says fit the guesses.
@@ -144,11 +144,54 @@ pub fn line(tab: BrowserTab) -> Text {
   names.join(" ")
 }
 
+// Swaps keys until each is at its step, which are given as a wiring's are. Clicking a tile needs
+// Chromium, so this picks them with Enter unless it's told otherwise.
+pub fn arrange(tab: BrowserTab, steps: Arrangement, by_mouse: Bool = false) {
+  names = tab.texts(css(".piano-key"))
+  for key, step in steps {
+    in_the_way = tiles(tab).find_where(label => label.ends_with(" {step}"))
+      else panic("a key is on each string")
+    if in_the_way == key { continue }
+    for picked in [tile(names[key]), tile(names[in_the_way])] {
+      if by_mouse { tab.click(picked) } else { tab.press_in(picked, "enter") }
+    }
+  }
+
+  expect tiles(tab) == List.filled_by(names.size, key => "{names[key]} at step {steps[key]}")
+}
+
 // Hears enough of `open_toy`'s piano, and arranges its keys in the mirror image of the truth.
 pub fn solve_upside_down(tab: BrowserTab) {
   press_pair(tab, "Moon", "Leaf")
   press_pair(tab, "Sun", "Moon")
-  swap(tab, "Sun", "Leaf")
-  swap(tab, "Sun", "Moon")
-  swap(tab, "Drop", "Moon")
+  arrange(tab, Piano.toy.scale.mirror(toy_wiring), by_mouse: true)
+}
+
+// The button that takes the final note in spite of a warning.
+pub const take_it_anyway = "Take it anyway"
+
+// This fails if the page gives no warning.
+pub fn take_final_note_anyway(tab: BrowserTab) {
+  tab.click("Final note")
+  tab.click(take_it_anyway)
+}
+
+// For a generated round, which may or may not be ready for it.
+pub fn take_final_note_warned_or_not(tab: BrowserTab) {
+  tab.click("Final note")
+  if tab.is_visible(take_it_anyway) { tab.click(take_it_anyway) }
+}
+
+// Ends the round with the line as it is, in spite of a warning.
+pub fn finish_anyway(tab: BrowserTab) {
+  take_final_note_anyway(tab)
+  tab.click("Play the tune")
+}
+
+// Plays `open_toy`'s round to a win. By ear there's a warning, since this pencils nothing in.
+pub fn win_toy(tab: BrowserTab, is_by_ear: Bool = false) {
+  solve_upside_down(tab)
+  if is_by_ear { take_final_note_anyway(tab) } else { tab.click("Final note") }
+  tab.click("Flip")
+  tab.click("Play the tune")
 }

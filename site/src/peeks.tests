@@ -1,6 +1,8 @@
 // What Peek asks before it costs a medal.
 import test_tabs { BrowserTab, css, open_tab, role }
-import ./helpers { Listener, medals_won, open_toy, press_pair, tile }
+import ./helpers {
+  Listener, arrange, medals_won, open_toy, press_pair, take_final_note_anyway, toy_wiring,
+}
 import ./sound/speaker { Speaker }
 
 with test_tabs, Speaker = Listener {}
@@ -13,20 +15,19 @@ fn named(tab: BrowserTab) -> List<Text> {
 
 fn is_face_up(tab: BrowserTab) -> Bool { tab.count(css(".strip .disc")) > 0 }
 
-fn pick(tab: BrowserTab, names: [Str]) {
-  for name in names { tab.press_in(tile(name), "enter") }
-}
-
 // By ear and within par, with the line as it's wired.
 fn open_solved_toy() -> BrowserTab {
   tab = open_toy(shows_steps: false)
-  for name in ["Sun", "Moon", "Moon", "Leaf", "Leaf", "Drop"] { tab.click(name) }
-  pick(tab, ["Sun", "Moon", "Sun", "Drop", "Sun", "Leaf"])
+  press_pair(tab, "Sun", "Moon")
+  press_pair(tab, "Moon", "Leaf")
+  press_pair(tab, "Leaf", "Drop")
+  arrange(tab, toy_wiring)
   tab
 }
 
 fn peek_after_the_final_note(tab: BrowserTab) {
-  for label in ["Final note", "Take it anyway", "Peek"] { tab.click(label) }
+  take_final_note_anyway(tab)
+  tab.click("Peek")
 }
 
 test "Peek asks before it takes two medals, and declining costs nothing" {
@@ -50,7 +51,7 @@ test "accepting shows the arrangements, and costs both" {
 
 test "the question is the same when the line is wrong" {
   tab = open_solved_toy()
-  pick(tab, ["Sun", "Moon"])
+  arrange(tab, [0, 4, 6, 2])
   peek_after_the_final_note(tab)
   expect named(tab) == ["On par", "By ear"]
 }

@@ -3,7 +3,7 @@
 import json
 import random
 import test_tabs { BrowserTab, css, open_tab, role }
-import ./helpers { Listener, appearance }
+import ./helpers { Listener, appearance, take_it_anyway }
 import ./rules/evidence { Pair, all_pairs }
 import ./rules/game { wired }
 import ./rules/pianos { Piano }
@@ -107,7 +107,7 @@ test "by ear, the page goes only by whether a pair could tell more, and by the f
     tab.click("Final note")
     if tab.is_visible(role(:dialog)) {
       expect_as_before(tab, edit seen, "warned, {is_all_told}")
-      tab.click("Take it anyway")
+      tab.click(take_it_anyway)
     }
 
     expect_as_before(tab, edit seen, "turning, {tab.texts(css(".piano-key.down"))}")

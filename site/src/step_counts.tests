@@ -1,7 +1,10 @@
 // Which rounds show their step counts, as the player goes from piano to piano.
 import random
 import test_tabs { BrowserTab, css }
-import ./helpers { Listener, line, medals_won, open_piano, open_save, piano_tab, press_pair, swap }
+import ./helpers {
+  Listener, arrange, finish_anyway, line, medals_won, open_piano, open_save, piano_tab, press_pair,
+  take_final_note_anyway,
+}
 import ./sound/speaker { Speaker }
 
 with test_tabs, Speaker = Listener {}
@@ -20,10 +23,8 @@ test "walking past a round with the counts on doesn't cost it By ear" {
   tab.reload()
   tab.click(piano_tab("School"))
   expect not tab.is_checked(switch) and tab.texts(css(".entry")) == ["Sun and Moon no guess"]
-  swap(tab, "Sun", "Moon")
-  swap(tab, "Sun", "Drop")
-  swap(tab, "Leaf", "Heart")
-  for label in ["Final note", "Take it anyway", "Play the tune"] { tab.click(label) }
+  arrange(tab, [7, 0, 10, 3, 5], by_mouse: true)
+  finish_anyway(tab)
   expect medals_won(tab) == ["In tune", "On par", "By ear"]
 }
 
@@ -104,9 +105,7 @@ fn Walk.make(edit self, tab: BrowserTab, step: Step) {
       @rounds[@at].is_on = @last_use
     }
     :pair => for key in ["1", "2"] { tab.press(key) }
-    :final_note => if tab.is_visible("Final note") {
-      for label in ["Final note", "Take it anyway"] { tab.click(label) }
-    }
+    :final_note => if tab.is_visible("Final note") { take_final_note_anyway(tab) }
     :reload => tab.reload()
   }
 

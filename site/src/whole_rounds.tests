@@ -2,7 +2,10 @@
 // them the right values, shows their answers, and shows nothing else of the wiring.
 import random
 import test_tabs { BrowserTab, css, role }
-import ./helpers { Listener, appearance, fitting, marked, open_piano, tile, tiles }
+import ./helpers {
+  Listener, appearance, fitting, marked, open_piano, swap, take_final_note_warned_or_not, tile,
+  tiles,
+}
 import ./sound/speaker { Speaker }
 import ./rules/scale { Arrangement }
 
@@ -130,11 +133,6 @@ fn make(tab: BrowserTab, move: Move) {
     :pencil(steps) => tab.click("Pencil in {steps} steps")
     :rub_out_all => tab.click("Rub out all")
   }
-}
-
-fn take_final_note(tab: BrowserTab) {
-  tab.click("Final note")
-  if tab.is_visible("Take it anyway") { tab.click("Take it anyway") }
 }
 
 // The round as README.md describes it. It shares no code with the rules.
@@ -382,7 +380,7 @@ test "the page agrees with a plain model of a round" {
     }
   }
 
-  take_final_note(tab)
+  take_final_note_warned_or_not(tab)
   model.take_final_note()
   expect_to_match(tab, model)
   play(tab, edit model, draw_moves(100 + seed, 3))
@@ -399,7 +397,7 @@ test "the page reasons from guesses, and grades them, as the model does" {
   var model = Model { wiring: every_wiring()[seed * 9 + 4] }
   tab = open_piano(:school, model.wiring, shows_steps: false)
   play(tab, edit model, draw_guesses(seed, model.wiring))
-  take_final_note(tab)
+  take_final_note_warned_or_not(tab)
   model.take_final_note()
   expect_to_match(tab, model)
   play(tab, edit model, draw_moves(300 + seed, 3))
@@ -413,7 +411,7 @@ test "the page gives the model's hints, whichever keys are held and let go" {
   var model = Model { wiring: every_wiring()[seed * 10 + 3] }
   tab = open_piano(:school, model.wiring, shows_steps: false)
   play(tab, edit model, draw_hints(seed))
-  take_final_note(tab)
+  take_final_note_warned_or_not(tab)
   model.take_final_note()
   expect_to_match(tab, model)
 }
@@ -472,7 +470,7 @@ test "a wiring and its mirror image look and sound alike until the final note" {
   }
 
   Speaker.heard = []
-  for tab in tabs { take_final_note(tab) }
+  for tab in tabs { take_final_note_warned_or_not(tab) }
   expect Speaker.heard[0] != Speaker.heard[1]
 
   // Even then, only the step counts put the difference into words.

@@ -1,5 +1,5 @@
 import test_tabs { BrowserTab, css, open_tab, role }
-import ../helpers { Listener, open_toy, press_pair }
+import ../helpers { Listener, finish_anyway, open_toy, press_pair }
 import ../rules/evidence { Pair }
 import ../rules/game { wired }
 import ../rules/scale { Arrangement }
@@ -99,13 +99,13 @@ test "a round can be played to its end when nothing can be saved" {
   tab = open_toy()
   tab.set_storage_full(true)
   press_pair(tab, "Moon", "Leaf")
-  for label in ["Final note", "Take it anyway", "Play the tune"] { tab.click(label) }
+  finish_anyway(tab)
   expect tab.is_visible("Listen…") and tab.texts(css(".entry")) == ["Moon and Leaf 6 steps"]
 }
 
 // Plays the round in hand to its end, and returns the wiring that's then shown.
 fn reveal_wiring(tab: BrowserTab) -> Arrangement {
-  for label in ["Final note", "Take it anyway", "Play the tune"] { tab.click(label) }
+  finish_anyway(tab)
   text = tab.stored(:local, save_key) else panic("a move is saved")
   json.try_decode<Progress>(text)?.round.game.revealed_wiring() else panic("the round is over")
 }

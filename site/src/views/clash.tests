@@ -1,7 +1,7 @@
 import test_tabs { BrowserTab, css }
 import ../helpers {
   Listener, fitting, guess_pair, marked, one_number_save, open_misheard_parlor, open_piano,
-  open_save, open_toy, peek, pencil_in, press_pair,
+  open_save, open_toy, peek, pencil_in, press_pair, take_final_note_anyway, take_it_anyway,
 }
 import ../rules/scale { Arrangement }
 import ../sound/speaker { Speaker }
@@ -61,7 +61,7 @@ test "if no one pair could end a clash, the page says that at least two guesses 
 
 test "a clash is told of with a key held, in a peek and after the final note, until the round ends" {
   tab = open_misheard_parlor()
-  for label in ["Sun", "Peek", "Peek anyway", "Hide", "Final note", "Take it anyway"] {
+  for label in ["Sun", "Peek", "Peek anyway", "Hide", "Final note", take_it_anyway] {
     tab.click(label)
     expect places_that_say(tab, "Your guesses clash") == 2 and marked(tab).size == 2
   }
@@ -72,7 +72,7 @@ test "a clash is told of with a key held, in a peek and after the final note, un
 
 test "the final note leaves the count and its mirror images alone, and the notebook says so" {
   tab = open_save(one_number_save)
-  for label in ["Final note", "Take it anyway"] { tab.click(label) }
+  take_final_note_anyway(tab)
   expect fitting(tab) == "12" and tab.count(css(".ruled-out")) == 0
   expect tab.is_visible("The final note is yours to judge, so it leaves this count alone.")
 }

@@ -1,7 +1,7 @@
 import test_tabs { BrowserTab, css, role }
 import ../helpers {
-  Listener, fitting, guess_pair, line, marked, open_misheard_parlor, open_piano, open_toy, peek,
-  pencil_in, press_pair, solve_parlor, solve_upside_down, swap, tile,
+  Listener, arrange, fitting, guess_pair, line, marked, open_misheard_parlor, open_piano, open_toy,
+  parlor_wiring, peek, pencil_in, press_pair, solve_upside_down, swap, take_final_note_anyway, tile,
 }
 import ../sound/speaker { Speaker }
 
@@ -42,8 +42,7 @@ test "after it there are no more pairs, swaps, hints or notes, even after a relo
 
 test "by ear, the note can be compared with the two ends" {
   tab = open_piano(:school, [10, 0, 7, 3, 5], shows_steps: false)
-  tab.click("Final note")
-  tab.click("Take it anyway")
+  take_final_note_anyway(tab)
   tab.click("The lowest string")
   tab.click("The highest string")
   expect Speaker.heard == [[79], [69], [79]]
@@ -101,7 +100,7 @@ test "a line that agrees with unsure guesses isn't ready until only two arrangem
   expect marked(tab).is_empty() and fitting(tab) == "2"
   guess_pair(tab, "Moon", "Bell", [5])
   expect fitting(tab) == "4"
-  solve_parlor(tab)
+  arrange(tab, parlor_wiring)
   expect tab.count(css(".verdict.agrees")) == 5
   expect_warning(tab, "4 arrangements fit your guesses")
   guess_pair(tab, "Moon", "Heart", [4])
@@ -116,7 +115,7 @@ test "a line that agrees with unsure guesses isn't ready until only two arrangem
 
 test "with step counts on, guesses that clash bring no warning" {
   tab = open_misheard_parlor()
-  solve_parlor(tab)
+  arrange(tab, parlor_wiring)
   tab.click("Show step counts")
   expect is_invited(tab)
   tab.click("Final note")

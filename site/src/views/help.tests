@@ -1,5 +1,5 @@
 import test_tabs { css, role }
-import ../helpers { Listener, line, open_piano, open_toy, tile }
+import ../helpers { Listener, line, open_piano, open_toy, take_final_note_anyway, tile }
 import ../sound/speaker { Speaker }
 
 with test_tabs, Speaker = Listener {}
@@ -44,16 +44,14 @@ test "Escape lets go of a key on the piano and on the line" {
 
 test "shortcuts can't get another pair or a hint after the final note" {
   tab = open_toy()
-  tab.click("Final note")
-  tab.click("Take it anyway")
+  take_final_note_anyway(tab)
   for key in ["2", "3", "h", "r"] { tab.press(key) }
   expect Speaker.heard == [[64], [64]] and tab.count(css(".hinted")) == 0
 }
 
 test "Escape doesn't take the final note back" {
   tab = open_toy()
-  tab.click("Final note")
-  tab.click("Take it anyway")
+  take_final_note_anyway(tab)
   expect tab.texts(css(".desk p")) == ["That's step 4, and your line has it at step 0."]
   tab.press("escape")
   expect tab.count(css(".tile:disabled")) == 4 and not tab.is_visible("Final note")

@@ -1,28 +1,29 @@
 import test_tabs { BrowserTab, css }
 import ../helpers {
-  Listener, fitting, guess_pair, marked, medals_won, open_piano, open_toy, solve_parlor,
+  Listener, arrange, fitting, guess_pair, marked, medals_won, open_piano, open_toy, parlor_wiring,
+  take_it_anyway,
 }
 import ../sound/speaker { Speaker }
 
 with test_tabs, Speaker = Listener {}
 
-fn finish(tab: BrowserTab) {
-  for label in ["Final note", "Take it anyway", "Play the tune"] {
+fn expect_no_grades_until_finished(tab: BrowserTab) {
+  for label in ["Final note", take_it_anyway, "Play the tune"] {
     expect tab.count(css(".totals, .graded")) == 0
     tab.click(label)
   }
 }
 
 test "once the round is over, each guess is graded beside its true count, and both can be heard" {
-  tab = open_piano(:parlor, [7, 0, 9, 2, 5, 4], shows_steps: false)
+  tab = open_piano(:parlor, parlor_wiring, shows_steps: false)
   guess_pair(tab, "Moon", "Sun", [7])
   guess_pair(tab, "Moon", "Leaf", [9])
   guess_pair(tab, "Moon", "Bell", [])
   guess_pair(tab, "Moon", "Drop", [2, 3])
   guess_pair(tab, "Moon", "Heart", [4])
   expect fitting(tab) == "2" and marked(tab).is_empty()
-  solve_parlor(tab)
-  finish(tab)
+  arrange(tab, parlor_wiring)
+  expect_no_grades_until_finished(tab)
   for _ in 0..2 {
     expect tab.texts(css(".totals")) == ["Your guesses: 2 right, 1 unsure, 1 misheard"]
     expect tab.texts(css("li:has(.entry)")) == [
@@ -47,7 +48,7 @@ test "with no guess, there are no totals" {
   tab = open_toy(shows_steps: false)
   guess_pair(tab, "Sun", "Moon", [4])
   tab.click("Rub out all")
-  finish(tab)
+  expect_no_grades_until_finished(tab)
   expect tab.count(css(".totals, .graded")) == 0
 }
 
@@ -55,6 +56,6 @@ test "guesses are graded even if the round was finished with step counts on" {
   tab = open_toy(shows_steps: false)
   guess_pair(tab, "Sun", "Moon", [2, 6])
   tab.click("Show step counts")
-  finish(tab)
+  expect_no_grades_until_finished(tab)
   expect tab.texts(css(".totals")) == ["Your guesses: 0 right, 0 unsure, 1 misheard"]
 }

@@ -1,5 +1,5 @@
 import test_tabs { BrowserTab, css }
-import ../helpers { Listener, open_piano, open_toy }
+import ../helpers { Listener, open_piano, open_toy, take_it_anyway }
 import ../sound/speaker { Speaker }
 
 with test_tabs, Speaker = Listener {}
@@ -72,7 +72,7 @@ test "a finger whose key was taken away isn't paired with a later one" {
     // The browser takes that for a tap on the key that's now under the finger.
     tab.press("escape")
   } else {
-    make(tab, [:click("Final note"), :click("Take it anyway"), :up(4), :click("Start over")])
+    make(tab, [:click("Final note"), :click(take_it_anyway), :up(4), :click("Start over")])
   }
 
   make(tab, [:tap("Sun"), :tap("Moon")])

@@ -1,6 +1,7 @@
 import test_tabs { BrowserTab, css, role }
 import ../helpers {
   Listener, fitting, marked, open_guessed, open_piano, open_toy, peek, pencil_in, press_pair, swap,
+  take_final_note_anyway, take_it_anyway,
 }
 import ../rules/evidence { all_pairs }
 import ../rules/scale { Arrangement }
@@ -59,7 +60,7 @@ fn after_one_pair_by_ear(at: Int) -> BrowserTab {
 test "by ear, the page reads alike whatever the first pair's interval is" {
   set_time_limit(120s)
   tabs = [0, 1, 2].map(at => after_one_pair_by_ear(at))
-  for label in ["Hear it again", "Final note", "Take it anyway"] {
+  for label in ["Hear it again", "Final note", take_it_anyway] {
     pages = tabs.map(tab => {
       tab.click(label)
       (tab.screen(), tab.count(css(".face-down")))
@@ -86,7 +87,7 @@ test "by ear, a peek shows the count while it's open, and so do the step counts"
 
 test "by ear, the count comes once the round is over" {
   tab = after_one_pair_by_ear(1)
-  for label in ["Final note", "Take it anyway"] { tab.click(label) }
+  take_final_note_anyway(tab)
   expect alive(tab) == "" and fitting(tab) == "24"
   tab.click("Play the tune")
   expect alive(tab) == "2 arrangements are possible The final note ruled out the mirror."

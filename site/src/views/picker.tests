@@ -1,7 +1,8 @@
 import json
 import test_tabs { BrowserTab, css, open_tab }
 import ../helpers {
-  Listener, line, medals_won, open_toy, peek, piano_tab, press_pair, solve_upside_down, swap, tile,
+  Listener, line, medals_won, open_toy, peek, piano_tab, press_pair, swap, take_it_anyway, tile,
+  win_toy,
 }
 import ../rules/evidence { Pair }
 import ../rules/game { wired }
@@ -9,14 +10,6 @@ import ../rules/progress { Progress }
 import ../sound/speaker { Speaker }
 
 with test_tabs, Speaker = Listener {}
-
-fn win(tab: BrowserTab) {
-  solve_upside_down(tab)
-  tab.click("Final note")
-  if tab.is_visible("Take it anyway") { tab.click("Take it anyway") }
-  tab.click("Flip")
-  tab.click("Play the tune")
-}
 
 test "each piano keeps its own round, through a reload" {
   tab = open_toy()
@@ -44,7 +37,7 @@ test "nothing that's half done follows the player to another piano" {
 
 test "a win gives its medals, and leads to the next piano" {
   tab = open_toy()
-  win(tab)
+  win_toy(tab)
   expect medals_won(tab) == ["In tune", "On par"]
   tab.click("Next piano")
   expect Speaker.play.calls.last()?.args.strikes.is_empty() == true
@@ -66,7 +59,7 @@ test "a hint, a peek and a glance at the counts each cost what the medals say" {
   press_pair(tab, "Moon", "Leaf")
   if control == "Peek" { peek(tab) } else { tab.click(control) }
   tab.click(if control == "Peek" { "Hide" } else { control })
-  win(tab)
+  win_toy(tab, is_by_ear: true)
   expect medals_won(tab).join(", ") == expected
 }
 
@@ -75,7 +68,7 @@ test "asking for a hint when there's none to give costs nothing" {
   press_pair(tab, "Moon", "Leaf")
   press_pair(tab, "Sun", "Moon")
   tab.press("h")
-  win(tab)
+  win_toy(tab)
   expect medals_won(tab) == ["In tune", "On par"]
 }
 
@@ -115,7 +108,7 @@ test "starting over asks before it empties the notebook" {
 
 test "starting over keeps the medals, and the rounds at the other pianos" {
   tab = open_toy()
-  win(tab)
+  win_toy(tab)
   tab.click("Next piano")
   press_pair(tab, "Heart", "Sun")
   left = tab.texts(css(".entry"))
@@ -141,7 +134,7 @@ test "a question that's left open doesn't apply to another tab's new round" {
   second = open_tab("/")
   first.click("Final note")
   second.click(piano_tab("School"))
-  first.click("Take it anyway")
+  first.click(take_it_anyway)
   expect first.is_enabled("Heart") and Speaker.heard.is_empty()
 }
 
@@ -150,8 +143,8 @@ test "a tab that missed another's new round catches up, and doesn't end or scram
   (first_steps, last_step, has_final_note): (List<Text>, Text, Bool) = each(
     ([], "Start over", false),
     (["Sun", "Moon", "Start over"], "Scramble", false),
-    (["Final note"], "Take it anyway", false),
-    (["Final note", "Take it anyway"], "Play the tune", true),
+    (["Final note"], take_it_anyway, false),
+    (["Final note", take_it_anyway], "Play the tune", true),
   )
   tab = open_toy()
   for label in first_steps { tab.click(label) }

@@ -1,5 +1,8 @@
 import test_tabs { BrowserTab, css, role, wait }
-import ../helpers { Listener, open_toy, press_pair, solve_upside_down, swap }
+import ../helpers {
+  Listener, arrange, finish_anyway, open_toy, press_pair, solve_upside_down, win_toy,
+}
+import ../rules/scale { Arrangement }
 import ../sound/speaker { Speaker }
 
 with test_tabs, Speaker = Listener {}
@@ -7,25 +10,12 @@ with test_tabs, Speaker = Listener {}
 // Hot Cross Buns, with its three notes given from the highest as it's written.
 fn buns(e: Int, d: Int, c: Int) -> List<Int> { [e, d, c, e, d, c, c, c, c, c, d, d, d, d, e, d, c] }
 
-fn play_tune(tab: BrowserTab, flips: Bool) {
-  solve_upside_down(tab)
-  tab.click("Final note")
-  if flips { tab.click("Flip") }
-  tab.click("Play the tune")
-}
-
-// The line is Moon, Leaf, Sun, Drop, so Leaf and Drop have changed places.
-fn play_wrong_tune(tab: BrowserTab) {
-  swap(tab, "Sun", "Moon")
-  swap(tab, "Sun", "Leaf")
-  tab.click("Final note")
-  tab.click("Take it anyway")
-  tab.click("Play the tune")
-}
+// The Toy's wiring, but with Leaf and Drop in each other's places.
+const wrong_line: Arrangement = [4, 0, 2, 6]
 
 test "the right line plays the tune, a key at a time, and then names it" {
   tab = open_toy()
-  play_tune(tab, flips: true)
+  win_toy(tab)
   expect Speaker.heard.last() == buns(64, 62, 60) and tab.is_visible("Listen…")
   expect tab.texts(css(".piano-key.down")) == ["Sun"]
   wait(500ms)
@@ -38,7 +28,8 @@ test "the right line plays the tune, a key at a time, and then names it" {
 
 test "a line that's left the wrong way round plays it upside down" {
   tab = open_toy()
-  play_tune(tab, flips: false)
+  solve_upside_down(tab)
+  for label in ["Final note", "Play the tune"] { tab.click(label) }
   expect Speaker.heard.last() == buns(62, 64, 66)
   tab.click("Stop")
   expect tab.is_visible("Upside down!") and not tab.is_visible("Flip")
@@ -48,7 +39,8 @@ test "a line that's left the wrong way round plays it upside down" {
 
 test "a wrong line plays wrong notes, and shows where its keys belong" {
   tab = open_toy()
-  play_wrong_tune(tab)
+  arrange(tab, wrong_line, by_mouse: true)
+  finish_anyway(tab)
   expect Speaker.heard.last() == buns(64, 66, 60)
   tab.click("Stop")
   expect tab.is_visible("2 keys are on the wrong strings")
@@ -73,13 +65,14 @@ test "the wires show the true wiring only once the round is over" {
   tab = open_toy()
   [at_0, at_2, at_4, at_6] = wire_tops(tab) else panic("there are four wires")
   expect at_0 == "M 64 0 v 5" and at_6.starts_with("M 73")
-  play_wrong_tune(tab)
+  arrange(tab, wrong_line, by_mouse: true)
+  finish_anyway(tab)
   expect wire_tops(tab) == [at_4, at_0, at_6, at_2]
 }
 
 test "afterward a key plays alone, and cuts the tune short" {
   tab = open_toy()
-  play_tune(tab, flips: true)
+  win_toy(tab)
   tab.click("Leaf")
   expect Speaker.heard.last() == [66] and not tab.is_visible("Listen…")
   wait(2s)
@@ -90,7 +83,8 @@ test "a lost round shows the true counts, plays the same mistakes again, and lea
   tab = open_toy(shows_steps: false)
   press_pair(tab, "Moon", "Leaf")
   tab.click("Pencil in 2 steps")
-  play_wrong_tune(tab)
+  arrange(tab, wrong_line, by_mouse: true)
+  finish_anyway(tab)
   tab.click("Stop")
   expect tab.texts(css(".entry")) == ["Moon and Leaf 6 steps"]
   expect tab.name_of(css("li:first-child .strip:first-child")) == "Moon, Sun, Drop, Leaf"
@@ -103,9 +97,7 @@ test "scrambling again asks nothing, and deals a wiring at random" {
   tab = open_toy()
   var wirings = Set<List<Text>>()
   for _ in 0..4 {
-    tab.click("Final note")
-    tab.click("Take it anyway")
-    tab.click("Play the tune")
+    finish_anyway(tab)
     wirings.add(wire_tops(tab))
     tab.click("Scramble again")
     expect tab.is_visible("Press any two keys")
