@@ -1,7 +1,9 @@
 // What becomes of a save of which some part can't be read.
 import json
 import test_tabs { BrowserTab, css, open_tab, role, wait }
-import ./helpers { Listener, open_save, peek, piano_tab, press_pair }
+import ./helpers {
+  Listener, open_save, peek, piano_tab, press_pair, save_key, stored_progress, stored_text,
+}
 import ./rules/evidence { Pair }
 import ./rules/game { wired }
 import ./rules/progress { Move, Progress }
@@ -9,8 +11,7 @@ import ./sound/speaker { Speaker }
 
 with test_tabs, Speaker = Listener {}
 
-const save_key = "scrambled-piano"
-const aside_key = "scrambled-piano.unread"
+const aside_key = "{save_key}.unread"
 
 const round_was_lost = "A round was lost, because its save was damaged. Its piano starts over."
 
@@ -202,7 +203,7 @@ test "when nothing can be saved, play goes on from what was salvaged, and never 
   for label in ["Final note", "Flip"] { tab.click(label) }
   expect tab.count(css(".entry")) == 2 and not tab.is_visible("Final note")
   expect tab.count(css(".dot.won")) == 2 and messages(tab) == [round_was_lost]
-  expect tab.stored(:local, save_key) == text
+  expect stored_text(tab) == text
 }
 
 test "a waiting round that's taken up in a damaged one's place is still by ear" {
@@ -230,10 +231,6 @@ fn played() -> Progress {
   progress
 }
 
-fn stored(tab: BrowserTab) -> Progress {
-  json.decode<Progress>(tab.stored(:local, save_key) else panic("there's a save"))
-}
-
 // The School's round comes first in the save, so it's the one whose name is changed.
 fn open_renamed(was: Str, now: Str) -> BrowserTab {
   (before, some(after)) = json.encode(played()).cut_text("\"{was}\"") else panic("{was} is saved")
@@ -243,13 +240,13 @@ fn open_renamed(was: Str, now: Str) -> BrowserTab {
 test "a save that lacks its medals says so, and keeps both rounds" {
   tab = open_renamed("awards", "awardr")
   expect messages(tab) == [medals_were_lost] and tab.count(css(".dot.won")) == 0
-  expect stored(tab).rounds() == played().rounds()
+  expect stored_progress(tab).rounds() == played().rounds()
 }
 
 test "a save that lacks its waiting rounds says so, and keeps the rest" {
   tab = open_renamed("set_aside", "set_asidf")
   expect messages(tab) == [round_was_lost] and tab.count(css(".dot.won")) == 3
-  expect stored(tab).rounds() == [played().round]
+  expect stored_progress(tab).rounds() == [played().round]
 }
 
 test "a round that lacks its pairs, its stage or its help is dealt anew, and the page says so" {
@@ -257,7 +254,8 @@ test "a round that lacks its pairs, its stage or its help is dealt anew, and the
   tab = open_renamed(was, now)
   expect messages(tab) == [round_was_lost] and tab.count(css(".dot.won")) == 3
   expect tab.count(css(".piano-key")) == 5 and tab.count(css(".entry")) == 0
-  expect stored(tab).round.aids.is_empty() and stored(tab).set_aside == played().set_aside
+  expect stored_progress(tab).round.aids.is_empty()
+    and stored_progress(tab).set_aside == played().set_aside
 }
 
 // A good save can lack these, so README.md gives them as the limit of what's noticed.
@@ -276,7 +274,7 @@ test "whichever name in a save is damaged or has lost its value, the page says w
     is_in_medals = before.contains(`"awards`)
     expect messages(tab) == [if is_in_medals { medals_were_lost } else { round_was_lost }]
 
-    kept = stored(tab)
+    kept = stored_progress(tab)
     expect sound.rounds().count(round => kept.rounds().has(round))
       == if is_in_medals { 2 } else { 1 }
     expect kept.awards.size
@@ -291,7 +289,7 @@ test "an open tab fills in a part that's lacking from its own copy" {
   tab = open_save(text)
   tab.store(:local, save_key, text.replace(name, "was"), is_heard: each(true, false))
   tab.click("Flip")
-  expect messages(tab).is_empty() and stored(tab) == played().after(:flip, 0)
+  expect messages(tab).is_empty() and stored_progress(tab) == played().after(:flip, 0)
 }
 
 // These were taken from the page as it was at 6695447, 5c795d5 and a1176ad, after one pair.
@@ -306,5 +304,5 @@ test "a save that an earlier version really wrote opens whole" {
     + `},"set_aside":[],"awards":[],"shows_steps":false}`
   tab = open_save(text)
   expect tab.texts(css(".entry")) == ["Sun and Moon no guess"] and messages(tab).is_empty()
-  expect tab.stored(:local, save_key) == text
+  expect stored_text(tab) == text
 }

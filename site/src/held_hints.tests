@@ -1,18 +1,16 @@
 // Hints that are asked for while a piano key is held.
 import test_tabs { BrowserTab, css, open_tab }
+import ./gestures { Gesture, make }
 import ./helpers {
-  Listener, arrange, finish_anyway, medals_won, open_guessed, open_piano, open_school_by_ear,
-  open_toy, parlor_wiring, press_pair, school_wiring, tile,
+  Listener, arrange, finish_anyway, held, hint, medals_won, open_guessed, open_piano,
+  open_school_by_ear, open_toy, parlor_wiring, press_pair, save_key, school_wiring, stored_text,
+  tile,
 }
 import ./rules/evidence { Pair }
 import ./rules/scale { Arrangement }
 import ./sound/speaker { Speaker }
 
 with test_tabs, Speaker = Listener {}
-
-fn hint(tab: BrowserTab) -> Text { tab.texts(css(".hint p")).join("") }
-
-fn held(tab: BrowserTab) -> List<Text> { tab.texts(css(".piano-key[aria-pressed=true]")) }
 
 fn desk(tab: BrowserTab) -> Text { tab.texts(css(".desk p")).join("") }
 
@@ -154,23 +152,15 @@ test "a key that's held in one tab makes no difference to another's hint" {
 type Way = mouse_and_shortcut | finger_and_shortcut | two_fingers
 
 fn keep_down(tab: BrowserTab, way: Way, name: Str) {
-  key = css(".piano-key", text: name)
-  if way == :mouse_and_shortcut {
-    tab.hover(key)
-    tab.pointer_down()
-  } else {
-    tab.finger_down(key, 40.0, 90.0)
-  }
+  make(tab, [if way == :mouse_and_shortcut { :mouse_down(name) } else { :touch(name) }])
 }
 
 fn ask(tab: BrowserTab, way: Way) {
-  if way != :two_fingers { return tab.press("h") }
-  tab.finger_down("Hint", 30.0, 15.0, finger: 2)
-  tab.finger_up(finger: 2)
+  if way == :two_fingers { make(tab, [:touch("Hint"), :lift("Hint")]) } else { tab.press("h") }
 }
 
-fn let_up(tab: BrowserTab, way: Way) {
-  if way == :mouse_and_shortcut { tab.pointer_up() } else { tab.finger_up() }
+fn let_up(tab: BrowserTab, way: Way, name: Str) {
+  make(tab, [if way == :mouse_and_shortcut { :mouse_up } else { :lift(name) }])
 }
 
 test "Hint goes by the key that's still down, which is held when it comes up" {
@@ -180,7 +170,7 @@ test "Hint goes by the key that's still down, which is held when it comes up" {
   keep_down(tab, way, "Drop")
   ask(tab, way)
   expect hint(tab) == "Try Drop and Heart."
-  let_up(tab, way)
+  let_up(tab, way, "Drop")
   expect held(tab) == ["Drop"] and desk(tab) == "Try it with Heart" and Speaker.heard.is_empty()
 }
 
@@ -199,7 +189,7 @@ test "a key that's down, and that the hint leaves out, isn't held when it comes 
   keep_down(tab, way, "Leaf")
   ask(tab, way)
   expect hint(tab) == leaf_is_left_out
-  let_up(tab, way)
+  let_up(tab, way, "Leaf")
   expect held(tab).is_empty() and hint(tab) == leaf_is_left_out and Speaker.heard.is_empty()
 }
 
@@ -207,58 +197,25 @@ test "whichever key is kept down, and however, all goes on as if it had been cli
   set_time_limit(120s)
   (way, name) = (each(Way.all), each("Sun", "Moon", "Leaf", "Drop", "Heart"))
   tab = open_school_with_leaf_known()
-  save = tab.stored(:local, "scrambled-piano")
+  save = stored_text(tab)
   outcomes = [false, true].map(is_kept_down => {
-    tab.store(:local, "scrambled-piano", save)
+    tab.store(:local, save_key, save)
     tab.reload()
     Speaker.heard = []
     if is_kept_down {
       keep_down(tab, way, name)
       ask(tab, way)
-      let_up(tab, way)
+      let_up(tab, way, name)
     } else {
       for label in [name, "Hint"] { tab.click(label) }
     }
 
     shown = (hint(tab), held(tab), desk(tab), copy Speaker.heard)
     for label in [name, "Moon"] { tab.tap(label) }
-    (shown, held(tab), tab.stored(:local, "scrambled-piano"))
+    (shown, held(tab), stored_text(tab))
   })
 
   expect outcomes[0] == outcomes[1]
-}
-
-// A finger is known by the label of what it's on.
-type Gesture =
-  | click(Str)
-  | typed(Str)
-  | mouse_down(Str)
-  | mouse_to(Str)
-  | mouse_up
-  | touch(Str)
-  | slide(Str, x: F64)
-  | lift(Str)
-  | interrupt
-
-fn finger_on(label: Str) -> Int {
-  labels: List<Text> = ["Sun", "Moon", "Leaf", "Drop", "Heart", "Hint"]
-  1 + (labels.find(label) else panic("only the keys and Hint are touched"))
-}
-
-fn make(tab: BrowserTab, gestures: [Gesture]) {
-  for gesture in gestures {
-    match gesture {
-      :click(label) => tab.click(label)
-      :typed(key) => tab.press(key)
-      :mouse_down(name) => keep_down(tab, :mouse_and_shortcut, name)
-      :mouse_to(label) => tab.point_at(label, 30.0, 15.0)
-      :mouse_up => tab.pointer_up()
-      :touch(label) => tab.finger_down(label, 30.0, 15.0, finger: finger_on(label))
-      :slide(label, x) => tab.finger_move(label, x, 15.0, finger: finger_on(label))
-      :lift(label) => tab.finger_up(finger: finger_on(label))
-      :interrupt => tab.cancel_touch()
-    }
-  }
 }
 
 const for_no_key = "Try Sun and Moon."
@@ -267,7 +224,7 @@ const for_drop = "Try Sun and Drop."
 // Each row has the hint and the held key that are left at the end.
 test "Hint takes a key only if it alone is down, and coming up holds none that it left out" {
   set_time_limit(120s)
-  (gestures, said, key): (List<Gesture>, Str, Str) = each(
+  (steps, said, key): (List<Gesture>, Str, Str) = each(
     ([:mouse_down("Drop"), :typed("h"), :typed("h"), :mouse_up], for_drop, "Drop"),
     ([:mouse_down("Drop"), :typed("h"), :typed("escape"), :mouse_up], for_drop, ""),
     ([:mouse_down("Drop"), :typed("h"), :mouse_to("Flip"), :mouse_up], for_drop, "Drop"),
@@ -308,12 +265,12 @@ test "Hint takes a key only if it alone is down, and coming up holds none that i
     ([:click("Leaf"), :touch("Hint"), :lift("Hint")], leaf_is_left_out, ""),
   )
   tab = open_school_with_leaf_known()
-  make(tab, gestures)
+  make(tab, steps)
   expect (hint(tab), held(tab).join("")) == (said, key) and Speaker.heard.is_empty()
 }
 
 test "a key that's down is still pressed with a second, whether or not a hint came between" {
-  (gestures, pair): (List<Gesture>, Str) = each(
+  (steps, pair): (List<Gesture>, Str) = each(
     (
       [:touch("Drop"), :touch("Hint"), :lift("Hint"), :touch("Sun"), :lift("Sun"), :lift("Drop")],
       "Sun and Drop",
@@ -322,7 +279,7 @@ test "a key that's down is still pressed with a second, whether or not a hint ca
     ([:click("Heart"), :mouse_down("Drop"), :typed("h"), :mouse_up], "Drop and Heart"),
   )
   tab = open_school_with_leaf_known()
-  make(tab, gestures)
+  make(tab, steps)
   expect tab.texts(css(".entry .pair"))[2..] == [pair] and held(tab).is_empty()
 }
 
@@ -331,9 +288,9 @@ test "a pinch between a key and Hint asks for no hint, whichever finger moves or
   (moved, x) = (each("Drop", "Hint"), each(-60.0, 120.0))
   (first, last) = each(("Hint", "Drop"), ("Drop", "Hint"))
   tab = open_school_with_leaf_known()
-  save = tab.stored(:local, "scrambled-piano")
+  save = stored_text(tab)
   make(tab, [:touch("Drop"), :touch("Hint"), :slide(moved, x), :lift(first), :lift(last)])
-  expect hint(tab) == "" and held(tab).is_empty() and tab.stored(:local, "scrambled-piano") == save
+  expect hint(tab) == "" and held(tab).is_empty() and stored_text(tab) == save
 }
 
 test "with no hint left to give, a key that's down is only held as usual" {

@@ -42,9 +42,18 @@ pub fn open_guessed(
   open_save(json.encode(played))
 }
 
+// This is spelled out, and not imported, so that the tests would notice a page that changed it.
+pub const save_key = "scrambled-piano"
+
+pub fn stored_text(tab: BrowserTab) -> Text {
+  tab.stored(:local, save_key) else panic("there's a save")
+}
+
+pub fn stored_progress(tab: BrowserTab) -> Progress { json.decode<Progress>(stored_text(tab)) }
+
 pub fn open_save(text: Str, browser: Str = "tab") -> BrowserTab {
   tab = open_blank_tab(browser: browser)
-  tab.store(:local, "scrambled-piano", text)
+  tab.store(:local, save_key, text)
   tab.visit("/")
   tab
 }
@@ -102,6 +111,10 @@ pub fn open_misheard_parlor() -> BrowserTab {
 pub fn fitting(tab: BrowserTab) -> Text { tab.texts(css(".fitting strong")).join("") }
 
 pub fn marked(tab: BrowserTab) -> List<Text> { tab.texts(css(".entry:has(.mark) .pair")) }
+
+pub fn hint(tab: BrowserTab) -> Text { tab.texts(css(".hint p")).join("") }
+
+pub fn held(tab: BrowserTab) -> List<Text> { tab.texts(css(".piano-key[aria-pressed=true]")) }
 
 pub fn piano_tab(title: Str) -> Text { css("[role=tab]", showing: title) }
 

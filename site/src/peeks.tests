@@ -1,7 +1,8 @@
 // What Peek asks before it costs a medal.
 import test_tabs { BrowserTab, css, open_tab, role }
 import ./helpers {
-  Listener, arrange, medals_won, open_toy, press_pair, take_final_note_anyway, toy_wiring,
+  Listener, arrange, medals_won, open_toy, press_pair, save_key, stored_text,
+  take_final_note_anyway, toy_wiring,
 }
 import ./sound/speaker { Speaker }
 
@@ -92,10 +93,10 @@ test "step counts that are on, but have shown nothing yet, leave By ear at stake
 
 test "the question goes when another tab moves on, even to a deal that's just the same" {
   first = open_toy()
-  dealt = first.stored(:local, "scrambled-piano")
+  dealt = stored_text(first)
   first.click("Peek")
   open_tab("/").click("Flip")
-  first.store(:local, "scrambled-piano", dealt)
+  first.store(:local, save_key, dealt)
   expect not first.is_visible(role(:dialog)) and not is_face_up(first)
   first.click("Peek")
   expect named(first) == ["On par", "By ear"]

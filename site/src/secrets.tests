@@ -3,7 +3,7 @@
 import json
 import random
 import test_tabs { BrowserTab, css, open_tab, role }
-import ./helpers { Listener, appearance, take_it_anyway }
+import ./helpers { Listener, appearance, save_key, take_it_anyway }
 import ./rules/evidence { Pair, all_pairs }
 import ./rules/game { wired }
 import ./rules/pianos { Piano }
@@ -17,7 +17,7 @@ with test_tabs, Speaker = Listener {}
 fn deal(tab: BrowserTab, wiring: Arrangement, has_a_pair: Bool) {
   var begun = Progress(wired(:toy, wiring))
   if has_a_pair { begun = begun.after(:press(Pair.of_keys(0, 1)), 0) }
-  tab.store(:local, "scrambled-piano", json.encode(begun))
+  tab.store(:local, save_key, json.encode(begun))
   Speaker.heard = []
 }
 
@@ -98,7 +98,7 @@ test "by ear, the page goes only by whether a pair could tell more, and by the f
   tab = open_tab("/")
   wirings = piano.scale.arrangements()
   for at in 0..wirings.size by stride {
-    tab.store(:local, "scrambled-piano", json.encode(play_by_ear(piano, wirings[at], seed)))
+    tab.store(:local, save_key, json.encode(play_by_ear(piano, wirings[at], seed)))
     is_all_told = tab.is_visible("No other pair can tell you more.")
     expect_as_before(tab, edit seen, "listening, {is_all_told}")
     tab.click("Peek")

@@ -1,13 +1,13 @@
 import test_tabs { BrowserTab, css, open_tab, role }
-import ../helpers { Listener, finish_anyway, open_toy, press_pair }
+import ../helpers {
+  Listener, finish_anyway, open_toy, press_pair, save_key, stored_progress, stored_text,
+}
 import ../rules/evidence { Pair }
 import ../rules/game { wired }
 import ../rules/scale { Arrangement }
 import ../sound/speaker { Speaker }
 
 with test_tabs, Speaker = Listener {}
-
-const save_key = "scrambled-piano"
 
 test "a tab that missed another's new round doesn't cost it a pair or a medal" {
   (first_steps, last_step): (List<Text>, Text) = each(
@@ -22,7 +22,7 @@ test "a tab that missed another's new round doesn't cost it a pair or a medal" {
   tab.store(:local, save_key, newer, is_heard: false)
 
   tab.click(last_step)
-  expect tab.stored(:local, save_key) == newer
+  expect stored_text(tab) == newer
   expect tab.count(css(".piano-key")) == 5 and tab.count(css(".hinted, .strip .disc")) == 0
 }
 
@@ -44,7 +44,7 @@ fn expect_no_change_from_behind(tab: BrowserTab, phase: Phase, keys: [Text]) {
   tab.store(:local, save_key, newer, is_heard: false)
   for key in keys { tab.press(key) }
   if tab.is_visible(role(:dialog)) { tab.click(css("dialog button:last-of-type")) }
-  expect tab.stored(:local, save_key) == newer
+  expect stored_text(tab) == newer
 }
 
 // This finds the controls by the Tab key, so it covers one that's added later.
@@ -106,8 +106,7 @@ test "a round can be played to its end when nothing can be saved" {
 // Plays the round in hand to its end, and returns the wiring that's then shown.
 fn reveal_wiring(tab: BrowserTab) -> Arrangement {
   finish_anyway(tab)
-  text = tab.stored(:local, save_key) else panic("a move is saved")
-  json.try_decode<Progress>(text)?.round.game.revealed_wiring() else panic("the round is over")
+  stored_progress(tab).round.game.revealed_wiring() else panic("the round is over")
 }
 
 test "clearing the site's data doesn't deal again the wiring that was just shown" {

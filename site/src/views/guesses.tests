@@ -1,6 +1,6 @@
 import test_tabs { BrowserTab, css, open_tab }
 import ../helpers {
-  Listener, one_number_save, open_piano, open_save, open_toy, piano_tab, press_pair,
+  Listener, one_number_save, open_piano, open_save, open_toy, piano_tab, press_pair, stored_text,
 }
 import ../sound/speaker { Speaker }
 
@@ -13,11 +13,11 @@ test "each of the piano's gaps can be tried once a pair is heard, and that chang
   expect tab.count(css(".tries button")) == 0
   press_pair(tab, "Sun", "Moon")
   expect tab.count(css(".tries button")) == 6
-  before = (tab.screen(), tab.stored(:local, "scrambled-piano"))
+  before = (tab.screen(), stored_text(tab))
   for steps in [2, 3, 4, 5, 7, 10] {
     tab.click("Try {steps} steps")
     expect Speaker.heard.last() == [55, 55 + steps, 55, 55 + steps]
-    expect (tab.screen(), tab.stored(:local, "scrambled-piano")) == before
+    expect (tab.screen(), stored_text(tab)) == before
   }
 }
 
@@ -87,7 +87,7 @@ test "a guess from when they had one number carries over, even if the save has t
 test "mending a save keeps every number of a guess" {
   tab = open_save(one_number_save)
   tab.click("Pencil in 4 steps")
-  text = tab.stored(:local, "scrambled-piano") else panic("a move is saved")
+  text = stored_text(tab)
   mended = open_save(text.replace(`"set_aside":[]`, `"set_aside":[3]`), browser: "other")
   expect mended.has_text(css(".toast"), "A round was lost") and pencilled(mended) == ["2", "4"]
 }

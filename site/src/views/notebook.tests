@@ -1,7 +1,7 @@
 import test_tabs { BrowserTab, css, role }
 import ../helpers {
-  Listener, fitting, marked, open_guessed, open_piano, open_toy, peek, pencil_in, press_pair, swap,
-  take_final_note_anyway, take_it_anyway,
+  Listener, fitting, hint, marked, open_guessed, open_piano, open_toy, peek, pencil_in, press_pair,
+  swap, take_final_note_anyway, take_it_anyway,
 }
 import ../rules/evidence { all_pairs }
 import ../rules/scale { Arrangement }
@@ -10,8 +10,6 @@ import ../sound/speaker { Speaker }
 with test_tabs, Speaker = Listener {}
 
 fn alive(tab: BrowserTab) -> Text { tab.texts(css(".alive")).join("") }
-
-fn hint(tab: BrowserTab) -> Text { tab.texts(css(".hint p")).join("") }
 
 test "the notebook counts down to two mirror images, and no pair takes it further" {
   tab = open_toy()

@@ -1,8 +1,8 @@
 import json
 import test_tabs { BrowserTab, css, open_tab }
 import ../helpers {
-  Listener, line, medals_won, open_toy, peek, piano_tab, press_pair, swap, take_it_anyway, tile,
-  win_toy,
+  Listener, line, medals_won, open_toy, peek, piano_tab, press_pair, save_key, stored_progress,
+  stored_text, swap, take_it_anyway, tile, win_toy,
 }
 import ../rules/evidence { Pair }
 import ../rules/game { wired }
@@ -88,8 +88,7 @@ test "players aren't all dealt the same first round at a piano" {
     tab = open_tab("/", browser: "player {player}")
     tab.click(piano_tab(title))
     tab.click("Flip")
-    saved = tab.stored(:local, "scrambled-piano") else panic("a move is saved")
-    wirings.add(json.encode(json.decode<Progress>(saved).round.game))
+    wirings.add(json.encode(stored_progress(tab).round.game))
   }
 
   expect wirings.size > 2
@@ -152,18 +151,18 @@ test "a tab that missed another's new round catches up, and doesn't end or scram
   game.press(Pair.of_keys(0, 1))
   if has_final_note { game.take_final_note() }
   saved = json.encode(Progress(game))
-  tab.store(:local, "scrambled-piano", saved, is_heard: false)
+  tab.store(:local, save_key, saved, is_heard: false)
   sounds = Speaker.heard.size
 
   tab.click(last_step)
-  expect tab.stored(:local, "scrambled-piano") == saved
+  expect stored_text(tab) == saved
   expect tab.texts(css(".entry .pair")) == ["Sun and Moon"] and tab.count(css(".piano-key")) == 5
   expect Speaker.heard.size == sounds
 }
 
 test "a damaged save gives a fresh round, and a full browser can still play" {
   tab = open_toy()
-  tab.store(:local, "scrambled-piano", "\{\"round\": 3}")
+  tab.store(:local, save_key, "\{\"round\": 3}")
   tab.reload()
   tab.set_storage_full(true)
   press_pair(tab, "Moon", "Leaf")
