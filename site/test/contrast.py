@@ -1,15 +1,12 @@
 #!/usr/bin/env python3
 """Looks at the built page's pixels with forced colors on, as in Windows' contrast themes."""
 import itertools
-import json
-import os
-import pathlib
 import statistics
 import sys
 import unittest
 
 sys.dont_write_bytecode = True
-from support import chromium
+from support.player import FINAL_NOTE_ANYWAY, open_round, open_tab, press
 
 THEMES = ["dark", "light"]
 TITLES = ["Toy", "School", "Parlor", "Tavern", "Chapel", "Grand"]
@@ -21,9 +18,7 @@ PLAIN = 3
 
 def setUpModule():
     global tab
-    tab = unittest.enterModuleContext(chromium.open_site(os.environ["SITE"]))
-    tab.run_in_every_page((pathlib.Path(__file__).parent / "support/pixels.js").read_text())
-    tab.load()
+    tab = open_tab("pixels.js")
 
 
 def open_toy(theme, width=1280, shows_steps=False):
@@ -34,23 +29,12 @@ def open_toy(theme, width=1280, shows_steps=False):
     tab.call("Emulation.setEmulatedMedia", features=features)
     screen = {"width": width, "height": 800, "deviceScaleFactor": 2, "mobile": False}
     tab.call("Emulation.setDeviceMetricsOverride", **screen)
-
-    wiring = [4, 0, 6, 2]
-    game = {"piano": "toy", "wiring": wiring, "line": wiring, "entries": [], "stage": "listening"}
-    save = {"round": {"game": game, "aids": []}, "set_aside": [], "awards": []}
-    save["shows_steps"] = shows_steps
-    tab.run("localStorage.setItem", "scrambled-piano", json.dumps(save))
-    tab.load()
-
-
-def press(*labels):
-    for label in labels:
-        tab.run("pressControl", label)
+    open_round(tab, "toy", [4, 0, 6, 2], shows_steps=shows_steps)
 
 
 def win_two_medals(theme, width=1280):
     open_toy(theme, width, shows_steps=True)
-    press("Final note", "Take it anyway", "Play the tune", "Stop")
+    press(tab, *FINAL_NOTE_ANYWAY, "Play the tune", "Stop")
 
 
 def look(selector):
@@ -88,7 +72,7 @@ class HighContrast(unittest.TestCase):
         for theme in THEMES:
             win_two_medals(theme)
             for chosen, title in [(1, "School"), (0, "Toy")]:
-                press(title)
+                press(tab, title)
                 with self.subTest("medals", theme=theme, at=title):
                     self.assert_stands_out(f"{piano_tab(0)}, {piano_tab(0)} .dot", [True, True, False])
                 with self.subTest("words", theme=theme, at=title):
@@ -100,7 +84,7 @@ class HighContrast(unittest.TestCase):
         for theme, width in itertools.product(THEMES, [360, 1280]):
             win_two_medals(theme, width)
             for chosen, title in enumerate(TITLES):
-                press(title)
+                press(tab, title)
                 with self.subTest(theme=theme, width=width, at=title):
                     self.assert_readable("[role=tab] :is(.title, .size)")
                     self.assert_stands_out("header, [role=tab]", [at == chosen for at in range(6)])
@@ -119,11 +103,11 @@ class HighContrast(unittest.TestCase):
     def test_a_pencilled_number_stands_out_and_whatever_is_pressed_can_be_read(self):
         for theme in THEMES:
             open_toy(theme)
-            press("Sun", "Moon", "Pencil in 4")
+            press(tab, "Sun", "Moon", "Pencil in 4 steps")
             with self.subTest(theme=theme):
                 self.assert_readable("[aria-pressed=true]")
                 self.assert_stands_out("h1, .guesses button", [False, True, False])
-                press("Leaf", "Drop at")
+                press(tab, "Leaf", "Drop at step 2")
                 self.assert_readable("[aria-pressed=true] .name")
 
 

@@ -4,14 +4,11 @@
 Pitches are MIDI numbers and times are seconds. They're written out here, and not read from the page.
 """
 import itertools
-import json
-import os
-import pathlib
 import sys
 import unittest
 
 sys.dont_write_bytecode = True
-from support import chromium
+from support.player import FINAL_NOTE_ANYWAY, open_round, open_tab, press
 
 KEYS = ["Sun", "Moon", "Leaf", "Drop", "Heart", "Bell", "Fish", "Crown"]
 BASS = 55
@@ -33,24 +30,16 @@ SILENT = 0.002
 
 def setUpModule():
     global tab
-    tab = unittest.enterModuleContext(chromium.open_site(os.environ["SITE"]))
-    tab.run_in_every_page((pathlib.Path(__file__).parent / "support/tape.js").read_text())
-    tab.load()
+    tab = open_tab("tape.js")
 
 
 def open_piano(piano, stage="listening"):
-    """Opens a round whose line is already right."""
-    wiring = PIANOS[piano][1]
-    game = {"piano": piano, "wiring": wiring, "line": wiring, "entries": [], "stage": stage}
-    save = {"round": {"game": game, "aids": []}, "set_aside": [], "awards": []}
-    tab.run("localStorage.setItem", "scrambled-piano", json.dumps(save))
-    tab.load()
+    open_round(tab, piano, PIANOS[piano][1], stage=stage)
 
 
 def play(*labels, seconds):
     """Presses some buttons, lets that long be heard, and returns the time at which it began."""
-    for label in labels:
-        tab.run("press", label)
+    press(tab, *labels)
     return tab.run("tape.roll", seconds)
 
 
@@ -97,7 +86,7 @@ class Speaker(unittest.TestCase):
         open_piano("school")
         play("Sun", "Leaf", seconds=4)
         alone = play("Moon", seconds=1)
-        final = play("Final note", "Take it anyway", seconds=3)
+        final = play(*FINAL_NOTE_ANYWAY, seconds=3)
         self.stop_the_tape()
         self.expect_silence(alone, alone + 1)
         self.expect_note(final + 0.05, final + 1, 69)

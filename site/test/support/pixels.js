@@ -1,13 +1,5 @@
 // What contrast.py runs in the page.
 
-// Presses the control whose words or label begin this way, and waits for the page to be drawn.
-async function pressControl(label) {
-  const controls = document.querySelectorAll("button");
-  const names = control => [control.textContent.trim(), control.ariaLabel ?? ""];
-  [...controls].find(control => names(control).some(name => name.startsWith(label))).click();
-  for (let frame = 0; frame < 2; frame++) await new Promise(requestAnimationFrame);
-}
-
 // For each match that shows, the relative luminance of each of its pixels in a screenshot.
 async function luminances(base64, selector) {
   const bytes = Uint8Array.from(atob(base64), character => character.charCodeAt(0));

@@ -58,16 +58,3 @@ window.AudioContext = class Tape extends OfflineAudioContext {
     });
   }
 };
-
-// Waits for a button to be drawn, presses it, and lets the page settle.
-window.press = async label => {
-  const pause = () => new Promise(resolve => setTimeout(resolve, 10));
-  for (let tries = 0; tries < 2000; tries++) {
-    const button = [...document.querySelectorAll("button:enabled")]
-      .find(button => (button.ariaLabel ?? button.textContent.trim()) === label);
-    button?.click();
-    await pause();
-    if (button) return;
-  }
-  throw new Error(`there's no button called ${label}`);
-};
