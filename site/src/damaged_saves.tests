@@ -2,7 +2,8 @@
 import json
 import test_tabs { BrowserTab, css, open_tab, role, wait }
 import ./helpers {
-  Listener, open_save, peek, piano_tab, press_pair, save_key, stored_progress, stored_text,
+  Listener, open_save, open_toy, peek, piano_tab, press_pair, save_key, stored_progress,
+  stored_text,
 }
 import ./rules/evidence { Pair }
 import ./rules/game { wired }
@@ -191,6 +192,25 @@ test "nor does it bring back a round that another tab has finished and left" {
   tab.store(:local, save_key, save_of(rounds[2], [damaged_school], medals), is_heard: false)
   tab.click("Flip")
   expect rounds_kept(tab) == [false, false, true]
+}
+
+test "an open tab keeps its round when the save is damaged, and saves it again" {
+  tab = open_toy()
+  press_pair(tab, "Moon", "Leaf")
+  tab.store(:local, save_key, "\{\"round\": 3}", is_heard: each(true, false))
+  press_pair(tab, "Sun", "Moon")
+  tab.reload()
+  expect tab.texts(css(".entry")) == ["Moon and Leaf 6 steps", "Sun and Moon 4 steps"]
+}
+
+test "a damaged save gives a fresh round, and a full browser can still play" {
+  tab = open_toy()
+  tab.store(:local, save_key, "\{\"round\": 3}")
+  tab.reload()
+  tab.set_storage_full(true)
+  press_pair(tab, "Moon", "Leaf")
+  press_pair(tab, "Sun", "Leaf")
+  expect tab.count(css(".entry")) == 2 and Speaker.heard.size == 2
 }
 
 test "when nothing can be saved, play goes on from what was salvaged, and never goes back to it" {
