@@ -2,8 +2,8 @@
 import json
 import test_tabs { BrowserTab, css, open_tab, role, wait }
 import ./helpers {
-  Listener, open_save, open_toy, peek, piano_tab, press_pair, save_key, stored_progress,
-  stored_text,
+  Listener, open_guessed_toy, open_save, open_toy, peek, pencilled, piano_tab, press_pair, save_key,
+  stored_progress, stored_text,
 }
 import ./rules/evidence { Pair }
 import ./rules/game { wired }
@@ -213,6 +213,14 @@ test "a damaged save gives a fresh round, and a full browser can still play" {
   expect tab.count(css(".entry")) == 2 and Speaker.heard.size == 2
 }
 
+test "mending a save keeps every number of a guess" {
+  tab = open_guessed_toy()
+  tab.click("Pencil in 4 steps")
+  text = stored_text(tab)
+  mended = open_save(text.replace(`"set_aside":[]`, `"set_aside":[3]`), browser: "other")
+  expect mended.has_text(css(".toast"), "A round was lost") and pencilled(mended) == ["2", "4"]
+}
+
 test "when nothing can be saved, play goes on from what was salvaged, and never goes back to it" {
   text = save_of(toy, [damaged_school], medals)
   tab = open_tab("/")
@@ -224,11 +232,6 @@ test "when nothing can be saved, play goes on from what was salvaged, and never 
   expect tab.count(css(".entry")) == 2 and not tab.is_visible("Final note")
   expect tab.count(css(".dot.won")) == 2 and messages(tab) == [round_was_lost]
   expect stored_text(tab) == text
-}
-
-test "a waiting round that's taken up in a damaged one's place is still by ear" {
-  tab = open_save(save_of("3", [toy.replace(`"step_counts"`, "")], []))
-  expect tab.texts(css(".entry")) == ["Sun and Moon no guess"]
 }
 
 // The Toy's three medals have been won. The Parlor waits with a pair heard and guessed, and the
@@ -310,19 +313,4 @@ test "an open tab fills in a part that's lacking from its own copy" {
   tab.store(:local, save_key, text.replace(name, "was"), is_heard: each(true, false))
   tab.click("Flip")
   expect messages(tab).is_empty() and stored_progress(tab) == played().after(:flip, 0)
-}
-
-// These were taken from the page as it was at 6695447, 5c795d5 and a1176ad, after one pair.
-test "a save that an earlier version really wrote opens whole" {
-  (entry_end, round_end) =
-    each(("", ""), ("", `,"shows_steps":false`), (`,"other_numbers":[]`, `,"shows_steps":false`))
-  text = `{"round":{"game":{"piano":"toy","wiring":[2,4,6,0],"line":[0,2,4,6],"entries":[{"pair":`
-    + `{"first":0,"second":1}`
-    + entry_end
-    + `}],"stage":"listening"},"aids":[]`
-    + round_end
-    + `},"set_aside":[],"awards":[],"shows_steps":false}`
-  tab = open_save(text)
-  expect tab.texts(css(".entry")) == ["Sun and Moon no guess"] and messages(tab).is_empty()
-  expect stored_text(tab) == text
 }

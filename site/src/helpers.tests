@@ -68,14 +68,12 @@ pub fn open_toy(shows_steps: Bool = true) -> BrowserTab {
   open_piano(:toy, toy_wiring, shows_steps: shows_steps)
 }
 
-pub fn open_school_by_ear() -> BrowserTab { open_piano(:school, school_wiring, shows_steps: false) }
+// By ear, with Sun and Moon heard, and guessed to be 2 steps apart.
+pub fn open_guessed_toy() -> BrowserTab {
+  open_guessed(:toy, toy_wiring, [Pair.of_keys(0, 1)], _ => [2])
+}
 
-// That round as the page saved it when a guess was one number, with Sun and Moon guessed to be 2.
-pub const one_number_save = """
-  \{"round":\{"game":\{"piano":"toy","wiring":[4,0,6,2],"line":[0,2,4,6],
-  "entries":[\{"pair":\{"first":0,"second":1},"guess":2}],"stage":"listening"},
-  "aids":[],"shows_steps":false},"set_aside":[],"awards":[],"shows_steps":false}
-  """
+pub fn open_school_by_ear() -> BrowserTab { open_piano(:school, school_wiring, shows_steps: false) }
 
 pub fn press_pair(tab: BrowserTab, one: Str, other: Str) {
   tab.click(one)
@@ -109,6 +107,8 @@ pub fn open_misheard_parlor() -> BrowserTab {
 
 // How many arrangements the notebook says fit the guesses.
 pub fn fitting(tab: BrowserTab) -> Text { tab.texts(css(".fitting strong")).join("") }
+
+pub fn pencilled(tab: BrowserTab) -> List<Text> { tab.texts(css(".guesses [aria-pressed=true]")) }
 
 pub fn marked(tab: BrowserTab) -> List<Text> { tab.texts(css(".entry:has(.mark) .pair")) }
 

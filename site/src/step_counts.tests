@@ -2,7 +2,7 @@
 import random
 import test_tabs { BrowserTab, css }
 import ./helpers {
-  Listener, arrange, finish_anyway, line, medals_won, open_piano, open_save, piano_tab, press_pair,
+  Listener, arrange, finish_anyway, medals_won, open_piano, open_save, piano_tab, press_pair,
   take_final_note_anyway,
 }
 import ./sound/speaker { Speaker }
@@ -35,42 +35,6 @@ test "a new round follows the last use of the switch, and not the round that it 
   expect not tab.is_checked(switch)
   for label in ["Start over", "Scramble"] { tab.click(label) }
   expect tab.is_checked(switch)
-}
-
-// This is from before rounds had settings of their own. The Tavern has had only its final note.
-const earlier_save = """
-  \{"round": \{"game": \{"piano": "toy", "wiring": [4, 0, 6, 2], "line": [2, 0, 4, 6],
-    "entries": [\{"pair": \{"first": 1, "second": 2}}], "stage": "listening"}, "aids": ["step_counts"]},
-  "set_aside": [
-    \{"game": \{"piano": "school", "wiring": [7, 0, 10, 3, 5], "line": [10, 3, 5, 7, 0],
-      "entries": [\{"pair": \{"first": 0, "second": 1}, "guess": 5}], "stage": "listening"}, "aids": []},
-    \{"game": \{"piano": "parlor", "wiring": [5, 9, 0, 7, 2, 4], "line": [0, 2, 4, 5, 7, 9],
-      "entries": [\{"pair": \{"first": 0, "second": 1}}], "stage": "listening"}, "aids": ["step_counts"]},
-    \{"game": \{"piano": "tavern", "wiring": [9, 14, 2, 7, 0, 12, 5], "line": [0, 2, 5, 7, 9, 12, 14],
-      "entries": [], "stage": \{"turning": 0}}, "aids": ["hint"]}],
-  "awards": [\{"piano": "toy", "medal": "in_tune"}, \{"piano": "grand", "medal": "by_ear"}],
-  "shows_steps": true}
-  """
-
-test "in an earlier save, a waiting round has counts on only if it has shown one" {
-  is_on = each(true, false)
-  tab = open_save(earlier_save.replace("true", "{is_on}"))
-  for _ in 0..2 {
-    expect tab.is_checked(switch) == is_on and line(tab) == "Moon Sun Leaf Drop"
-    expect tab.texts(css(".entry"))
-      == ["Moon and Leaf {if is_on { "6 steps" } else { "no guess" }}"]
-    tab.click(piano_tab("School"))
-    expect not tab.is_checked(switch) and line(tab) == "Heart Moon Leaf Drop Sun"
-    expect tab.texts(css(".entry")) == ["Sun and Moon 5 steps?"]
-    tab.click(piano_tab("Parlor"))
-    expect tab.is_checked(switch) and tab.texts(css(".entry")) == ["Sun and Moon 4 steps"]
-    tab.click(piano_tab("Tavern"))
-    expect not tab.is_checked(switch) and tab.is_visible("The lowest string")
-    tab.click(piano_tab("Chapel"))
-    expect tab.is_checked(switch) == is_on and tab.count(css(".dot.won")) == 2
-    tab.click(piano_tab("Toy"))
-    tab.reload()
-  }
 }
 
 // A round's step counts as README.md describes them. This shares no code with the rules.

@@ -1,7 +1,7 @@
 import test_tabs { BrowserTab, css }
 import ../helpers {
-  Listener, fitting, guess_pair, marked, one_number_save, open_misheard_parlor, open_piano,
-  open_save, open_toy, peek, pencil_in, press_pair, take_final_note_anyway, take_it_anyway,
+  Listener, fitting, guess_pair, marked, open_guessed_toy, open_misheard_parlor, open_piano,
+  open_toy, peek, pencil_in, press_pair, take_final_note_anyway, take_it_anyway,
 }
 import ../rules/scale { Arrangement }
 import ../sound/speaker { Speaker }
@@ -71,16 +71,15 @@ test "a clash is told of with a key held, in a peek and after the final note, un
 }
 
 test "the final note leaves the count and its mirror images alone, and the notebook says so" {
-  tab = open_save(one_number_save)
+  tab = open_guessed_toy()
   take_final_note_anyway(tab)
   expect fitting(tab) == "12" and tab.count(css(".ruled-out")) == 0
   expect tab.is_visible("The final note is yours to judge, so it leaves this count alone.")
 }
 
-test "an earlier save's guess is counted, and a peek still goes by the true interval" {
-  tab = open_save(one_number_save)
-  expect tab.texts(css(".entry")) == ["Sun and Moon 2 steps?"]
-  expect fitting(tab) == "12" and tab.count(css(".toast")) == 0
+test "the count goes by a wrong guess, and a peek still goes by the true interval" {
+  tab = open_guessed_toy()
+  expect fitting(tab) == "12"
   peek(tab)
   expect tab.texts(css(".alive strong")) == ["8"] and fitting(tab) == ""
   tab.click("Hide")

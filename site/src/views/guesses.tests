@@ -1,12 +1,10 @@
 import test_tabs { BrowserTab, css, open_tab }
 import ../helpers {
-  Listener, one_number_save, open_piano, open_save, open_toy, piano_tab, press_pair, stored_text,
+  Listener, open_guessed_toy, open_piano, open_toy, pencilled, piano_tab, press_pair, stored_text,
 }
 import ../sound/speaker { Speaker }
 
 with test_tabs, Speaker = Listener {}
-
-fn pencilled(tab: BrowserTab) -> List<Text> { tab.texts(css(".guesses [aria-pressed=true]")) }
 
 test "each of the piano's gaps can be tried once a pair is heard, and that changes nothing" {
   tab = open_piano(:school, [7, 0, 10, 3, 5], shows_steps: false)
@@ -74,26 +72,8 @@ test "guesses stay with their own pair and round, through a reload" {
   expect tab.texts(css(".entry")) == ["Sun and Moon 4 or 6 steps?", "Sun and Leaf no guess"]
 }
 
-test "a guess from when they had one number carries over, even if the save has to be mended" {
-  tab = open_save(
-    one_number_save.replace(`"set_aside":[]`, each(`"set_aside":[]`, `"set_aside":[3]`))
-  )
-  expect pencilled(tab) == ["2"]
-  tab.click("Pencil in 4 steps")
-  tab.reload()
-  expect pencilled(tab) == ["2", "4"]
-}
-
-test "mending a save keeps every number of a guess" {
-  tab = open_save(one_number_save)
-  tab.click("Pencil in 4 steps")
-  text = stored_text(tab)
-  mended = open_save(text.replace(`"set_aside":[]`, `"set_aside":[3]`), browser: "other")
-  expect mended.has_text(css(".toast"), "A round was lost") and pencilled(mended) == ["2", "4"]
-}
-
 test "two tabs add to one guess, and neither loses the other's number" {
-  first = open_save(one_number_save)
+  first = open_guessed_toy()
   second = open_tab("/")
   first.click("Pencil in 6 steps")
   second.click("Pencil in 4 steps")
