@@ -69,13 +69,13 @@ test "a save that can't be read at all gives a new Toy round, and the page says 
   expect messages(tab) == [save_was_lost] and tab.stored(:local, aside_key) == text
 }
 
-test "a first visit has no such message, and nor has a sound save" {
+test "neither a first visit nor a sound save brings a message about damage" {
   expect messages(open_tab("/")).is_empty()
   tab = open_save(save_of(toy, [], [toy_medal]), browser: "other")
   expect messages(tab).is_empty() and tab.stored(:local, aside_key) is none
 }
 
-test "the message stays until it's dismissed, or the page is reloaded" {
+test "the message about a damaged save stays until it's dismissed, or the page is reloaded" {
   tab = open_save(each("oops", save_of(toy, [damaged_school], [toy_medal])))
   if each(true, false) {
     press_pair(tab, "Moon", "Leaf")
@@ -133,7 +133,7 @@ fn rounds_kept(tab: BrowserTab) -> List<Bool> {
   })
 }
 
-test "whatever is wrong with a round, only that round is lost" {
+test "whatever is wrong with a saved round, only that round is lost" {
   set_time_limit(120s)
   lost = each(0..3)
   for at, damaged in spoiled(rounds[lost]) {
@@ -148,7 +148,7 @@ test "whatever is wrong with a round, only that round is lost" {
   }
 }
 
-test "whatever else is wrong, each medal and round that can be read is kept" {
+test "whichever part of a save is damaged, each medal and round that can be read is kept" {
   sound = save_of(rounds[0], rounds[1..], medals)
   (was, now, medal_count, kept, said): (Text, Text, Int, List<Bool>, List<Text>) = each(
     (`"in_tune"`, `"gold"`, 1, [true, true, true], [medals_were_lost]),
@@ -187,7 +187,7 @@ test "a tab that's already open has its own copy of what was damaged, and loses 
   expect tab.count(css(".dot.won")) == 2 and rounds_kept(tab) == [true, true, true]
 }
 
-test "nor does it bring back a round that another tab has finished and left" {
+test "mending a save doesn't bring back a round that another tab has finished and left" {
   tab = open_save(save_of(toy, [], []))
   tab.store(:local, save_key, save_of(rounds[2], [damaged_school], medals), is_heard: false)
   tab.click("Flip")

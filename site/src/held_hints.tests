@@ -66,7 +66,7 @@ test "a key that's picked up on the line isn't held, and the desk goes by either
   expect desk(tab) == "Try it with Heart" and tab.count(css(".partner .key-4")) == 1
 }
 
-test "the partner goes by the true intervals, and by nothing else of the wiring" {
+test "a held key's hint goes by the true intervals, and by nothing else of the wiring" {
   set_time_limit(120s)
   (wiring, guess, shows_steps): (Arrangement, List<Int>, Bool) = each(
     ([3, 7, 0, 5, 1, 6, 2, 4], [], false),
@@ -118,7 +118,7 @@ test "a held key that has nothing left to tell gets the usual hint, at the usual
   expect medals_won(tab) == ["In tune", "By ear"]
 }
 
-test "that key is let go, with the reason, so following the hint sounds the hinted pair" {
+test "a held key that the hint leaves out is let go, with the reason, so the hinted pair sounds" {
   tab = open_school_with_leaf_known()
   for label in ["Leaf", "Hint"] { tab.click(label) }
   expect held(tab).is_empty() and hint(tab) == leaf_is_left_out and Speaker.heard.is_empty()
@@ -174,7 +174,7 @@ test "Hint goes by the key that's still down, which is held when it comes up" {
   expect held(tab) == ["Drop"] and desk(tab) == "Try it with Heart" and Speaker.heard.is_empty()
 }
 
-test "a key that's already held comes first" {
+test "Hint goes by a key that's already held, and not by one that's only down" {
   way = each(Way.all)
   tab = open_parlor()
   tab.click("Bell")

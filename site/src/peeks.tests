@@ -41,7 +41,7 @@ test "Peek asks before it takes two medals, and declining costs nothing" {
   expect medals_won(tab) == ["In tune", "On par", "By ear"]
 }
 
-test "accepting shows the arrangements, and costs both" {
+test "agreeing to a peek shows the arrangements, and costs On par and By ear" {
   tab = open_solved_toy()
   peek_after_the_final_note(tab)
   tab.click("Peek anyway")
@@ -50,14 +50,14 @@ test "accepting shows the arrangements, and costs both" {
   expect medals_won(tab) == ["In tune"]
 }
 
-test "the question is the same when the line is wrong" {
+test "Peek's question names the same medals when the line is wrong" {
   tab = open_solved_toy()
   arrange(tab, [0, 4, 6, 2])
   peek_after_the_final_note(tab)
   expect named(tab) == ["On par", "By ear"]
 }
 
-test "after a hint only By ear is named, and after a peek there's no question" {
+test "after a hint Peek names only By ear, and after a peek it doesn't ask" {
   tab = open_toy(shows_steps: false)
   press_pair(tab, "Sun", "Moon")
   for label in ["Hint", "Peek"] { tab.click(label) }
@@ -69,14 +69,14 @@ test "after a hint only By ear is named, and after a peek there's no question" {
   expect is_face_up(tab) and not tab.is_visible(role(:dialog))
 }
 
-test "beyond par, only By ear is named" {
+test "beyond par, Peek names only By ear" {
   tab = open_toy(shows_steps: false)
   for key in "1213142324".chars { tab.press("{key}") }
   tab.click("Peek")
   expect tab.count(css(".entry")) == 5 and named(tab) == ["By ear"]
 }
 
-test "with step counts only On par is named, and a hint then leaves nothing to ask about" {
+test "with step counts Peek names only On par, and a hint then leaves nothing to ask about" {
   tab = open_toy()
   press_pair(tab, "Sun", "Moon")
   tab.click("Peek")
@@ -91,7 +91,7 @@ test "step counts that are on, but have shown nothing yet, leave By ear at stake
   expect named(tab) == ["On par", "By ear"]
 }
 
-test "the question goes when another tab moves on, even to a deal that's just the same" {
+test "Peek's question goes when another tab moves on, even to a deal that's just the same" {
   first = open_toy()
   dealt = stored_text(first)
   first.click("Peek")

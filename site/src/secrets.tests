@@ -47,7 +47,7 @@ test "before the final note, no shortcut gives a key's pitch away" {
 }
 
 // This finds the controls by the Tab key, so it covers one that's added later.
-test "nor does any control" {
+test "before the final note, no control gives a key's pitch away" {
   set_time_limit(300s)
   has_a_pair = each(false, true)
   tab = open_tab("/")

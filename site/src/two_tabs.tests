@@ -23,7 +23,7 @@ test "two tabs play the same round, and neither is left with a stale hint or key
   expect second.texts(css(".entry")) == ["Sun and Moon 4 steps", "Moon and Leaf 6 steps"]
 }
 
-test "a question that's left open doesn't apply to another tab's new round" {
+test "an open question about the final note doesn't apply to another tab's new round" {
   first = open_toy()
   second = open_tab("/")
   first.click("Final note")
@@ -112,7 +112,7 @@ test "no control changes a save that its tab hasn't shown" {
   panic("the Tab key never reached the last control")
 }
 
-test "nor does any shortcut" {
+test "no shortcut changes a save that its tab hasn't shown" {
   set_time_limit(120s)
   phase = each(Phase.all)
   tab = open_toy()

@@ -416,8 +416,8 @@ test "the page gives the model's hints, whichever keys are held and let go" {
   expect_to_match(tab, model)
 }
 
-// Drawn pairs seldom do this.
-test "it does so too from a hint that leaves the held key out" {
+// Drawn pairs seldom lead to such a hint.
+test "the page gives the model's hints after one that leaves the held key out" {
   set_time_limit(120s)
   seed = each(0..6)
   var model = Model { wiring: [3, 10, 5, 0, 7] }

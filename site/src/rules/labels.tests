@@ -36,7 +36,7 @@ test "up to par every label has room, whichever pairs are heard and however the 
   expect choices_with_room(arcs, edit taken, clearance(piano.scale), piano.par) == choices
 }
 
-test "the order in which the pairs were heard makes no difference" {
+test "the order in which the pairs were heard makes no difference to the labels' places" {
   scale = each(Piano.all).scale
   expect lay_out(scale, every_span(scale)) == lay_out(scale, every_span(scale).reversed())
 }

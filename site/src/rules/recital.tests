@@ -15,7 +15,7 @@ test "the right line plays the tune as it's written" {
   ]
 }
 
-test "its mirror image plays the tune upside down" {
+test "the wiring's mirror image plays the tune upside down" {
   expect judge(:toy, [2, 6, 0, 4], wiring) == :upside_down
   expect opening([2, 6, 0, 4]) == [2, 4, 6]
 }

@@ -25,7 +25,7 @@ test "the final note sounds one key at its true pitch, and rules out the mirror"
   expect tab.texts(css(".desk p")) == ["That's step 6, and your line has it at step 6."]
 }
 
-test "after it there are no more pairs, swaps, hints or notes, even after a reload" {
+test "after the final note there are no more pairs, swaps, hints or notes, even after a reload" {
   tab = open_toy()
   solve_upside_down(tab)
   tab.click("Drop")
@@ -40,7 +40,7 @@ test "after it there are no more pairs, swaps, hints or notes, even after a relo
   expect Speaker.heard.last() == [66]
 }
 
-test "by ear, the note can be compared with the two ends" {
+test "by ear, the final note can be compared with the two end strings" {
   tab = open_piano(:school, [10, 0, 7, 3, 5], shows_steps: false)
   take_final_note_anyway(tab)
   tab.click("The lowest string")
@@ -51,7 +51,7 @@ test "by ear, the note can be compared with the two ends" {
   expect tab.has_text(css(".desk"), "the high end")
 }
 
-test "taking it too early asks first, and says why" {
+test "taking the final note too early asks first, and says why" {
   tab = open_toy()
   press_pair(tab, "Moon", "Leaf")
   tab.click("Final note")
@@ -78,7 +78,7 @@ fn expect_warning(tab: BrowserTab, words: Str) {
   tab.click("Keep listening")
 }
 
-test "by ear, the warning gives the first reason that applies" {
+test "by ear, the final note's warning gives the first reason that applies" {
   tab = open_toy(shows_steps: false)
   for name in ["Leaf", "Drop"] { guess_pair(tab, "Sun", name, [6]) }
   expect tab.is_enabled("Hint")
@@ -93,7 +93,7 @@ test "by ear, the warning gives the first reason that applies" {
   expect_warning(tab, "Your line isn't matched to 2 pairs")
 }
 
-test "a line that agrees with unsure guesses isn't ready until only two arrangements fit" {
+test "with unsure guesses, the final note isn't invited until only two arrangements fit" {
   tab = open_misheard_parlor()
   expect_warning(tab, "Your guesses clash")
   guess_pair(tab, "Moon", "Heart", [5])
@@ -113,7 +113,7 @@ test "a line that agrees with unsure guesses isn't ready until only two arrangem
     and not tab.is_visible("Rub out all")
 }
 
-test "with step counts on, guesses that clash bring no warning" {
+test "with step counts on, guesses that clash bring no warning about the final note" {
   tab = open_misheard_parlor()
   arrange(tab, parlor_wiring)
   tab.click("Show step counts")
@@ -122,7 +122,7 @@ test "with step counts on, guesses that clash bring no warning" {
   expect not tab.is_visible(role(:dialog)) and Speaker.heard.last() == [60]
 }
 
-test "by ear, it asks first until every pair has a guess that the line agrees with" {
+test "by ear, the final note asks first until every pair has a guess that the line agrees with" {
   tab = open_toy(shows_steps: false)
   solve_upside_down(tab)
   tab.click("Pencil in 4 steps")

@@ -44,7 +44,7 @@ test "once the round is over, each guess is graded beside its true count, and bo
   }
 }
 
-test "with no guess, there are no totals" {
+test "a round that ends with no guess has no totals of grades" {
   tab = open_toy(shows_steps: false)
   guess_pair(tab, "Sun", "Moon", [4])
   tab.click("Rub out all")

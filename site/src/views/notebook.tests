@@ -38,7 +38,7 @@ test "each pair is listed once, and can be heard again for free" {
   expect tab.count(css(".verdict.agrees")) == 2
 }
 
-test "by ear, the list has only the player's guesses" {
+test "by ear, the notebook's pairs have only the player's guesses" {
   tab = open_toy(shows_steps: false)
   press_pair(tab, "Leaf", "Moon")
   press_pair(tab, "Sun", "Drop")
@@ -83,7 +83,7 @@ test "by ear, a peek shows the count while it's open, and so do the step counts"
   expect tab.has_text(role(:dialog), "Another pair could still tell you more")
 }
 
-test "by ear, the count comes once the round is over" {
+test "by ear, the true count of arrangements comes once the round is over" {
   tab = after_one_pair_by_ear(1)
   take_final_note_anyway(tab)
   expect alive(tab) == "" and fitting(tab) == "24"

@@ -26,7 +26,7 @@ test "the right line plays the tune, a key at a time, and then names it" {
   expect tab.count(css(".belongs")) == 0 and not tab.is_visible("Hear it as written")
 }
 
-test "a line that's left the wrong way round plays it upside down" {
+test "a line that's left the wrong way round plays the tune upside down" {
   tab = open_toy()
   solve_upside_down(tab)
   for label in ["Final note", "Play the tune"] { tab.click(label) }
@@ -70,7 +70,7 @@ test "the wires show the true wiring only once the round is over" {
   expect wire_tops(tab) == [at_4, at_0, at_6, at_2]
 }
 
-test "afterward a key plays alone, and cuts the tune short" {
+test "once the round is over a key plays alone, and cuts the tune short" {
   tab = open_toy()
   win_toy(tab)
   tab.click("Leaf")
