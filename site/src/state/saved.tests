@@ -1,9 +1,22 @@
 import test_tabs { BrowserTab, css, open_tab }
-import ../helpers { Listener, finish_anyway, open_toy, press_pair, save_key, stored_progress }
+import ../helpers {
+  Listener, finish_anyway, open_toy, press_pair, save_key, stored_progress, stored_text,
+}
 import ../rules/scale { Arrangement }
 import ../sound/speaker { Speaker }
 
 with test_tabs, Speaker = Listener {}
+
+test "when the storage is full, the page says so and plays on, and a reload goes back to the save" {
+  tab = open_toy(shows_steps: false)
+  dealt = stored_text(tab)
+  tab.set_storage_full(true)
+  press_pair(tab, "Sun", "Moon")
+  expect Speaker.heard == [[55, 59, 55, 59]] and tab.texts(css(".entry .pair")) == ["Sun and Moon"]
+  expect tab.is_visible("Your changes couldn't be saved on this device.")
+  tab.reload()
+  expect tab.is_visible("0 pairs heard") and stored_text(tab) == dealt
+}
 
 test "a round can be played to its end when nothing can be saved" {
   tab = open_toy()

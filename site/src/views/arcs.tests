@@ -1,5 +1,8 @@
 import test_tabs { BrowserTab, css }
-import ../helpers { Listener, open_guessed, open_piano, open_toy, press_pair, swap, tile }
+import ../helpers {
+  Listener, guess_pair, open_guessed, open_piano, open_school_by_ear, open_toy, press_pair, swap,
+  tile, tiles,
+}
 import ../rules/evidence { all_pairs }
 import ../rules/pianos { Piano }
 import ../sound/speaker { Speaker }
@@ -46,6 +49,14 @@ test "by ear, the arcs go by the player's guesses and give nothing away" {
 
   tab.click("Show step counts")
   expect arcs(tab) == ["needs 4"]
+}
+
+test "of three numbers, an arc shows the one that the line agrees with, or else the lowest" {
+  tab = open_school_by_ear()
+  guess_pair(tab, "Sun", "Moon", [7, 5, 4])
+  expect tiles(tab)[..2] == ["Sun at step 0", "Moon at step 3"] and arcs(tab) == ["4/… ✗"]
+  swap(tab, "Moon", "Leaf")
+  expect arcs(tab) == ["5/… ✓"]
 }
 
 test "pointing at a key, or picking it up, fades the other keys' arcs" {

@@ -1,7 +1,7 @@
 import test_tabs { BrowserTab, css }
 import ../helpers {
   Listener, fitting, guess_pair, marked, open_guessed_toy, open_misheard_parlor, open_piano,
-  open_toy, peek, pencil_in, press_pair, take_final_note_anyway, take_it_anyway,
+  open_school_by_ear, open_toy, peek, pencil_in, press_pair, take_final_note_anyway, take_it_anyway,
 }
 import ../rules/scale { Arrangement }
 import ../sound/speaker { Speaker }
@@ -46,6 +46,25 @@ test "a clash marks the pairs that could end it, but only while step counts are 
     expect tab.texts(css(".alive strong")) == ["2"]
     tab.click("Show step counts")
   }
+}
+
+test "with one pair marked, the notebook says so, and the desk says whether it's showing that pair" {
+  tab = open_school_by_ear()
+  guess_pair(tab, "Sun", "Moon", [10])
+  guess_pair(tab, "Leaf", "Drop", [2])
+  guess_pair(tab, "Leaf", "Heart", [2])
+  guess_pair(tab, "Drop", "Heart", [7])
+  expect marked(tab) == ["Drop and Heart"]
+  expect tab.has_text(css(".notebook .clash"), "Without the one marked")
+  expect tab.texts(css(".desk .clash")) == ["Your guesses clash. This is a marked pair."]
+  tab.click(css(".entry", showing: "Sun and Moon"))
+  expect tab.texts(css(".desk .clash")) == ["Your guesses clash. See the marks in the notebook."]
+}
+
+test "with several pairs marked, the notebook says how many" {
+  tab = open_toy(shows_steps: false)
+  for name in ["Moon", "Leaf"] { guess_pair(tab, "Sun", name, [6]) }
+  expect tab.has_text(css(".notebook .clash"), "Without any one of the 2 marked")
 }
 
 test "if no one pair could end a clash, the page says that at least two guesses are wrong" {

@@ -1,5 +1,7 @@
 import test_tabs { css, role }
-import ../helpers { Listener, line, open_piano, open_toy, take_final_note_anyway, tile }
+import ../helpers {
+  Listener, finish_anyway, line, open_piano, open_toy, stored_text, take_final_note_anyway, tile,
+}
 import ../sound/speaker { Speaker }
 
 with test_tabs, Speaker = Listener {}
@@ -47,6 +49,24 @@ test "shortcuts can't get another pair or a hint after the final note" {
   take_final_note_anyway(tab)
   for key in ["2", "3", "h", "r"] { tab.press(key) }
   expect Speaker.heard == [[64], [64]] and tab.count(css(".hinted")) == 0
+}
+
+test "once the round is over, R plays the tune on the player's line, and F and H do nothing" {
+  tab = open_toy(shows_steps: false)
+  finish_anyway(tab)
+  for label in ["Stop", "Hear it as written"] { tab.click(label) }
+  expect Speaker.heard.last()?.first_items(3) == [64, 62, 60]
+  tab.click("Stop")
+  tab.press("r")
+  expect Speaker.heard.last()?.first_items(3) == [66, 60, 64]
+  tab.click("Stop")
+
+  save = stored_text(tab)
+  Speaker.heard = []
+  for key in ["f", "h"] {
+    tab.press(key)
+    expect Speaker.heard.is_empty() and stored_text(tab) == save
+  }
 }
 
 test "Escape doesn't take the final note back" {

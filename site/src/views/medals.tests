@@ -1,5 +1,8 @@
 import test_tabs { css }
-import ../helpers { Listener, medals_won, open_toy, peek, press_pair, win_toy }
+import ../helpers {
+  Listener, arrange, finish_anyway, medals_won, open_piano, open_toy, peek, press_pair, win_toy,
+}
+import ../rules/scale { Arrangement }
 import ../sound/speaker { Speaker }
 
 with test_tabs, Speaker = Listener {}
@@ -14,6 +17,15 @@ test "a win gives its medals, and leads to the next piano" {
   expect tab.count(css(".piano-key")) == 5
   expect tab.name_of(css("[role=tab]:first-child .dots")) == "Medals: In tune, On par"
   expect tab.count(css(".dot.won")) == 2
+}
+
+test "a win at the last piano gives its medals, and leads to Scramble again" {
+  wiring: Arrangement = [3, 7, 0, 5, 1, 6, 2, 4]
+  tab = open_piano(:grand, wiring, shows_steps: false)
+  arrange(tab, wiring)
+  finish_anyway(tab)
+  expect medals_won(tab) == ["In tune", "On par", "By ear"]
+  expect not tab.is_visible("Next piano") and tab.texts(css(".primary")) == ["Scramble again"]
 }
 
 test "a hint, a peek and a glance at the counts each cost what the medals say" {

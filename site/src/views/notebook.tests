@@ -1,7 +1,7 @@
 import test_tabs { BrowserTab, css, role }
 import ../helpers {
-  Listener, fitting, hint, marked, open_guessed, open_piano, open_toy, peek, pencil_in, press_pair,
-  swap, take_final_note_anyway, take_it_anyway,
+  Listener, fitting, hint, marked, open_guessed, open_piano, open_school_by_ear, open_toy, peek,
+  pencil_in, press_pair, swap, take_final_note_anyway, take_it_anyway,
 }
 import ../rules/evidence { all_pairs }
 import ../rules/scale { Arrangement }
@@ -127,6 +127,21 @@ test "a hint skips a pair that's known without having been heard" {
   expect hint(tab) == "Try Sun and Leaf."
   press_pair(tab, "Sun", "Leaf")
   expect tab.is_disabled("Hint") and hint(tab) == "No other pair can tell you more."
+}
+
+test "Hint stays on beyond par, for as long as a pair could tell more" {
+  tab = open_school_by_ear()
+  press_pair(tab, "Moon", "Drop")
+  press_pair(tab, "Sun", "Heart")
+  press_pair(tab, "Sun", "Leaf")
+  press_pair(tab, "Leaf", "Heart")
+  press_pair(tab, "Moon", "Leaf")
+  expect tab.texts(css(".notebook .heading > *")) == ["5 pairs heard", "Par is 4"]
+  expect tab.is_enabled("Hint")
+  tab.click("Hint")
+  expect hint(tab) == "Try Sun and Moon."
+  press_pair(tab, "Sun", "Moon")
+  expect tab.is_disabled("Hint")
 }
 
 test "following the hints narrows the largest notebook to two, within par" {

@@ -24,3 +24,12 @@ async function press(label) {
   (await buttonCalled(label)).click();
   await drawn();
 }
+
+async function middleOf(label) {
+  const { x, y, width, height } = (await buttonCalled(label)).getBoundingClientRect();
+  return { x: x + width / 2, y: y + height / 2 };
+}
+
+function texts(selector) {
+  return [...document.querySelectorAll(selector)].map(match => match.textContent.trim());
+}
