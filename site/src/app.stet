@@ -13,7 +13,6 @@ import ./state/advice
 import ./state/ending
 import ./state/playback
 import ./state/saved
-import ./state/session
 import ./views/desk { Desk }
 import ./views/help
 import ./views/keyboard { Keyboard }
@@ -77,7 +76,7 @@ view Page() {
           type="checkbox"
           role="switch"
           checked={saved.shows_steps}
-          on.change={session.show_steps(checked)}
+          on.change={advice.show_steps(checked)}
         />
         "Show step counts"
       </label>

@@ -3,8 +3,8 @@ import test_tabs { BrowserTab, css, open_tab }
 import ./gestures { Gesture, make }
 import ./helpers {
   Listener, arrange, finish_anyway, held, hint, medals_won, open_guessed, open_piano,
-  open_school_by_ear, open_toy, parlor_wiring, press_pair, save_key, school_wiring, stored_text,
-  tile,
+  open_school_by_ear, open_toy, parlor_wiring, piano_tab, press_pair, save_key, school_wiring,
+  stored_text, tile,
 }
 import ./rules/evidence { Pair }
 import ./rules/scale { Arrangement }
@@ -299,5 +299,16 @@ test "with no hint left to give, a key that's down is only held as usual" {
   make(tab, [:mouse_down("Drop"), :typed("h")])
   expect held(tab).is_empty()
   tab.pointer_up()
+  expect held(tab) == ["Drop"]
+}
+
+test "a key that Hint took while it was down isn't held at the piano that it comes up on" {
+  tab = open_school_with_leaf_known()
+  make(tab, [:mouse_down("Drop"), :typed("h")])
+  open_tab("/").click(piano_tab("Toy"))
+  expect tab.count(css(".piano-key")) == 4
+  make(tab, [:mouse_to("Drop"), :mouse_up])
+  expect held(tab).is_empty()
+  tab.click("Drop")
   expect held(tab) == ["Drop"]
 }

@@ -1,4 +1,4 @@
-// The notebook, and the two kinds of help that it gives.
+// The notebook, and the three kinds of help: step counts, a hint and a peek.
 import widgets/dialog
 import ../rules/evidence { Evidence, Pair }
 import ../rules/hints
@@ -6,7 +6,6 @@ import ../rules/notebook { Notebook }
 import ../rules/progress { Round }
 import ./pressing
 import ./saved
-import ./session
 
 live notebook = Notebook(saved.piano.scale, saved.evidence)
 pub live has_only_twins = @notebook.has_only_twins()
@@ -37,14 +36,12 @@ pub live left_out: Size? = match (@hint, @asked?.held) {
 
 pub var is_peeking = false
 
+pub fn show_steps(is_on: Bool) { saved.change(:show_steps(is_on)) }
+
 pub fn ask_for_hint() {
   if saved.game.stage != :listening or @has_only_twins { return }
   if not saved.change(:take_hint) { return }
-  held = if session.held_key is none { pressing.only_key } else { session.held_key }
-  @asked = Question { evidence: saved.evidence, held }
-
-  // Otherwise the first of the hinted keys would sound with it.
-  if @left_out is not none { session.let_go() }
+  @asked = Question { evidence: saved.evidence, held: pressing.key_for_hint }
   if @hint is some(pair) { pressing.follow_hint(pair) }
 }
 

@@ -5,8 +5,8 @@ import ./advice
 import ./arranging
 import ./guessing
 import ./playback
+import ./pressing
 import ./saved
-import ./session
 
 // The page invites the final note only when it would give no warning.
 pub live is_ready = doubt() is none
@@ -32,7 +32,7 @@ pub action take_final_note() {
     if not is_sure or saved.game != asked_about { return }
   }
 
-  session.let_go()
+  pressing.let_go()
   arranging.put_down()
   if not saved.change(:take_final_note) { return }
   playback.play(:final_note)

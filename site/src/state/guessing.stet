@@ -1,5 +1,6 @@
-// What the notebook makes of the player's guesses. None of it counts as help.
+// The player's guesses, and what the notebook makes of them. None of it counts as help.
 import ../rules/evidence { Evidence, Pair }
+import ../rules/guess { Guess }
 import ../rules/hindsight
 import ../rules/notebook { Notebook }
 import ../rules/reasoning { Reasoning }
@@ -19,3 +20,5 @@ pub live has_clash = @reasoning?.has_clash() else false
 pub live marked: List<Pair> = @reasoning?.marked else []
 
 pub live grades = hindsight.grades(saved.game)
+
+pub fn pencil_in(pair: Pair, guess: Guess) { saved.change(:pencil_in(pair, guess)) }

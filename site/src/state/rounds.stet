@@ -3,9 +3,10 @@ import widgets/dialog
 import ../rules/pianos { Piano }
 import ./advice
 import ./arranging
+import ./hearing
 import ./playback
+import ./pressing
 import ./saved
-import ./session
 
 pub fn sit_at(piano: Piano) {
   if piano == saved.piano { return }
@@ -35,7 +36,8 @@ pub action scramble() {
 
 // Drops all that belongs to the round that's being left, and isn't saved with it.
 pub fn clear_the_bench() {
-  session.forget()
+  pressing.let_go()
+  hearing.forget()
   advice.forget()
   arranging.put_down()
   playback.stop()

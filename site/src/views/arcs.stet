@@ -4,8 +4,8 @@ import ../rules/labels { Label, Span }
 import ../rules/readings { Reading }
 import ../rules/ruler
 import ../state/arranging
+import ../state/hearing
 import ../state/saved
-import ../state/session
 
 pub view Arcs() {
   live layout = labels.lay_out(saved.piano.scale, saved.readings.map(reading => span_of(reading)))
@@ -30,7 +30,7 @@ view Arc(reading: Reading, label: Label) {
 
   <div
     class="arc {reading.match_with_line().name}"
-    class.current={session.current?.pair == reading.pair}
+    class.current={hearing.current?.pair == reading.pair}
     class.faint={arranging.of_interest is not none and not stands_out}
     class.crowded={not label.has_room and not stands_out}
     style.left="{ruler.position(scale, span_of(reading).low)}%"

@@ -3,8 +3,9 @@ import ../rules/evidence { Interval }
 import ../state/advice
 import ../state/ending
 import ../state/guessing
+import ../state/hearing
+import ../state/pressing
 import ../state/saved
-import ../state/session
 import ./badge { Badge, PairBadges }
 import ./clash { DeskClash }
 import ./final_note { FinalNote }
@@ -20,9 +21,9 @@ pub view Desk() {
     } else if saved.evidence.final_note is some(note) {
       <FinalNote note={note}/>
       if guessing.has_clash { <DeskClash/> }
-    } else if session.held_key is some(key) {
+    } else if pressing.held_key is some(key) {
       <Waiting held={key}/>
-    } else if session.current is some(interval) {
+    } else if hearing.current is some(interval) {
       <Heard interval={interval}/>
     } else {
       <Welcome/>
@@ -56,7 +57,7 @@ view Heard(interval: Interval) {
   <h2>
     <PairBadges pair={interval.pair}/>
     {words.pair_name(interval.pair)}
-    <Replay on.press={session.hear(interval.pair)}/>
+    <Replay on.press={hearing.hear(interval.pair)}/>
   </h2>
   if saved.shows_steps {
     <p>

@@ -6,7 +6,6 @@ import ../rules/guess { toggled }
 import ../state/guessing
 import ../state/playback
 import ../state/saved
-import ../state/session
 import ./clash { DeskClash }
 import ./words
 
@@ -27,7 +26,7 @@ pub view Guesses(pair: Pair) {
         <button
           aria-label="Pencil in {words.steps(steps)}"
           aria-pressed={@guess.has(steps)}
-          on.click={session.pencil_in(pair, toggled(@guess, steps))}
+          on.click={guessing.pencil_in(pair, toggled(@guess, steps))}
         >
           "{steps}"
         </button>
@@ -40,7 +39,7 @@ pub view Guesses(pair: Pair) {
     } else {
       <p>"How many steps? A speaker tries a number. Press numbers to pencil them in."</p>
     }
-    <button class="small" aria-disabled={@guess.is_empty()} on.click={session.pencil_in(pair, [])}>
+    <button class="small" aria-disabled={@guess.is_empty()} on.click={guessing.pencil_in(pair, [])}>
       <Icon name={icons.eraser}/>"Rub out all"
     </button>
   </div>

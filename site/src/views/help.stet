@@ -3,9 +3,10 @@ import widgets/dialog
 import widgets/shortcuts { Command }
 import ../state/advice
 import ../state/arranging
+import ../state/hearing
 import ../state/playback
+import ../state/pressing
 import ../state/saved
-import ../state/session
 import ./clash { Mark }
 import ./medals { MedalList }
 import ./words
@@ -32,12 +33,12 @@ fn piano_key_commands() -> List<Command<Shortcut>> {
 
 pub fn run(shortcut: Shortcut) {
   match shortcut {
-    :piano_key(key) => session.press_key(key)
+    :piano_key(key) => pressing.press_key(key)
     :hear_again => hear_again()
     :hint => advice.ask_for_hint()
     :flip => arranging.flip()
     :let_go => {
-      session.let_go()
+      pressing.let_go()
       arranging.put_down()
     }
     :help => @is_open = true
@@ -46,7 +47,7 @@ pub fn run(shortcut: Shortcut) {
 
 fn hear_again() {
   match saved.game.stage {
-    :listening => if session.current is some(interval) { session.hear(interval.pair) }
+    :listening => if hearing.current is some(interval) { hearing.hear(interval.pair) }
     :turning(_) => playback.play(:final_note)
     :finished(_) => playback.play(:tune)
   }

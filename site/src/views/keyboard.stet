@@ -3,7 +3,6 @@ import ../state/advice
 import ../state/playback
 import ../state/pressing
 import ../state/saved
-import ../state/session
 import ./badge { Badge }
 import ./words
 
@@ -12,7 +11,7 @@ pub view Keyboard() {
   task forget_presses {
     restart on saved.piano
 
-    pressing.forget()
+    pressing.cancel_presses()
   }
 
   // The mouse button may come up anywhere.
@@ -25,14 +24,14 @@ pub view Keyboard() {
     role="group"
     aria-label="Piano keys"
     on.mount={hear_lifts()}
-    on.pointercancel={pressing.forget()}
+    on.pointercancel={pressing.cancel_presses()}
   >
     for key in 0..saved.piano.scale.size() {
       <button
         class="plain piano-key key-{key}"
-        class.down={session.held_key == key or playback.keys_down.has(Size(key))}
+        class.down={pressing.held_key == key or playback.keys_down.has(Size(key))}
         class.hinted={advice.hint?.has(key) else false}
-        aria-pressed={session.held_key == key}
+        aria-pressed={pressing.held_key == key}
         disabled={saved.game.stage is :turning(_)}
         on.pointerdown={if event.button == 0 { pressing.begin(event.id, key, event.touch) }}
         on.pointerenter={pressing.slide(event.id, Size(key))}

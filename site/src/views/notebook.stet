@@ -3,10 +3,10 @@ import icons { Icon }
 import ../rules/readings { Reading }
 import ../state/advice
 import ../state/guessing
+import ../state/hearing
 import ../state/pressing
 import ../state/rounds
 import ../state/saved
-import ../state/session
 import ./badge { PairBadges }
 import ./clash { Mark }
 import ./hindsight { GradedGuess, Totals }
@@ -53,8 +53,8 @@ pub view NotebookPage() {
 view Entry(reading: Reading) {
   <button
     class="plain entry"
-    class.current={session.current?.pair == reading.pair}
-    on.click={session.hear(reading.pair)}
+    class.current={hearing.current?.pair == reading.pair}
+    on.click={hearing.hear(reading.pair)}
   >
     <PairBadges pair={reading.pair}/>
     <span class="pair">{words.pair_name(reading.pair)}</span>
@@ -76,11 +76,10 @@ view Entry(reading: Reading) {
 
 view Hint() {
   <div class="hint">
-    // A second finger's tap sends no click. In a pinch, the browser cancels both fingers instead.
     <button
       disabled={advice.has_only_twins}
       on.click={advice.ask_for_hint()}
-      on.pointerup={if event.touch and pressing.has_resting_finger { advice.ask_for_hint() }}
+      on.pointerup={if pressing.is_second_finger(event.touch) { advice.ask_for_hint() }}
     >
       <Icon name={icons.lightbulb}/>
       "Hint"

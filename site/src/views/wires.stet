@@ -1,8 +1,8 @@
 // The inside of the piano. Until the round is over, every wire runs through one knot, so the
 // picture gives nothing away.
 import ../state/playback
+import ../state/pressing
 import ../state/saved
-import ../state/session
 
 const width = 800.0
 const height = 100.0
@@ -23,7 +23,7 @@ view Wire(of: Size) {
   string_x = width * (0.08 + 0.84 * F64(string) / F64(scale.top()))
   middle_x = if saved.wiring is none { width / 2.0 } else { (key_x + string_x) / 2.0 }
 
-  <g class="key-{of}" class.live={session.held_key == of or playback.keys_down.has(of)}>
+  <g class="key-{of}" class.live={pressing.held_key == of or playback.keys_down.has(of)}>
     <path class="pin" d="M {string_x} 0 v 5"/>
     <path class="upper" d={curve(string_x, 0.0, middle_x)}/>
     <path class="lower" d={curve(key_x, height, middle_x)}/>
