@@ -12,7 +12,7 @@ pub live has_only_twins = @notebook.has_only_twins()
 
 // How many arrangements are alive would give the intervals away. So by ear, the views don't get the
 // notebook until the player peeks or the round is over.
-live may_count = saved.shows_steps or @is_peeking or saved.wiring is not none
+live may_count = saved.shows_steps or @is_peeking or saved.is_over
 pub live shown_notebook: Notebook? = if @may_count { @notebook } else { none }
 
 // What had been heard when a hint was asked for, and the key that was held then.
@@ -39,7 +39,7 @@ pub var is_peeking = false
 pub fn show_steps(is_on: Bool) { saved.change(:show_steps(is_on)) }
 
 pub fn ask_for_hint() {
-  if saved.game.stage != :listening or @has_only_twins { return }
+  if saved.has_final_note or @has_only_twins { return }
   if not saved.change(:take_hint) { return }
   @asked = Question { evidence: saved.evidence, held: pressing.key_for_hint }
   if @hint is some(pair) { pressing.follow_hint(pair) }

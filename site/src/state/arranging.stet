@@ -11,8 +11,6 @@ var pointed: Size? = none
 // The key that the player has picked up, or else is pointing at.
 pub live of_interest = if @picked is none { @pointed } else { @picked }
 
-pub live can_move = saved.game.stage == :listening
-
 pub fn pick(key: Size) {
   match @picked {
     none => @picked = key

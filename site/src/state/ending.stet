@@ -13,8 +13,11 @@ pub live is_ready = doubt() is none
 live unmatched = saved.readings.count(reading => reading.match_with_line() != :agrees)
 
 // These two are none until the wiring has been revealed.
-pub live verdict = saved.wiring.map(wiring => recital.judge(saved.piano, saved.game.line, wiring))
-pub live notes = saved.wiring.map(wiring => recital.perform(saved.piano, saved.game.line, wiring))
+pub live verdict =
+  saved.revealed_wiring.map(wiring => recital.judge(saved.piano, saved.game.line, wiring))
+
+pub live notes =
+  saved.revealed_wiring.map(wiring => recital.perform(saved.piano, saved.game.line, wiring))
 
 pub action take_final_note() {
   skip if running

@@ -9,7 +9,7 @@ import ./saved
 live blank = Notebook(saved.piano.scale, Evidence {})
 
 // This is none with step counts on, and once the round is over.
-live reasoning: Reasoning? = if saved.shows_steps or saved.wiring is not none {
+live reasoning: Reasoning? = if saved.shows_steps or saved.is_over {
   none
 } else {
   Reasoning(@blank, saved.guesses)

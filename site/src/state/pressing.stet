@@ -23,8 +23,8 @@ live only_key_down: Size? = if Set.of(@keys_down).size == 1 { @keys_down.first()
 // A whole press, by a click or a shortcut.
 pub fn press_key(key: Size) {
   // Once the round is over there's nothing to hide, and the keys can be played for fun.
-  if saved.wiring is not none { return playback.play(:key(key)) }
-  if saved.game.stage != :listening { return }
+  if saved.is_over { return playback.play(:key(key)) }
+  if saved.has_final_note { return }
   match @held_key {
     none => @held_key = key
     some(held) if held == key => let_go()

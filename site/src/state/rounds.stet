@@ -18,7 +18,7 @@ pub action scramble() {
   skip if running
 
   asked_about = saved.game
-  if saved.wiring is none and not saved.game.entries.is_empty() {
+  if not saved.is_over and not saved.game.entries.is_empty() {
     is_sure = await dialog.confirm(
       "Scramble this piano again?",
       detail: "The pairs in your notebook will be lost.",

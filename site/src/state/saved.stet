@@ -21,9 +21,15 @@ pub live game = @progress.round.game
 pub live piano = @game.piano
 pub live evidence = @game.evidence()
 pub live guesses = @game.guesses()
-pub live wiring = @game.revealed_wiring()
 pub live shows_steps = @progress.shows_steps()
-pub live readings = of_game(@game, @shows_steps or @wiring is not none)
+pub live readings = of_game(@game, @shows_steps or @is_over)
+
+// A round is over from when its tune begins, and has had its final note by then.
+pub live has_final_note = @game.stage != :listening
+pub live is_over = @game.stage is :finished(_)
+
+// This is none until the round is over.
+pub live revealed_wiring = @game.revealed_wiring()
 
 // A claim can't name a live value, so the one in app.stet names this call.
 pub fn game_now() -> Game { @game }

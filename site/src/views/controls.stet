@@ -6,7 +6,7 @@ import ../state/rounds
 import ../state/saved
 
 pub view Controls() {
-  if saved.wiring is none {
+  if not saved.is_over {
     <button id="flip" on.click={arranging.flip()}>
       <Icon name={icons.arrow_left_right}/>
       "Flip"

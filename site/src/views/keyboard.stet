@@ -32,7 +32,7 @@ pub view Keyboard() {
         class.down={pressing.held_key == key or playback.keys_down.has(Size(key))}
         class.hinted={advice.hint?.has(key) else false}
         aria-pressed={pressing.held_key == key}
-        disabled={saved.game.stage is :turning(_)}
+        disabled={saved.has_final_note and not saved.is_over}
         on.pointerdown={if event.button == 0 { pressing.begin(event.id, key, event.touch) }}
         on.pointerenter={pressing.slide(event.id, Size(key))}
         on.pointerleave={pressing.slide(event.id, none)}

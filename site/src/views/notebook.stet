@@ -18,7 +18,7 @@ pub view NotebookPage() {
   <aside class="notebook paper light" aria-label="Notebook">
     <div class="title">
       <h2>"Notebook"</h2>
-      if saved.wiring is none {
+      if not saved.is_over {
         <button class="small ghost" on.click={rounds.scramble()}>
           <Icon name={icons.shuffle}/>"Start over"
         </button>
@@ -30,7 +30,7 @@ pub view NotebookPage() {
       <span class="par">"Par is {saved.piano.par}"</span>
     </div>
     <Totals/>
-    <div class="pairs" class.growing={saved.wiring is none}>
+    <div class="pairs" class.growing={not saved.is_over}>
       <ol>
         if saved.readings.is_empty() {
           <li class="none-yet">"Hearing a pair again is always free."</li>
@@ -45,8 +45,8 @@ pub view NotebookPage() {
         }
       </ol>
     </div>
-    if saved.game.stage == :listening { <Hint/> }
-    if saved.wiring is not none { <MedalList won={saved.progress.round.medals()}/> }
+    if not saved.has_final_note { <Hint/> }
+    if saved.is_over { <MedalList won={saved.progress.round.medals()}/> }
   </aside>
 }
 
@@ -63,7 +63,7 @@ view Entry(reading: Reading) {
       {words.any_of_steps(reading.steps)}
       if reading.is_guess and not reading.steps.is_empty() { "?" }
     </span>
-    if saved.wiring is not none { <Icon name={icons.volume_2}/> }
+    if saved.is_over { <Icon name={icons.volume_2}/> }
     <span class="verdict {reading.match_with_line().name}">
       match reading.match_with_line() {
         :unknown => <Icon name={icons.volume_2}/>

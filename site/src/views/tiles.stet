@@ -61,14 +61,16 @@ pub view Tiles() {
       <button
         class="plain tile key-{key}"
         class.carried={in_hand is not none}
-        class.sounding={saved.wiring is not none and playback.keys_down.has(Size(key))}
+        class.sounding={saved.is_over and playback.keys_down.has(Size(key))}
         class.target={in_hand is none and @target == pitch}
         style.left="{in_hand else ruler.position(@scale, pitch)}%"
         style.width="{ruler.slot_width(@scale)}%"
         aria-label="{words.key_name(key)} at step {pitch}"
         aria-pressed={arranging.picked == key}
-        disabled={not arranging.can_move}
-        on.pointerdown={if arranging.can_move { @drag.begin(key, event.handle, on_handle: true) }}
+        disabled={saved.has_final_note}
+        on.pointerdown={
+          if not saved.has_final_note { @drag.begin(key, event.handle, on_handle: true) }
+        }
         on.mousemove={arranging.point_at(Size(key))}
         on.pointerleave={arranging.point_at(none)}
         on.click={arranging.pick(key)}
@@ -76,7 +78,7 @@ pub view Tiles() {
         on.keydown.right.prevent={arranging.nudge(key, 1)}
       >
         <span class="face"><Badge of={key}/><span class="name">{words.key_name(key)}</span></span>
-        if saved.wiring is some(wiring) and wiring[key] != pitch {
+        if saved.revealed_wiring is some(wiring) and wiring[key] != pitch {
           <span class="belongs"><span class="word">"is "</span>"{wiring[key]}"</span>
         }
       </button>

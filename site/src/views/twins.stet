@@ -11,8 +11,7 @@ import ./words
 
 const most_shown = 3
 
-live is_face_up = advice.is_peeking or saved.wiring is not none
-live is_settled = saved.evidence.final_note is not none
+live is_face_up = advice.is_peeking or saved.is_over
 
 pub view Twins() {
   live twins = advice.shown_notebook?.one_of_each_twin()
@@ -30,7 +29,7 @@ pub view Twins() {
         some(size) => if size > most_shown { "and {(size - most_shown).with_commas()} more" }
       }
     </small>
-    if saved.wiring is none { <PeekButton/> }
+    if not saved.is_over { <PeekButton/> }
   </div>
 }
 
@@ -40,7 +39,7 @@ view Counted(count: Int, twins: List<Arrangement>) {
     <span>
       if count == 1 { "arrangement is possible" } else { "arrangements are possible" }
       <small>
-        if @is_settled {
+        if saved.has_final_note {
           "The final note ruled out the mirror."
         } else if count == 2 {
           "Each is the other's mirror image."
@@ -54,7 +53,7 @@ view Counted(count: Int, twins: List<Arrangement>) {
     for at, pitches in twins.first_items(most_shown) key at {
       <Row
         pitches={if @is_face_up { some(copy pitches) } else { none }}
-        has_lost_mirror={@is_settled}
+        has_lost_mirror={saved.has_final_note}
       />
     }
   </ul>

@@ -8,7 +8,7 @@ const width = 800.0
 const height = 100.0
 
 pub view Wires() {
-  <div class="inside" class.untangled={saved.wiring is not none} aria-hidden="true">
+  <div class="inside" class.untangled={saved.is_over} aria-hidden="true">
     <svg class="wires" viewBox="0 0 {width} {height}" preserveAspectRatio="none">
       for key in 0..saved.piano.scale.size() { <Wire of={key}/> }
     </svg>
@@ -18,10 +18,10 @@ pub view Wires() {
 
 view Wire(of: Size) {
   scale = saved.piano.scale
-  string = (saved.wiring else scale.strings)[of]
+  string = (saved.revealed_wiring else scale.strings)[of]
   key_x = width * (F64(of) + 0.5) / F64(scale.size())
   string_x = width * (0.08 + 0.84 * F64(string) / F64(scale.top()))
-  middle_x = if saved.wiring is none { width / 2.0 } else { (key_x + string_x) / 2.0 }
+  middle_x = if saved.is_over { (key_x + string_x) / 2.0 } else { width / 2.0 }
 
   <g class="key-{of}" class.live={pressing.held_key == of or playback.keys_down.has(of)}>
     <path class="pin" d="M {string_x} 0 v 5"/>
