@@ -13,6 +13,7 @@ import ./state/advice
 import ./state/ending
 import ./state/playback
 import ./state/saved
+import ./views/commands
 import ./views/desk { Desk }
 import ./views/help
 import ./views/keyboard { Keyboard }
@@ -65,7 +66,7 @@ view Page() {
   <div
     class="room"
     on.keydown={
-      if @listener.press(event, help.commands) is some(id) and not event.repeat { help.run(id) }
+      if @listener.press(event, commands.all) is some(id) and not event.repeat { commands.run(id) }
     }
   >
     <header>
@@ -80,7 +81,7 @@ view Page() {
         />
         "Show step counts"
       </label>
-      <button class="ghost icon" aria-label="How to play" on.click={help.run(:help)}>
+      <button class="ghost icon" aria-label="How to play" on.click={help.open()}>
         <Icon name={icons.circle_help}/>
       </button>
     </header>

@@ -1,57 +1,13 @@
-// How to play, and the keyboard's shortcuts.
+// How to play.
 import widgets/dialog
-import widgets/shortcuts { Command }
-import ../state/advice
-import ../state/arranging
-import ../state/hearing
-import ../state/playback
-import ../state/pressing
-import ../state/saved
+import widgets/shortcuts
 import ./clash { Mark }
+import ./commands
 import ./medals { MedalList }
-import ./words
-
-pub type Shortcut = piano_key(Size) | hear_again | hint | flip | let_go | help
 
 pub var is_open = false
 
-pub live commands = piano_key_commands() + [
-  Command { id: Shortcut.hear_again, label: "Hear it again", keys: "r" },
-  Command { id: Shortcut.hint, label: "Hint", keys: "h" },
-  Command { id: Shortcut.flip, label: "Flip the line", keys: "f" },
-  Command { id: Shortcut.let_go, label: "Let go of a key", keys: "escape" },
-  Command { id: Shortcut.help, label: "How to play", keys: "?" },
-]
-
-fn piano_key_commands() -> List<Command<Shortcut>> {
-  List.filled_by(saved.piano.scale.size(), key => Command {
-    id: Shortcut.piano_key(key),
-    label: "Press {words.key_name(key)}",
-    keys: "{key + 1}",
-  })
-}
-
-pub fn run(shortcut: Shortcut) {
-  match shortcut {
-    :piano_key(key) => pressing.press_key(key)
-    :hear_again => hear_again()
-    :hint => advice.ask_for_hint()
-    :flip => arranging.flip()
-    :let_go => {
-      pressing.let_go()
-      arranging.put_down()
-    }
-    :help => @is_open = true
-  }
-}
-
-fn hear_again() {
-  match saved.game.stage {
-    :listening => if hearing.current is some(interval) { hearing.hear(interval.pair) }
-    :turning(_) => playback.play(:final_note)
-    :finished(_) => playback.play(:tune)
-  }
-}
+pub fn open() { @is_open = true }
 
 pub view Help() {
   <dialog.Dialog class="help paper light" aria-label="How to play" on.close={@is_open = false}>
@@ -112,7 +68,7 @@ pub view Help() {
       <summary>"Keyboard"</summary>
       <p>"The left and right arrows move a key on the line that has the focus."</p>
       <p>"Tab reaches each speaker and number, and Space presses it."</p>
-      <shortcuts.Sheet commands={@commands}/>
+      <shortcuts.Sheet commands={commands.all}/>
     </details>
     <button class="primary" on.click={@is_open = false}>"Back to the piano"</button>
   </dialog.Dialog>
