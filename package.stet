@@ -10,7 +10,7 @@ limits site
   only site/src/state/saved may use json.encode, json.encode_to, json.encode_raw, json.any_encode
   only site/src/state/saved may use json.encode_deep, json.encode_deep_to, json.fill, json.fill_raw
   only site/src/state/saved may use json.Writer.put, json.decode
-  only site/src/state/saved, site/src/rules/salvage may use json.try_decode
+  only site/src/rules/salvage may use json.try_decode
   only site/src/state/saved, site/src/rules/progress may use site/src/rules/game.Game.new
   only site/src/state/saved may use site/src/rules/salvage.stet
   only site/src/rules/salvage may use site/src/rules/progress.Progress.of_parts

@@ -101,9 +101,6 @@ pub fn Round.with_setting(take self, is_on: Bool) -> Round {
   Round { ..self, shows_steps: if @has_sounded() { some(@shows_steps else is_on) } else { none } }
 }
 
-// A round that waited in an earlier save has counts on only if it has shown one.
-pub fn Round.with_waiting_setting(self) -> Round { @with_setting(@aids.has(:step_counts)) }
-
 pub fn Round.medals(self) -> List<Medal> {
   claim result.has(:in_tune) == (@game.revealed_wiring() == @game.line)
   claim result.is_empty() or result.has(:in_tune)
@@ -150,23 +147,13 @@ pub fn Progress.has_won(self, piano: Piano, medal: Medal) -> Bool {
 // Whether the round in hand has step counts on.
 pub fn Progress.shows_steps(self) -> Bool { @round.shows_steps else @last_switch }
 
-// Earlier saves have only the one switch, which the round in hand keeps.
-pub fn Progress.with_settings(take self) -> Progress {
-  claim has_settings(result)
-  claim if has_settings(self) { result == self }
-
-  Progress {
-    ..self,
-    round: @round.with_setting(@last_switch),
-    set_aside: @set_aside.map(round => round.with_waiting_setting()),
-  }
-}
-
-spec fn has_settings(progress: Progress) -> Bool {
+pub spec fn has_settings(progress: Progress) -> Bool {
   has_setting(progress.round) and progress.set_aside.all(round => has_setting(round))
 }
 
-spec fn has_setting(round: Round) -> Bool { (round.shows_steps is not none) == round.has_sounded() }
+pub spec fn has_setting(round: Round) -> Bool {
+  (round.shows_steps is not none) == round.has_sounded()
+}
 
 spec fn keeps_setting(now: Progress, round: Round) -> Bool {
   now.set_aside.has(round)

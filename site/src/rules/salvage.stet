@@ -1,9 +1,10 @@
-// Keeping all that can be read of a damaged save.
+// Reading the save. It's read a part at a time, so that damage to one part costs no other.
 import json { Json, RawJson }
 import ./pianos { Piano }
 import ./progress { Award, Progress, Round }
 
-// What could be read. A round that couldn't is in `damaged`, by its piano if that much is legible.
+// What could be read, which for a sound save is all of it. A round that couldn't is in `damaged`,
+// by its piano if that much is legible.
 pub data Remains {
   piano_in_hand: Piano?,
   rounds: List<Round>,
@@ -15,7 +16,7 @@ pub data Remains {
 
 pub type Loss = everything | rounds(Int) | medals
 
-// A Progress as it's saved, with each part left as text so that it can be read by itself.
+// A Progress as it's saved, with each part left as text.
 data Parts is Json {
   round: RawJson? = none,
   set_aside: RawJson? = none,
@@ -23,34 +24,56 @@ data Parts is Json {
   shows_steps: RawJson? = none,
 }
 
+// A round's text is asked two things that Round itself can't answer. Which piano is it at, whatever
+// else is wrong with it?
 data RoundLabel is Json { game: GameLabel }
 data GameLabel is Json { piano: Piano }
 
-// Every version has written these fields. The saved types give them defaults, which would hide
-// their loss, and which `stet check` doesn't let a saved type drop.
-data WholeSave is Json { round: WholeRound, set_aside: List<WholeRound>, awards: List<RawJson> }
-data WholeRound is Json { game: WholeGame, aids: List<RawJson> }
-data WholeGame is Json { entries: List<RawJson>, stage: RawJson }
+// And has it all that every version has written? Round and Game give these fields defaults, which
+// would hide their loss, and which `stet check` doesn't let a saved type drop.
+data RoundChecklist is Json { game: GameChecklist, aids: List<RawJson> }
+data GameChecklist is Json { entries: List<RawJson>, stage: RawJson }
 
-pub fn has_every_part(text: Str) -> Bool { json.try_decode<WholeSave>(text) is not none }
+// Where a round is in the save.
+type Place = in_hand(saved_switch: Bool) | waiting
+
+type ReadRound = sound(Round) | damaged(Piano?)
+
+// Returns none if any part is damaged.
+pub fn read_whole(text: Str) -> Progress? {
+  claim if result is some(save) {
+    progress.has_settings(save) and save.rounds() == remains_of(text).rounds
+  }
+
+  claim if result is some(save) {
+    json.try_decode<Progress>(text) is some(written)
+      and save.awards == written.awards
+      and save.last_switch == written.last_switch
+  }
+
+  Remains { rounds, damaged, has_damaged_awards, .. } = remains_of(text)
+  if not damaged.is_empty() or has_damaged_awards { return none }
+
+  // `stet check` guards earlier saves only for as long as a Progress is also read as itself.
+  save = try json.try_decode<Progress>(text)
+
+  // The first round is the one in hand, so none is dealt, and any seed will do.
+  Progress.of_parts(rounds[0].game.piano, rounds, save.awards, save.last_switch, 0)
+}
 
 pub fn remains_of(text: Str) -> Remains {
   parts = json.try_decode<Parts>(text) else Parts {}
   last_switch = read<Bool>(parts.shows_steps)
-  var rounds = List<Round>(), damaged = List<Piano?>()
-  for at, part in [parts.round] + items(parts.set_aside) {
-    match read_round(part) {
-      some(round) if at == 0 => rounds.push(round.with_setting(last_switch else false))
-      some(round) => rounds.push(round.with_waiting_setting())
-      none => damaged.push(read<RoundLabel>(part)?.game.piano)
-    }
-  }
-
+  in_hand = read_round(parts.round, :in_hand(last_switch else false))
+  rounds = [in_hand] + items(parts.set_aside).map(part => read_round(part, :waiting))
   awards = items(parts.awards).map(part => read<Award>(part))
   Remains {
-    piano_in_hand: read<RoundLabel>(parts.round)?.game.piano,
-    rounds,
-    damaged,
+    piano_in_hand: match in_hand {
+      :sound(round) => round.game.piano
+      :damaged(piano) => piano
+    },
+    rounds: rounds.filter_map(it => if it is :sound(round) { some(round) } else { none }),
+    damaged: rounds.filter_map(it => if it is :damaged(piano) { some(piano) } else { none }),
     awards: awards.filter_map(award => award),
     has_damaged_awards: awards.any(award => award is none),
     last_switch,
@@ -59,14 +82,30 @@ pub fn remains_of(text: Str) -> Remains {
 
 fn read<T: Json + Owned>(part: RawJson?) -> T? { json.try_decode<T>(try part?.text()) }
 
-fn read_round(part: RawJson?) -> Round? {
-  if read<WholeRound>(part) is none { none } else { read<Round>(part) }
-}
-
 // A list that's missing, or isn't one, counts as one item that can't be read.
 fn items(part: RawJson?) -> List<RawJson?> {
   list = read<List<RawJson>>(part) else return [none]
   list.map(item => some(item))
+}
+
+fn read_round(part: RawJson?, place: Place) -> ReadRound {
+  if read<RoundChecklist>(part) is not none and read<Round>(part) is some(round) {
+    return :sound(upgraded(round, place))
+  }
+
+  :damaged(read<RoundLabel>(part)?.game.piano)
+}
+
+// An earlier save has only the one step counts switch, which the round in hand keeps. A waiting
+// round has counts on only if it has shown one.
+fn upgraded(round: Round, place: Place) -> Round {
+  claim progress.has_setting(result)
+  claim if progress.has_setting(round) { result == round }
+
+  round.with_setting(match place {
+    :in_hand(saved_switch) => saved_switch
+    :waiting => round.aids.has(:step_counts)
+  })
 }
 
 // `held` is what a tab that's already open has, which fills the gaps. `seed` deals a round if

@@ -1,5 +1,4 @@
 // The player's progress, which the browser keeps, and all that follows from it.
-import json
 import storage
 import widgets/toasts
 import ../rules/game { Game }
@@ -13,8 +12,12 @@ const storage_key = "scrambled-piano"
 // This stands in for the save while there's none that can be read.
 var fresh_start = deal_first_round()
 
-live slot =
-  storage.slot(storage_key, @fresh_start, from_text: read_save, on.outside_change: catch_up())
+live slot = storage.slot(
+  storage_key,
+  @fresh_start,
+  from_text: salvage.read_whole,
+  on.outside_change: catch_up(),
+)
 
 pub live progress = @slot.value
 pub live game = @progress.round.game
@@ -38,11 +41,6 @@ pub fn game_now() -> Game { @game }
 fn new_seed() -> Int { Random.below(1_000_000_000) }
 
 fn deal_first_round() -> Progress { Progress(Game(:toy, new_seed())) }
-
-fn read_save(text: Str) -> Progress? {
-  if not salvage.has_every_part(text) { return none }
-  json.try_decode<Progress>(text)?.with_settings()
-}
 
 fn catch_up() {
   // The save may have been cleared, and the player may know the wiring that last stood in for it.
