@@ -5,23 +5,14 @@ import ./game { Game }
 import ./guess { Guess }
 import ./pianos { Piano }
 
+part progress/medals, progress/step_counts, progress/waiting
+
 pub type Aid = step_counts | hint | peek
 pub Aid is Json
-
-pub table Medal | title: Str | rule: Str {
-  in_tune       | "In tune"  | "Put every key on its own string."
-  on_par        | "On par"   | "Do it within par, with no hint and no peek."
-  by_ear        | "By ear"   | "Do it with no step counts and no peek."
-}
-
-pub Medal is Json
 
 // `shows_steps` is the round's own setting, which it has once something has sounded in it.
 pub data Round { game: Game, aids: List<Aid> = [], shows_steps: Bool? = none }
 pub Round is Json
-
-pub data Award { piano: Piano, medal: Medal }
-pub Award is Json
 
 // All that a control can do to the save.
 pub type Move =
@@ -90,84 +81,6 @@ pub fn Round.use(edit self, aid: Aid) {
   if @game.stage is not :finished(_) and not @aids.has(aid) { @aids.push(aid) }
 }
 
-fn Round.has_sounded(self) -> Bool {
-  claim result == (@game.entries.size > 0 or @game.stage != :listening)
-
-  not @game.entries.is_empty() or @game.final_key() is not none
-}
-
-// A round that has sounded keeps its own setting, or takes this one if it has none yet.
-pub fn Round.with_setting(take self, is_on: Bool) -> Round {
-  Round { ..self, shows_steps: if @has_sounded() { some(@shows_steps else is_on) } else { none } }
-}
-
-pub fn Round.medals(self) -> List<Medal> {
-  claim result.has(:in_tune) == (@game.revealed_wiring() == @game.line)
-  claim result.is_empty() or result.has(:in_tune)
-  spec is_own_work = result.has(:in_tune) and not @aids.has(:peek)
-  claim result.has(:on_par)
-    == (is_own_work and not @aids.has(:hint) and @game.entries.size <= @game.piano.par)
-  claim result.has(:by_ear) == (is_own_work and not @aids.has(:step_counts))
-
-  if @game.revealed_wiring() != @game.line { return [] }
-  var medals: List<Medal> = [:in_tune]
-  if @aids.has(:peek) { return medals }
-  if @game.entries.size <= @game.piano.par and not @aids.has(:hint) { medals.push(:on_par) }
-  if not @aids.has(:step_counts) { medals.push(:by_ear) }
-  medals
-}
-
-// The medals that a peek would forfeit. This doesn't look at the line, or naming them would tell
-// the player whether it's right.
-pub fn Round.at_stake(self) -> List<Medal> {
-  claim not result.has(:in_tune)
-  claim result.has(:on_par)
-    == (not @aids.has(:peek) and not @aids.has(:hint) and @game.entries.size <= @game.piano.par)
-  claim result.has(:by_ear) == (not @aids.has(:peek) and not @aids.has(:step_counts))
-
-  if @aids.has(:peek) { return [] }
-  var medals = List<Medal>()
-  if @game.entries.size <= @game.piano.par and not @aids.has(:hint) { medals.push(:on_par) }
-  if not @aids.has(:step_counts) { medals.push(:by_ear) }
-  medals
-}
-
-// However a round goes on, a peek now can't be what loses it a medal that wasn't at stake.
-pub proof fn a_peek_costs_only_what_is_at_stake(now: Round, later: Round, medal: Medal) {
-  require goes_on(now, later) and later.medals().has(medal)
-  claim now.at_stake().has(medal) or Round { ..later, aids: [:peek] }.medals().has(medal)
-}
-
-pub fn Progress.has_won(self, piano: Piano, medal: Medal) -> Bool {
-  claim result == any award in @awards { award.piano == piano and award.medal == medal }
-
-  @awards.has(Award { piano, medal })
-}
-
-// Whether the round in hand has step counts on.
-pub fn Progress.shows_steps(self) -> Bool { @round.shows_steps else @last_switch }
-
-pub spec fn has_settings(progress: Progress) -> Bool {
-  has_setting(progress.round) and progress.set_aside.all(round => has_setting(round))
-}
-
-pub spec fn has_setting(round: Round) -> Bool {
-  (round.shows_steps is not none) == round.has_sounded()
-}
-
-spec fn keeps_setting(now: Progress, round: Round) -> Bool {
-  now.set_aside.has(round)
-    or (now.round.game == round.game and now.round.shows_steps == round.shows_steps)
-}
-
-// Whether a round has been begun by ear, and nothing has forfeited that medal.
-spec fn is_by_ear(round: Round) -> Bool {
-  round.has_sounded()
-    and round.shows_steps == false
-    and not round.aids.has(:step_counts)
-    and not round.aids.has(:peek)
-}
-
 // `seed` deals a new round, if the move needs one.
 pub fn Progress.after(self, move: Move, seed: Int) -> Progress {
   claim may_follow(self, result, seed)
@@ -180,20 +93,20 @@ pub fn Progress.after(self, move: Move, seed: Int) -> Progress {
   }
 
   // The switch sets the round in hand, and a round follows it until something has sounded.
-  claim if has_settings(self) { has_settings(result) }
+  claim if all_have_step_counts_settled(self) { all_have_step_counts_settled(result) }
   claim result.last_switch == if move is :show_steps(is_on) { is_on } else { @last_switch }
   claim if move is :show_steps(_) or not result.round.has_sounded() {
     result.shows_steps() == result.last_switch
   }
 
-  claim if has_setting(@round) and move is not :show_steps(_) | :sit_at(_) | :scramble {
+  claim if has_step_counts_settled(@round) and move is not :show_steps(_) | :sit_at(_) | :scramble {
     result.shows_steps() == @shows_steps()
   }
 
   // Changing pianos loses no unfinished round, and changes no round's setting.
-  claim if has_settings(self) and move is :sit_at(_) {
-    (@round.game.stage is :finished(_) or keeps_setting(result, @round))
-      and every round in @set_aside { keeps_setting(result, round) }
+  claim if all_have_step_counts_settled(self) and move is :sit_at(_) {
+    (@round.game.stage is :finished(_) or keeps_game_and_step_counts(result, @round))
+      and every round in @set_aside { keeps_game_and_step_counts(result, round) }
   }
 
   // A round that's begun by ear forfeits that only by its own switch, or by a peek in it.
@@ -289,7 +202,7 @@ fn Progress.take_stock(edit self) {
     @round.aids.has(aid) == (old @round.aids.has(aid) or (aid == :step_counts and sees_a_count))
   }
 
-  @round = @round.with_setting(@last_switch)
+  @round = @round.with_step_counts_settled(@last_switch)
   if @round.shows_steps == true { @round.use(:step_counts) }
   for medal in @round.medals() {
     award = Award { piano: @round.game.piano, medal }
@@ -305,42 +218,4 @@ fn Progress.scramble(edit self, seed: Int) {
   })
 
   @round = Round { game: Game(@round.game.piano, seed) }
-}
-
-// Goes back to the round that was left unfinished at this piano, or else begins one.
-fn Progress.sit_at(edit self, piano: Piano, seed: Int) {
-  spec left = old @round
-  claim @round.game.piano == piano and @last_switch == old @last_switch
-  claim if left.game.piano == piano { identical(self, old self) }
-  claim if left.game.piano != piano {
-    if any round in old @set_aside { round.game.piano == piano } {
-      (old @set_aside).has(@round)
-    } else {
-      @round == Round { game: Game(piano, seed) }
-    }
-  }
-
-  // No unfinished round is lost, and none is made up.
-  claim every round in old @set_aside { @set_aside.has(round) or @round == round }
-  claim if left.game.piano != piano and left.game.stage is not :finished(_) { @set_aside.has(left) }
-  claim every round in @set_aside {
-    old @set_aside.has(round) or (round == left and left.game.stage is not :finished(_))
-  }
-
-  claim if has_one_round_each(old self) { has_one_round_each(self) }
-
-  if piano == @round.game.piano { return }
-  if @round.game.stage is not :finished(_) { @set_aside.push(@round) }
-  @round = take_up(edit @set_aside, piano, seed)
-}
-
-fn take_up(edit waiting: List<Round>, piano: Piano, seed: Int) -> Round {
-  found = waiting.find_where(round => round.game.piano == piano)
-  if found is some(at) { waiting.remove(at) } else { Round { game: Game(piano, seed) } }
-}
-
-// So no round can hide another that's waiting at the same piano.
-spec fn has_one_round_each(progress: Progress) -> Bool {
-  progress.set_aside.all_distinct(round => round.game.piano)
-    and progress.set_aside.all(round => round.game.piano != progress.round.game.piano)
 }

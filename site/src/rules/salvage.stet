@@ -42,7 +42,7 @@ type ReadRound = sound(Round) | damaged(Piano?)
 // Returns none if any part is damaged.
 pub fn read_whole(text: Str) -> Progress? {
   claim if result is some(save) {
-    progress.has_settings(save) and save.rounds() == remains_of(text).rounds
+    progress.all_have_step_counts_settled(save) and save.rounds() == remains_of(text).rounds
   }
 
   claim if result is some(save) {
@@ -99,10 +99,10 @@ fn read_round(part: RawJson?, place: Place) -> ReadRound {
 // An earlier save has only the one step counts switch, which the round in hand keeps. A waiting
 // round has counts on only if it has shown one.
 fn upgraded(round: Round, place: Place) -> Round {
-  claim progress.has_setting(result)
-  claim if progress.has_setting(round) { result == round }
+  claim progress.has_step_counts_settled(result)
+  claim if progress.has_step_counts_settled(round) { result == round }
 
-  round.with_setting(match place {
+  round.with_step_counts_settled(match place {
     :in_hand(saved_switch) => saved_switch
     :waiting => round.aids.has(:step_counts)
   })
