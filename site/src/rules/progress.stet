@@ -35,8 +35,8 @@ pub type Progress {
   // How the player last set the step counts switch, at any piano.
   pub readonly last_switch: Bool = false,
 }
-  // Only taking stock touches the medals, and only changing pianos touches the waiting rounds.
-  claim every method except [take_stock] { @awards == old @awards }
+  // Only winning touches the medals, and only changing pianos touches the waiting rounds.
+  claim every method except [award_medals] { @awards == old @awards }
   claim every method except [sit_at] { @set_aside == old @set_aside }
 
 pub Progress is Json { last_switch as "shows_steps" }
@@ -122,23 +122,21 @@ pub fn Progress.after(self, move: Move, seed: Int) -> Progress {
     if is_by_ear(round) { result.has_round(round) }
   }
 
-  // A guess is neither a hint nor a peek, and doesn't count against par.
-  claim if move is :pencil_in(_, _) {
-    result.round.game.entries.size == @round.game.entries.size
-      and result.round.aids.has(:hint) == @round.aids.has(:hint)
-      and result.round.aids.has(:peek) == @round.aids.has(:peek)
-  }
-
-  // No other move records a peek in the round that's being played.
+  // Only a peek records a peek in the round that's being played, so a guess or a hint never does.
   claim if move is not :peek | :sit_at(_) | :scramble {
     result.round.aids.has(:peek) == @round.aids.has(:peek)
   }
 
-  // A hint leaves the game as it was, and is recorded as a hint and never as a peek.
+  // A guess isn't a hint, and doesn't count against par.
+  claim if move is :pencil_in(_, _) {
+    result.round.game.entries.size == @round.game.entries.size
+      and result.round.aids.has(:hint) == @round.aids.has(:hint)
+  }
+
+  // A hint leaves the game as it was, and is recorded.
   claim if move == :take_hint {
     result.round.game == @round.game
       and (result.round.aids.has(:hint) or @round.game.stage is :finished(_))
-      and result.round.aids.has(:peek) == @round.aids.has(:peek)
   }
 
   var next = copy self
@@ -156,7 +154,9 @@ pub fn Progress.after(self, move: Move, seed: Int) -> Progress {
     :scramble => next.scramble(seed)
   }
 
-  next.take_stock()
+  next.settle_step_counts()
+  next.round.record_step_counts()
+  next.award_medals()
   next
 }
 
@@ -177,37 +177,6 @@ spec fn comes_from(was: Progress, round: Round, seed: Int) -> Bool {
 
 spec fn goes_on(was: Round, now: Round) -> Bool {
   game.goes_on(was.game, now.game) and every aid: Aid { not was.aids.has(aid) or now.aids.has(aid) }
-}
-
-// Brings the record up to date after a move.
-fn Progress.take_stock(edit self) {
-  claim @round.game == old @round.game and @last_switch == old @last_switch
-  claim @round.shows_steps == if @round.has_sounded() { some(old @shows_steps()) } else { none }
-
-  // No medal is taken away. The new ones are just those that this round has won, at this piano.
-  claim every award: Award {
-    is_earned = award.piano == @round.game.piano and @round.medals().has(award.medal)
-    @awards.has(award) == (old @awards.has(award) or is_earned)
-  }
-
-  // Step counts are help as soon as one is on show. No other help is added or forgotten.
-  spec game = old @round.game
-  spec sees_a_count = old @shows_steps() and match game.stage {
-    :listening => game.entries.size > 0
-    :turning(_) => true
-    :finished(_) => false
-  }
-
-  claim every aid: Aid {
-    @round.aids.has(aid) == (old @round.aids.has(aid) or (aid == :step_counts and sees_a_count))
-  }
-
-  @round = @round.with_step_counts_settled(@last_switch)
-  if @round.shows_steps == true { @round.use(:step_counts) }
-  for medal in @round.medals() {
-    award = Award { piano: @round.game.piano, medal }
-    if not @awards.has(award) { @awards.push(award) }
-  }
 }
 
 // Begins a new round at the same piano.

@@ -48,8 +48,8 @@ test "medals are given once, and outlast their round" {
   progress.round.game.swap(Pair.of_keys(0, 1))
   progress.round.game.take_final_note()
   progress.round.game.finish()
-  progress.take_stock()
-  progress.take_stock()
+  progress.award_medals()
+  progress.award_medals()
   progress.sit_at(:school, 1)
   progress.sit_at(:toy, 2)
   expect progress.round.game.stage == :listening and progress.awards.size == 3

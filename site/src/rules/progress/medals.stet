@@ -21,15 +21,11 @@ pub fn Round.medals(self) -> List<Medal> {
   claim result.has(:by_ear) == (is_own_work and not @aids.has(:step_counts))
 
   if @game.revealed_wiring() != @game.line { return [] }
-  var medals: List<Medal> = [:in_tune]
-  if @aids.has(:peek) { return medals }
-  if @game.entries.size <= @game.piano.par and not @aids.has(:hint) { medals.push(:on_par) }
-  if not @aids.has(:step_counts) { medals.push(:by_ear) }
-  medals
+  [Medal.in_tune] + @at_stake()
 }
 
-// The medals that a peek would forfeit. This doesn't look at the line, or naming them would tell
-// the player whether it's right.
+// The medals that a right line would win besides In tune, and that a peek would forfeit. This
+// doesn't look at the line, or naming them would tell the player whether it's right.
 pub fn Round.at_stake(self) -> List<Medal> {
   claim not result.has(:in_tune)
   claim result.has(:on_par)
@@ -47,6 +43,20 @@ pub fn Round.at_stake(self) -> List<Medal> {
 pub proof fn a_peek_costs_only_what_is_at_stake(now: Round, later: Round, medal: Medal) {
   require goes_on(now, later) and later.medals().has(medal)
   claim now.at_stake().has(medal) or Round { ..later, aids: [:peek] }.medals().has(medal)
+}
+
+// No medal is taken away. The new ones are just those that this round has won, at this piano.
+fn Progress.award_medals(edit self) {
+  claim identical(self, Progress { ..old self, awards: @awards })
+  claim every award: Award {
+    is_earned = award.piano == @round.game.piano and @round.medals().has(award.medal)
+    @awards.has(award) == (old @awards.has(award) or is_earned)
+  }
+
+  for medal in @round.medals() {
+    award = Award { piano: @round.game.piano, medal }
+    if not @awards.has(award) { @awards.push(award) }
+  }
 }
 
 pub fn Progress.has_won(self, piano: Piano, medal: Medal) -> Bool {

@@ -16,6 +16,31 @@ pub fn Round.with_step_counts_settled(take self, is_on: Bool) -> Round {
   Round { ..self, shows_steps: if @has_sounded() { some(@shows_steps else is_on) } else { none } }
 }
 
+fn Progress.settle_step_counts(edit self) {
+  claim @round.game == old @round.game and @round.aids == old @round.aids
+  claim @last_switch == old @last_switch
+  claim @round.shows_steps == if @round.has_sounded() { some(old @shows_steps()) } else { none }
+
+  @round = @round.with_step_counts_settled(@last_switch)
+}
+
+// Step counts are help as soon as one is on show. No other help is added or forgotten.
+fn Round.record_step_counts(edit self) {
+  proved require has_step_counts_settled(self)
+  claim @game == old @game and @shows_steps == old @shows_steps
+  spec sees_a_count = old @shows_steps == true and match old @game.stage {
+    :listening => old @game.entries.size > 0
+    :turning(_) => true
+    :finished(_) => false
+  }
+
+  claim every aid: Aid {
+    @aids.has(aid) == (old @aids.has(aid) or (aid == :step_counts and sees_a_count))
+  }
+
+  if @shows_steps == true { @use(:step_counts) }
+}
+
 // A round has a setting of its own exactly when something has sounded in it.
 pub spec fn has_step_counts_settled(round: Round) -> Bool {
   (round.shows_steps is not none) == round.has_sounded()
